@@ -20,7 +20,14 @@ pub type Task<State: Owned> {
 
 pub fn Task.new(take state: State, cluster: u32) -> Task<State> { Task { state, cluster } }
 
-internal data Entry { links: [Links; 2] = [Links {}; 2] }
+// These fields only mean something while the task is in a queue.
+internal data Entry {
+  links: [Links; 2] = [Links {}; 2],
+  // The cluster that the task was in when it joined the queue.
+  cluster: u32 = 0,
+  // The overtakes that passed this waiter but not the one behind it. See wait_queue.stet.
+  passes: u32 = 0,
+}
 
 internal data Links { previous: TaskId? = none, next: TaskId? = none }
 
@@ -28,7 +35,7 @@ internal data Links { previous: TaskId? = none, next: TaskId? = none }
 internal type Lane = arrival | cluster
 
 // A doubly linked list of tasks. Every call on one chain has to name the same lane.
-internal type Chain { internal readonly first: TaskId? = none, last: TaskId? = none }
+internal data Chain { first: TaskId? = none, last: TaskId? = none }
 
 internal fn Task.links(self, lane: Lane) -> edit Links { @entry.links[Int(lane)] }
 

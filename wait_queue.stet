@@ -1,0 +1,70 @@
+// The waiters for one mutex, and the choice of who gets it next. Every change takes constant time.
+//
+// A waiter is overtaken when the lock goes to a task that joined the queue after it. Whoever
+// overtakes a waiter also overtakes everyone in front of it, so the first waiter has always been
+// overtaken the most, and only its count has to be held to the limit.
+//
+// To know that count when the first waiter changes, each overtake is noted on the last waiter that
+// it passed. A waiter's count is then the sum of `passes` from its own entry to the queue's end.
+
+import ./task { Chain, Task, TaskId }
+
+internal type WaitQueue {
+  internal readonly max_overtakes: u32,
+  // How many times the first waiter has been overtaken.
+  internal readonly overtakes: u32 = 0,
+  internal readonly size: Size = 0,
+  by_arrival: Chain = Chain {},
+  by_cluster: List<Chain>,
+}
+  claim @overtakes <= @max_overtakes
+
+internal fn WaitQueue.new(clusters: Size, max_overtakes: u32) -> WaitQueue {
+  WaitQueue { max_overtakes, by_cluster: List.filled(clusters, Chain {}) }
+}
+
+internal fn WaitQueue.push<State: Owned>(edit self, edit tasks: [Task<State>], id: TaskId) {
+  cluster = tasks[id].cluster
+  tasks[id].entry.cluster = cluster
+  tasks[id].entry.passes = 0
+  @by_cluster[cluster].push(edit tasks, :cluster, id)
+  @by_arrival.push(edit tasks, :arrival, id)
+  @size += 1
+}
+
+// Takes a waiter out, and leaves the others with the places and the counts that they had.
+internal fn WaitQueue.remove<State: Owned>(edit self, edit tasks: [Task<State>], id: TaskId) {
+  passes = tasks[id].entry.passes
+  if tasks[id].links(:arrival).previous is some(in_front) {
+    tasks[in_front].entry.passes += passes
+  } else {
+    @overtakes -= passes
+  }
+
+  @by_cluster[tasks[id].entry.cluster].remove(edit tasks, :cluster, id)
+  @by_arrival.remove(edit tasks, :arrival, id)
+  @size -= 1
+}
+
+// Takes out the waiter that gets the lock when it's released in this cluster.
+internal fn WaitQueue.pop<State: Owned>(
+  edit self,
+  edit tasks: [Task<State>],
+  cluster: u32,
+) -> TaskId? {
+  first = try @by_arrival.first
+  heir = if @overtakes < @max_overtakes { @by_cluster[cluster].first else first } else { first }
+  if heir != first {
+    // This moves to the waiter in front as the heir is removed.
+    tasks[heir].entry.passes += 1
+    @overtakes += 1
+  }
+
+  @remove(edit tasks, heir)
+  heir
+}
+
+// The waiters, in the order that they joined.
+internal fn WaitQueue.list<State: Owned>(self, tasks: [Task<State>]) -> List<TaskId> {
+  @by_arrival.list(tasks, :arrival)
+}

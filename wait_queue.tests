@@ -1,0 +1,79 @@
+import random
+
+// Task n is in cluster clusters[n]. They all join the queue, in that order.
+fn queue_of(clusters: [u32], max_overtakes: u32) -> (WaitQueue, List<Task<Int>>) {
+  var tasks = clusters.map(cluster => Task<Int>.new(0, cluster))
+  var queue = WaitQueue.new(3, max_overtakes)
+  for id in 0..tasks.size { queue.push(edit tasks, TaskId(id)) }
+  (queue, tasks)
+}
+
+// The order in which the lock goes round, if its first owner is in cluster 0.
+fn handoff_order(clusters: [u32], max_overtakes: u32) -> List<TaskId> {
+  var (queue, tasks) = queue_of(clusters, max_overtakes)
+  var order = List<TaskId>(), cluster: u32 = 0
+  while queue.pop(edit tasks, cluster) is some(heir) {
+    order.push(heir)
+    cluster = clusters[heir]
+  }
+
+  order
+}
+
+test handoff_order {
+  [], 2                 => []
+  [1, 0, 1, 0, 0], 0    => [0, 1, 2, 3, 4]
+  [1, 0, 1, 0, 0], 1    => [1, 0, 2, 3, 4]
+  [1, 0, 1, 0, 0], 2    => [1, 3, 0, 2, 4]
+  [1, 0, 1, 0, 0], 9    => [1, 3, 4, 0, 2]
+  [1, 2, 0, 0, 1, 1], 3 => [2, 3, 0, 4, 1, 5]
+}
+
+test "a waiter's count survives when those in front of it and behind it leave" {
+  var (queue, tasks) = queue_of([1, 1, 1, 0, 0, 0], 2)
+  expect queue.pop(edit tasks, 0) == 3
+  queue.remove(edit tasks, 0)
+  queue.remove(edit tasks, 2)
+  expect queue.list(tasks) == [1, 4, 5]
+  expect queue.pop(edit tasks, 0) == 4
+  expect queue.pop(edit tasks, 0) == 1
+}
+
+// The plain version: a list that's searched from the front, with a count for each waiter.
+data PlainWaiter { id: TaskId, cluster: u32, overtaken: Int = 0 }
+
+fn plain_pop(edit waiters: List<PlainWaiter>, cluster: u32, limit: Int) -> TaskId? {
+  if waiters.is_empty() { return none }
+  near = waiters.find_where(waiter => waiter.cluster == cluster) else 0
+  at = if waiters[..near].all(waiter => waiter.overtaken < limit) { near } else { 0 }
+  for edit passed in waiters[..at] { passed.overtaken += 1 }
+  waiters.remove(at).id
+}
+
+type SmallLimit = u32 where it <= 5
+
+test "the queue agrees with a plain list" (seed: u64, limit: SmallLimit) {
+  var rng = random.new(seed), model = List<PlainWaiter>()
+  var tasks = List.filled_by(10, _ => Task<Int>.new(0, 0)), queue = WaitQueue.new(3, limit)
+  for _ in 0..300 {
+    id = TaskId(rng.below(tasks.size))
+    cluster = u32(rng.below(3))
+
+    // A kernel may move a task to another cluster at any time, even while it waits.
+    tasks[id].cluster = cluster
+    place = model.find_where(waiter => waiter.id == id)
+    if place is none {
+      queue.push(edit tasks, id)
+      model.push(PlainWaiter { id, cluster })
+    } else if rng.chance(0.3) and place is some(at) {
+      queue.remove(edit tasks, id)
+      model.remove(at)
+    } else {
+      expect queue.pop(edit tasks, cluster) == plain_pop(edit model, cluster, limit)
+    }
+
+    expect queue.list(tasks) == model.map(waiter => waiter.id) and queue.size == model.size
+    expect queue.overtakes == (model.map(waiter => waiter.overtaken).max() else 0)
+    expect model.all(waiter => waiter.overtaken <= limit)
+  }
+}
