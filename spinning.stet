@@ -1,0 +1,61 @@
+// The choice between spinning and sleeping.
+
+// A time, or a length of time.
+pub type Cycles = Int where it >= 0
+
+// Each hold makes up this fraction of the average, so about the last eight count as recent.
+const smoothing = 8
+
+// Returns the average of recent holds, once `hold` is among them. `typical` is the average so far.
+internal fn average_with(typical: Cycles?, hold: Cycles, sleep_cost: Cycles) -> Cycles {
+  claim never panics
+
+  // A hold only ever moves the average toward itself.
+  claim if typical is some(before) and hold >= before { result <= hold }
+  claim if typical is some(before) and hold <= before { result <= before }
+
+  // One very long hold, as when an owner is preempted, can't put brief holds out of mind.
+  claim if typical is some(before) and before <= sleep_cost / 2 and sleep_cost > 0 {
+    result < sleep_cost
+  }
+
+  // Spinning through a hold of any length costs a waiter at most two sleeps: one that it spins
+  // away, and one that it then takes. So that's the most that a hold counts for.
+  sample = if hold / 2 < sleep_cost { hold } else { 2 * sleep_cost }
+  before = typical else return sample
+  before + (sample - before) / smoothing
+}
+
+// What a waiter knows when it decides.
+internal data Outlook {
+  owner_is_running: Bool,
+  typical_hold: Cycles,
+  // The waiters that it expects to get the lock before it does.
+  waiters_ahead: Size,
+  // How long the owner has been in its critical section.
+  held_for: Cycles,
+  spun_for: Cycles,
+}
+
+internal fn should_spin(outlook: Outlook, sleep_cost: Cycles) -> Bool {
+  claim never panics
+  claim if result { outlook.owner_is_running }
+  claim if result {
+    outlook.typical_hold * (outlook.waiters_ahead + 1) < sleep_cost
+  }
+
+  // However wrong the forecast is, nobody goes on spinning once it has cost as much as a sleep.
+  claim if result { outlook.spun_for < sleep_cost }
+
+  // Nobody sleeps without a reason.
+  claim result
+    or not outlook.owner_is_running
+    or outlook.typical_hold * (outlook.waiters_ahead + 1) >= sleep_cost
+    or max(outlook.held_for, outlook.spun_for) >= sleep_cost
+
+  expected_wait = i128(outlook.typical_hold) * (outlook.waiters_ahead + 1)
+  outlook.owner_is_running
+    and expected_wait < sleep_cost
+    and outlook.held_for < sleep_cost
+    and outlook.spun_for < sleep_cost
+}
