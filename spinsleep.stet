@@ -1,8 +1,145 @@
 // A kernel mutex that decides whether each waiter should spin or sleep.
+//
+// The mutex only decides. Each call is given the kernel's table of tasks and the time, and returns
+// what the kernel should do. Calls on one mutex have to be made one at a time, as they would be
+// under its wait lock, and always with the same table. The time mustn't go backward.
 
 pub module
 
+import ./spinning { Outlook }
 import ./task
+import ./wait_queue { WaitQueue }
 
+pub type Cycles = spinning.Cycles
 pub type Task<State: Owned> = task.Task<State>
 pub type TaskId = task.TaskId
+
+pub data Policy {
+  // What it costs to switch a task off its core and back on. With 0, nobody ever spins.
+  sleep_cost: Cycles,
+  // How many times a waiter may be overtaken. With 0, the lock goes round in order of arrival.
+  max_overtakes: u32,
+}
+
+// What a task that wants the lock should do next.
+pub type Action =
+  | enter  // It has the lock.
+  | spin   // It should stay on its core, and poll at its next step.
+  | sleep  // It should leave its core, and poll when it's woken.
+
+pub type Mutex {
+  pub readonly id: u32,
+  pub readonly owner: TaskId? = none,
+  // The average of recent holds, which is none until the first has ended.
+  pub readonly typical_hold: Cycles? = none,
+  sleep_cost: Cycles,
+  // When the owner was told to enter. A hold is timed from here and not from the handoff, or the
+  // time that it takes to wake a sleeper would make holds look long, and send the next waiter to
+  // sleep too.
+  entered_at: Cycles? = none,
+  queue: WaitQueue,
+}
+  // Nobody waits for a lock that's free.
+  claim @owner is not none or @queue.size == 0
+
+// Mutexes that share a table of tasks need different ids. Clusters are numbered from 0.
+pub fn Mutex.new(id: u32, clusters: Size, policy: Policy) -> Mutex {
+  Mutex { id, sleep_cost: policy.sleep_cost, queue: WaitQueue.new(clusters, policy.max_overtakes) }
+}
+
+// Takes the lock if it's free, and otherwise puts the task in the queue.
+pub fn Mutex.lock<State: Owned>(
+  edit self,
+  edit tasks: [Task<State>],
+  id: TaskId,
+  now: Cycles,
+) -> Action {
+  require @owner != id, tasks[id].waiting_for() is none
+  claim never allocates
+  claim @owner == (old @owner else id)
+  claim (result == :enter) == (old @owner is none)
+  claim if result == :spin { @owner is some(owner) and tasks[owner].is_running }
+
+  if @owner is none {
+    @owner = id
+    @entered_at = now
+    return :enter
+  }
+
+  @queue.push(edit tasks, id)
+  tasks[id].entry.mutex = @id
+  tasks[id].entry.spinning_since = now
+  @poll(edit tasks, id, now)
+}
+
+// Tells a task what to do now, after a step of spinning or after it's woken.
+pub fn Mutex.poll<State: Owned>(
+  edit self,
+  edit tasks: [Task<State>],
+  id: TaskId,
+  now: Cycles,
+) -> Action {
+  require @owner == id or tasks[id].waiting_for() == @id
+  claim never allocates
+  claim @owner == old @owner
+  claim (result == :enter) == (@owner == id)
+
+  // Spinners stop by their next step once the owner is taken off its core.
+  claim if result == :spin { @owner is some(owner) and tasks[owner].is_running }
+
+  // And they only spin if recent holds are shorter than a sleep.
+  claim if result == :spin and @typical_hold is some(typical) { typical < @sleep_cost }
+
+  if @owner == id {
+    @entered_at = @entered_at else now
+    return :enter
+  }
+
+  spins = @would_spin(tasks, id, now)
+  edit since = tasks[id].entry.spinning_since
+  since = if spins { since else now } else { none }
+  if spins { :spin } else { :sleep }
+}
+
+fn Mutex.would_spin<State: Owned>(self, tasks: [Task<State>], id: TaskId, now: Cycles) -> Bool {
+  owner = @owner else panic("a mutex that has a waiter has an owner")
+  outlook = Outlook {
+    owner_is_running: tasks[owner].is_running,
+    typical_hold: @typical_hold else 0,
+    waiters_ahead: @queue.ahead_of(tasks[id]),
+    held_for: now - (@entered_at else now),
+    spun_for: now - (tasks[id].entry.spinning_since else now),
+  }
+
+  spinning.should_spin(outlook, @sleep_cost)
+}
+
+// Releases the lock. If anyone is waiting, it's handed straight to one of them, and that task is
+// returned. The kernel has to wake it if it's asleep.
+pub fn Mutex.unlock<State: Owned>(
+  edit self,
+  edit tasks: [Task<State>],
+  id: TaskId,
+  now: Cycles,
+) -> TaskId? {
+  require @owner == id
+  claim never allocates
+  claim @owner == result
+  claim (result is none) == (old @waiter_count() == 0)
+
+  entered_at = @entered_at.take() else panic("a task unlocks only after it's been told to enter")
+  @typical_hold = spinning.average_with(@typical_hold, now - entered_at, @sleep_cost)
+  @owner = @queue.pop(edit tasks, tasks[id].cluster)
+  if @owner is some(heir) { tasks[heir].entry.mutex = none }
+  @owner
+}
+
+pub fn Mutex.waiter_count(self) -> Size { @queue.size }
+
+// The waiters, in the order that they arrived.
+pub fn Mutex.waiters<State: Owned>(self, tasks: [Task<State>]) -> List<TaskId> {
+  @queue.list(tasks)
+}
+
+// The most times that any of the present waiters has been overtaken.
+pub fn Mutex.most_overtaken(self) -> u32 { @queue.overtakes }

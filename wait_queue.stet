@@ -14,6 +14,7 @@ internal type WaitQueue {
   // How many times the first waiter has been overtaken.
   internal readonly overtakes: u32 = 0,
   internal readonly size: Size = 0,
+  departures: Size = 0,
   by_arrival: Chain = Chain {},
   by_cluster: List<Chain>,
 }
@@ -27,6 +28,7 @@ internal fn WaitQueue.push<State: Owned>(edit self, edit tasks: [Task<State>], i
   cluster = tasks[id].cluster
   tasks[id].entry.cluster = cluster
   tasks[id].entry.passes = 0
+  tasks[id].entry.turn = @departures + @size
   @by_cluster[cluster].push(edit tasks, :cluster, id)
   @by_arrival.push(edit tasks, :arrival, id)
   @size += 1
@@ -44,6 +46,7 @@ internal fn WaitQueue.remove<State: Owned>(edit self, edit tasks: [Task<State>],
   @by_cluster[tasks[id].entry.cluster].remove(edit tasks, :cluster, id)
   @by_arrival.remove(edit tasks, :arrival, id)
   @size -= 1
+  @departures += 1
 }
 
 // Takes out the waiter that gets the lock when it's released in this cluster.
@@ -52,7 +55,8 @@ internal fn WaitQueue.pop<State: Owned>(
   edit tasks: [Task<State>],
   cluster: u32,
 ) -> TaskId? {
-  first = try @by_arrival.first
+  if @size == 0 { return none }
+  first = @by_arrival.first else panic("the queue's size is the length of its chain")
   heir = if @overtakes < @max_overtakes { @by_cluster[cluster].first else first } else { first }
   if heir != first {
     // This moves to the waiter in front as the heir is removed.
@@ -62,6 +66,11 @@ internal fn WaitQueue.pop<State: Owned>(
 
   @remove(edit tasks, heir)
   heir
+}
+
+// Estimates how many waiters will get the lock before this one. It's exact if all leave in order.
+internal fn WaitQueue.ahead_of<State: Owned>(self, waiter: Task<State>) -> Size {
+  max(waiter.entry.turn - @departures, 0)
 }
 
 // The waiters, in the order that they joined.
