@@ -134,6 +134,20 @@ pub fn Mutex.unlock<State: Owned>(
   @owner
 }
 
+// Takes a waiter whose time has run out off the queue. Returns false if it's too late, because the
+// lock has been handed to it. It then has to poll, and unlock as any owner does.
+pub fn Mutex.time_out<State: Owned>(edit self, edit tasks: [Task<State>], id: TaskId) -> Bool {
+  require @owner == id or tasks[id].waiting_for() == @id
+  claim never allocates
+  claim @owner == old @owner
+  claim result == (@owner != id)
+
+  if @owner == id { return false }
+  @queue.remove(edit tasks, id)
+  tasks[id].entry.mutex = none
+  true
+}
+
 pub fn Mutex.waiter_count(self) -> Size { @queue.size }
 
 // The waiters, in the order that they arrived.

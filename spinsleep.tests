@@ -65,3 +65,56 @@ test "the time that it takes to wake the heir isn't part of its hold" {
   _ = mutex.unlock(edit tasks, 1, 9100)
   expect mutex.typical_hold == 100
 }
+
+test "a waiter that times out leaves the others in order, wherever it stood" {
+  leaver = TaskId(each(1..=4))
+  var tasks = running_tasks([0, 1, 0, 1, 0])
+  var mutex = held_again(edit tasks, 100)
+  others = [1, 2, 3, 4].map(id => TaskId(id)).filter(id => id != leaver)
+  for id in 1..=4 { _ = mutex.lock(edit tasks, TaskId(id), 100) }
+
+  expect mutex.time_out(edit tasks, leaver) and tasks[leaver].waiting_for() is none
+  expect mutex.waiters(tasks) == others
+
+  // If it tries again, it goes to the back.
+  _ = mutex.lock(edit tasks, leaver, 100)
+  expect mutex.waiters(tasks) == others + [leaver]
+}
+
+test "a timeout that comes after the handoff is too late" {
+  var tasks = running_tasks([0, 0])
+  var mutex = held_again(edit tasks, 100)
+  _ = mutex.lock(edit tasks, 1, 100)
+  expect mutex.unlock(edit tasks, 0, 200) == 1
+  expect not mutex.time_out(edit tasks, 1)
+  expect mutex.poll(edit tasks, 1, 200) == :enter
+}
+
+// Has each owner in turn unlock, and returns the heirs.
+fn drain(edit mutex: Mutex, edit tasks: [Task<Int>]) -> List<TaskId> {
+  var heirs = List<TaskId>()
+  while mutex.owner is some(owner) {
+    _ = mutex.poll(edit tasks, owner, 100)
+    if mutex.unlock(edit tasks, owner, 100) is some(heir) { heirs.push(heir) }
+  }
+
+  heirs
+}
+
+test "the lock goes round as if a waiter that timed out had never come" {
+  // Every way to put seven waiters in two clusters, and every choice of the one that leaves.
+  for placement in 0..1 << 7 {
+    for leaver in 1..=7 {
+      var tasks = running_tasks(List.filled_by(8, id => u32(((placement << 1) >> id) & 1)))
+      var mutex = held_again(edit tasks, 100)
+      var tasks_without = copy tasks, mutex_without = copy mutex
+      for id in 1..=7 {
+        _ = mutex.lock(edit tasks, TaskId(id), 100)
+        if id != leaver { _ = mutex_without.lock(edit tasks_without, TaskId(id), 100) }
+      }
+
+      expect mutex.time_out(edit tasks, TaskId(leaver))
+      expect drain(edit mutex, edit tasks) == drain(edit mutex_without, edit tasks_without)
+    }
+  }
+}
