@@ -53,6 +53,8 @@ pub type Problem =
   // A script takes this lock while it already holds it.
   | already_held(Text)
   | unknown_core(Size)
+  // The run's cycles, summed over all cores, don't fit in an Int.
+  | too_long
 
 Problem is Shown {
   fn text(self) -> Text {
@@ -61,6 +63,7 @@ Problem is Shown {
       :unknown_lock(name) => "no lock is named {name}"
       :already_held(name) => "a script takes {name} while it holds it"
       :unknown_core(core) => "the machine has no core {core}"
+      :too_long => "the run takes too many cycles to count"
     }
   }
 }
