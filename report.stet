@@ -4,8 +4,11 @@ pub module
 
 import ./spinsleep { Cycles, TaskId }
 
-// Its counts of cycles are summed over all cores, and add up to `elapsed` for each core.
+// Cycles are summed over all cores. With the locks' spinning, switching and moving, those of work,
+// idling and scheduling add up to `elapsed` for each core.
 pub data Report {
+  // In the same order as the workload's.
+  locks: List<LockReport> = [],
   // When the last task finished.
   elapsed: Cycles = 0,
   work_cycles: Cycles = 0,
@@ -16,7 +19,34 @@ pub data Report {
   events: List<Event> = [],
 }
 
+pub data LockReport {
+  name: Text,
+  spin_cycles: Cycles = 0,
+  // The switches out and back in of waiters that slept.
+  switch_cycles: Cycles = 0,
+  move_cycles: Cycles = 0,
+  acquisitions: Size = 0,
+  // The releases that went to a waiter in the same cluster, and to one in another.
+  near_handoffs: Size = 0,
+  far_handoffs: Size = 0,
+  sleeps: Size = 0,
+  timeouts: Size = 0,
+  // The most times that one waiter was overtaken in one wait.
+  most_overtaken: u32 = 0,
+}
+
 pub data Event { at: Cycles, task: TaskId, kind: EventKind }
 
-// Each marks the start of what it names.
-pub type EventKind = switch_in | switch_out | finish
+// Each marks the start of what it names. A lock is given by its position in the workload.
+pub type EventKind =
+  | switch_in
+  | switch_out
+  | finish
+  | request(u32)
+  // One step of spinning.
+  | spin(u32)
+  | sleep(u32)
+  | time_out(u32)
+  | enter(u32)
+  // With the waiter that the lock was handed to, if there was one.
+  | release(u32, TaskId?)

@@ -55,3 +55,91 @@ test "a run that's too long to count is refused" {
   scripts: List<Script> = [on(0, [:repeat(8, [:work(1 << 60)])])]
   expect run(Workload { machine: unsliced, locks: [], scripts }) fails :too_long
 }
+
+// Lock a protects two cache lines, and b protects one.
+fn with_locks(take scripts: List<Script>) -> Report {
+  locks: List<Lock> = [Lock { name: "a", lines: 2, max_overtakes: 2 }, Lock { name: "b" }]
+  run(Workload { machine, locks, scripts }, record_events: true)
+}
+
+fn hold_a(cycles: Cycles) -> Step { :hold("a", [:work(cycles)]) }
+
+test "a lock that only one core takes costs nothing" {
+  report = with_locks([on(0, [:repeat(3, [hold_a(100)])])])
+  expect report.locks == [LockReport { name: "a", acquisitions: 3 }, LockReport { name: "b" }]
+  expect report.elapsed == 800
+}
+
+test "a brief hold is spun through, and moving its data costs more between clusters" {
+  (core, move_cycles) = each((1, 40), (2, 200))
+  report = with_locks([on(0, [hold_a(95)]), on(core, [hold_a(95)])])
+  expect report.locks[0] == LockReport {
+    name: "a",
+    acquisitions: 2,
+    spin_cycles: 100,
+    move_cycles,
+    near_handoffs: Int(core == 1),
+    far_handoffs: Int(core == 2),
+  }
+
+  expect report.elapsed == 500 + 100 + move_cycles + 95
+}
+
+test "the first long hold is spun on for the cost of a sleep, and later ones not at all" {
+  report = with_locks([on(0, [:repeat(2, [hold_a(5000)])]), on(1, [hold_a(5000)])])
+  expect report.history(:sleep(0)) == [(1500, 1), (5500, 0)]
+  expect report.history(:enter(0)) == [(500, 0), (6000, 1), (11_540, 0)]
+  expect report.locks[0].spin_cycles == 1000 and report.locks[0].switch_cycles == 4 * 500
+}
+
+test "spinners stop at their next step when the owner's time slice ends" {
+  report = with_locks([
+    on(0, [:work(9905), hold_a(200)]),
+    on(0, [:work(3000)]),
+    on(1, [:work(9953), hold_a(10)]),
+    on(2, [:work(9957), hold_a(10)]),
+  ])
+
+  expect report.history(:switch_out)[0] == (10_500, 0)
+  expect report.history(:sleep(0))[..2] == [(10_503, 2), (10_507, 3)]
+}
+
+test "spinners stop at their next step when the owner sleeps for another lock" {
+  report = with_locks([
+    on(0, [:hold("b", [:pause(5000)])]),
+    on(1, [:hold("a", [:work(105), :hold("b", [])])]),
+    on(2, [hold_a(10)]),
+  ])
+
+  expect report.history(:sleep(1)) == [(605, 1)] and report.history(:sleep(0)) == [(610, 2)]
+}
+
+test "a cluster keeps the lock only until a waiter outside has been overtaken enough" {
+  busy: List<Step> = [:repeat(4, [hold_a(50)])]
+  report = with_locks([on(0, busy), on(1, [:work(2)] + busy), on(2, [:work(1), hold_a(50)])])
+  expect report.history(:enter(0)).map(((_, task)) => task) == [0, 1, 0, 2, 1, 0, 1, 0, 1]
+  expect report.locks[0].most_overtaken == 2 and report.locks[0].far_handoffs == 2
+}
+
+test "a waiter times out on the cycle, whether it's spinning or asleep, and skips its section" {
+  (timeout, finish) = each((0, 500), (15, 520), (3000, 4000))
+  report = with_locks([on(0, [hold_a(9000)]), on(1, [:hold_within("a", timeout, [:work(77)])])])
+  expect report.history(:time_out(0)) == [(500 + timeout, 1)]
+  expect report.history(:finish)[0] == (finish, 1)
+  expect report.work_cycles == 9000 and report.locks[0].timeouts == 1
+}
+
+test "a handoff has to come before the deadline, but the heir may enter after it" {
+  (timeout, timeouts) = each((2000, 1), (2001, 0), (Int.max_value(), 0))
+  report = with_locks([on(0, [hold_a(2000)]), on(1, [:hold_within("a", timeout, [])])])
+  expect report.locks[0].timeouts == timeouts and report.locks[0].acquisitions == 2 - timeouts
+}
+
+test "a deadlock is reported, unless a timeout breaks it" {
+  forward = on(0, [:hold("a", [:work(100), :hold("b", [])])])
+  backward = on(1, [:hold("b", [:work(100), :hold("a", [])])])
+  expect with_locks([forward, on(3, [:work(5)]), backward]) fails :deadlock([0, 2])
+
+  wary = on(1, [:hold("b", [:work(100), :hold_within("a", 5000, [])])])
+  expect with_locks([forward, wary]).locks[0].timeouts == 1
+}

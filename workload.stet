@@ -2,7 +2,7 @@
 
 pub module
 
-import ./spinsleep { Cycles }
+import ./spinsleep { Cycles, TaskId }
 
 // Cores are numbered from 0, a cluster at a time.
 pub data Machine {
@@ -20,6 +20,14 @@ pub data Machine {
 }
 
 pub fn Machine.cores(self) -> Size { Int(@clusters) * @cores_per_cluster }
+
+pub fn Machine.cluster_of(self, core: u32) -> u32 { core / @cores_per_cluster }
+
+// The cost of moving one cache line between these cores.
+pub fn Machine.move_cost(self, source: u32, target: u32) -> Cycles {
+  if source == target { return 0 }
+  if @cluster_of(source) == @cluster_of(target) { @near_move } else { @far_move }
+}
 
 pub data Lock {
   name: Text,
@@ -53,6 +61,8 @@ pub type Problem =
   // A script takes this lock while it already holds it.
   | already_held(Text)
   | unknown_core(Size)
+  // These tasks are waiting for locks that will never be released.
+  | deadlock(List<TaskId>)
   // The run's cycles, summed over all cores, don't fit in an Int.
   | too_long
 
@@ -63,6 +73,7 @@ Problem is Shown {
       :unknown_lock(name) => "no lock is named {name}"
       :already_held(name) => "a script takes {name} while it holds it"
       :unknown_core(core) => "the machine has no core {core}"
+      :deadlock(tasks) => "tasks {tasks} are deadlocked"
       :too_long => "the run takes too many cycles to count"
     }
   }
