@@ -1,0 +1,223 @@
+// Runs random workloads, and holds everything that happened to the rules in NOTES.md. The auditor
+// keeps plain lists of its own, and calls none of the package's logic.
+import random
+import ../report { Event, LockReport, Report }
+import ../simulator
+import ../workload { Lock, Machine, Script, Step, Workload }
+
+// Sections only nest in the order of their locks, so there's no deadlock.
+fn random_steps(edit rng: random.Rng, first_lock: Int, locks: Int) -> List<Step> {
+  var steps = List<Step>()
+  for _ in 0..rng.between(1, 2) {
+    if first_lock < locks and rng.chance(if first_lock == 0 { 0.8 } else { 0.2 }) {
+      lock = rng.between(first_lock, locks - 1)
+      inside = random_steps(edit rng, lock + 1, locks)
+      steps.push(match rng.below(4) {
+        0 => :hold_within("{lock}", rng.below(40) * rng.below(20), inside)
+        else => :hold("{lock}", inside)
+      })
+    } else if rng.chance(0.05) {
+      steps.push(:pause(rng.below(300)))
+    } else {
+      steps.push(:work(rng.below(if rng.chance(0.1) { 600 } else { 30 })))
+    }
+  }
+
+  steps
+}
+
+fn random_workload(edit rng: random.Rng) -> Workload {
+  machine = Machine {
+    clusters: u16(rng.between(1, 3)),
+    cores_per_cluster: u16(rng.between(1, 3)),
+    time_slice: 1 << rng.between(3, 13),
+    switch_cost: 50 * rng.below(5),
+    spin_step: rng.between(1, 20),
+    near_move: rng.below(4),
+    far_move: rng.between(4, 12),
+  }
+
+  var locks = List<Lock>(), scripts = List<Script>()
+  for id in 0..rng.between(1, 3) {
+    locks.push(Lock { name: "{id}", lines: rng.below(3), max_overtakes: u32(rng.below(5)) })
+  }
+
+  for _ in 0..rng.between(2, 12) {
+    steps: List<Step> = [:repeat(rng.between(1, 8), random_steps(edit rng, 0, locks.size))]
+    scripts.push(Script { core: rng.below(machine.cores()), steps })
+  }
+
+  Workload { machine, locks, scripts }
+}
+
+data Waiter { task: Int, overtaken: Int = 0 }
+
+data AuditedLock {
+  totals: LockReport,
+  owner: Int? = none,
+  waiters: List<Waiter> = [],
+  entered_at: Int = 0,
+  holds: List<Int> = [],
+  data_at: Int? = none,
+}
+
+data AuditedTask {
+  core: Int,
+  cluster: Int,
+  is_running: Bool = false,
+  is_finished: Bool = false,
+  slept_for: Int? = none,
+  // The cycles that it has spun since it last asked for a lock or slept.
+  spun: Int = 0,
+}
+
+data Auditor { workload: Workload, locks: List<AuditedLock>, tasks: List<AuditedTask> }
+
+fn Auditor.new(take workload: Workload) -> Auditor {
+  width = Int(workload.machine.cores_per_cluster)
+  Auditor {
+    locks: workload.locks.map(lock => AuditedLock { totals: LockReport { name: lock.name } }),
+    tasks: workload.scripts.map(script => AuditedTask {
+      core: script.core,
+      cluster: script.core / width,
+    }),
+    workload,
+  }
+}
+
+fn Auditor.observe(edit self, event: Event) {
+  id = Int(event.task)
+  expect @tasks[id].is_running or event.kind is :switch_in | :time_out(_)
+  match event.kind {
+    :switch_in => {
+      expect not @tasks.any(other => other.is_running and other.core == @tasks[id].core)
+      @tasks[id].is_running = true
+      @charge_switch(id)
+      @tasks[id].slept_for = none
+    }
+    :switch_out => {
+      @tasks[id].is_running = false
+      @charge_switch(id)
+    }
+    :finish => {
+      @tasks[id].is_running = false
+      @tasks[id].is_finished = true
+    }
+    :request(lock) => {
+      @tasks[id].spun = 0
+      edit audited = @locks[lock]
+      if audited.owner is none {
+        audited.owner = id
+      } else {
+        audited.waiters.push(Waiter { task: id })
+      }
+    }
+    :spin(lock) => @spin(id, lock)
+    :sleep(lock) => {
+      expect @locks[lock].waiters.any(waiter => waiter.task == id)
+      @tasks[id].spun = 0
+      @tasks[id].slept_for = lock
+      @locks[lock].totals.sleeps += 1
+    }
+    :time_out(lock) => {
+      expect @locks[lock].waiters.any(waiter => waiter.task == id)
+      @locks[lock].waiters.retain(waiter => waiter.task != id)
+      @locks[lock].totals.timeouts += 1
+    }
+    :enter(lock) => @enter(id, lock, event.at)
+    :release(lock, heir) => @release(id, lock, heir.map(task => Int(task)), event.at)
+  }
+}
+
+fn Auditor.charge_switch(edit self, id: Int) {
+  if @tasks[id].slept_for is some(lock) {
+    @locks[lock].totals.switch_cycles += @workload.machine.switch_cost
+  }
+}
+
+// The average that README.md describes.
+fn recent_average(holds: [Int], sleep_cost: Int) -> Int {
+  samples = holds.map(hold => min(hold, 2 * sleep_cost))
+  var average = samples.first() else 0
+  for sample in samples { average += (sample - average) / 8 }
+  average
+}
+
+fn Auditor.spin(edit self, id: Int, lock: Int) {
+  sleep_cost = 2 * @workload.machine.switch_cost
+  expect @locks[lock].owner is some(owner) and owner != id and @tasks[owner].is_running
+  expect recent_average(@locks[lock].holds, sleep_cost) < sleep_cost
+  expect @tasks[id].spun < sleep_cost
+
+  @tasks[id].spun += @workload.machine.spin_step
+  @locks[lock].totals.spin_cycles += @workload.machine.spin_step
+}
+
+fn Auditor.enter(edit self, id: Int, lock: Int, now: Int) {
+  edit audited = @locks[lock]
+  expect audited.owner == id
+  audited.entered_at = now
+  audited.totals.acquisitions += 1
+
+  if audited.data_at is some(last) and @tasks[last].core != @tasks[id].core {
+    is_near = @tasks[last].cluster == @tasks[id].cluster
+    cost = if is_near { @workload.machine.near_move } else { @workload.machine.far_move }
+    audited.totals.move_cycles += cost * @workload.locks[lock].lines
+  }
+
+  audited.data_at = id
+}
+
+fn Auditor.release(edit self, id: Int, lock: Int, heir: Int?, now: Int) {
+  edit audited = @locks[lock]
+  expect audited.owner == id
+  audited.holds.push(now - audited.entered_at)
+  audited.owner = heir
+  if audited.waiters.is_empty() {
+    expect heir is none
+    return
+  }
+
+  limit = @workload.locks[lock].max_overtakes
+  near = audited.waiters.find_where(waiter => @tasks[waiter.task].cluster == @tasks[id].cluster)
+  may_pass = audited.waiters[..near else 0].all(waiter => waiter.overtaken < limit)
+  at = if may_pass { near else 0 } else { 0 }
+  expect heir == audited.waiters.remove(at).task
+
+  if near == at { audited.totals.near_handoffs += 1 } else { audited.totals.far_handoffs += 1 }
+  for edit passed in audited.waiters[..at] {
+    passed.overtaken += 1
+    expect passed.overtaken <= limit
+    audited.totals.most_overtaken = max(audited.totals.most_overtaken, u32(passed.overtaken))
+  }
+}
+
+fn audit(workload: Workload) -> Report {
+  report = simulator.run(workload, record_events: true)
+  var auditor = Auditor.new(workload)
+  expect report.events.map(event => event.at).is_sorted()
+  for event in report.events { auditor.observe(event) }
+
+  expect auditor.tasks.all(task => task.is_finished)
+  expect auditor.locks.all(lock => lock.owner is none)
+  expect report.locks == auditor.locks.map(lock => lock.totals)
+
+  locking = report.locks.sum(lock => lock.spin_cycles + lock.switch_cycles + lock.move_cycles)
+  other = report.work_cycles + report.idle_cycles + report.scheduling_cycles
+  expect locking + other == report.elapsed * workload.machine.cores()
+  report
+}
+
+test "a random workload keeps every rule" (seed: u64) {
+  var rng = random.new(seed)
+  workload = random_workload(edit rng)
+  expect simulator.run(workload) == Report { ..audit(workload), events: [] }
+}
+
+test "the random workloads reach the cases that the rules are about" {
+  var rng = random.new(1), locks = List<LockReport>()
+  for _ in 0..100 { locks.extend(audit(random_workload(edit rng)).locks) }
+
+  expect locks.count(lock => lock.spin_cycles > 0 and lock.sleeps > 0) >= 30
+  expect locks.count(lock => lock.timeouts > 0 and lock.most_overtaken >= 2) >= 10
+}
