@@ -313,6 +313,7 @@ fn Simulation.release(edit self, id: TaskId, lock: LockId) fails Problem {
 
   @timers.cancel(heir)
   @wake(heir)
+  while @locks[lock].mutex.next_to_wake(edit @tasks, @now) is some(sleeper) { @wake(sleeper) }
 }
 
 fn Simulation.time_out(edit self, id: TaskId, request: Request) {

@@ -7,7 +7,7 @@
 pub module
 
 import ./spinning { Outlook }
-import ./task
+import ./task { Activity, Chain }
 import ./wait_queue { WaitQueue }
 
 pub type Cycles = spinning.Cycles
@@ -38,6 +38,8 @@ pub type Mutex {
   // sleep too.
   entered_at: Cycles? = none,
   queue: WaitQueue,
+  // The waiters that are asleep, in the order that they were told to sleep.
+  sleepers: Chain = Chain {},
 }
   // Nobody waits for a lock that's free.
   claim @owner is not none or @queue.size == 0
@@ -68,7 +70,6 @@ pub fn Mutex.lock<State: Owned>(
 
   @queue.push(edit tasks, id)
   tasks[id].entry.mutex = @id
-  tasks[id].entry.spinning_since = now
   @poll(edit tasks, id, now)
 }
 
@@ -95,10 +96,34 @@ pub fn Mutex.poll<State: Owned>(
     return :enter
   }
 
-  spins = @would_spin(tasks, id, now)
-  edit since = tasks[id].entry.spinning_since
-  since = if spins { since else now } else { none }
-  if spins { :spin } else { :sleep }
+  if not @would_spin(tasks, id, now) {
+    @set_activity(edit tasks, id, :asleep)
+    return :sleep
+  }
+
+  if tasks[id].entry.activity is not :spinning_since(_) {
+    @set_activity(edit tasks, id, :spinning_since(now))
+  }
+
+  :spin
+}
+
+// Keeps the list of sleepers in step with each waiter's activity.
+fn Mutex.set_activity<State: Owned>(
+  edit self,
+  edit tasks: [Task<State>],
+  id: TaskId,
+  activity: Activity,
+) {
+  was_asleep = replace(edit tasks[id].entry.activity, activity) is :asleep
+  if was_asleep and activity is not :asleep { @sleepers.remove(edit tasks, :sleepers, id) }
+  if not was_asleep and activity is :asleep { @sleepers.push(edit tasks, :sleepers, id) }
+}
+
+// Clears the entry of a task that has left the queue.
+fn Mutex.end_wait<State: Owned>(edit self, edit tasks: [Task<State>], id: TaskId) {
+  @set_activity(edit tasks, id, :undecided)
+  tasks[id].entry.mutex = none
 }
 
 fn Mutex.would_spin<State: Owned>(self, tasks: [Task<State>], id: TaskId, now: Cycles) -> Bool {
@@ -108,7 +133,7 @@ fn Mutex.would_spin<State: Owned>(self, tasks: [Task<State>], id: TaskId, now: C
     typical_hold: @typical_hold else 0,
     waiters_ahead: @queue.ahead_of(tasks[id]),
     held_for: now - (@entered_at else now),
-    spun_for: now - (tasks[id].entry.spinning_since else now),
+    spun_for: if tasks[id].entry.activity is :spinning_since(since) { now - since } else { 0 },
   }
 
   spinning.should_spin(outlook, @sleep_cost)
@@ -130,8 +155,27 @@ pub fn Mutex.unlock<State: Owned>(
   entered_at = @entered_at.take() else panic("a task unlocks only after it's been told to enter")
   @typical_hold = spinning.average_with(@typical_hold, now - entered_at, @sleep_cost)
   @owner = @queue.pop(edit tasks, tasks[id].cluster)
-  if @owner is some(heir) { tasks[heir].entry.mutex = none }
+  if @owner is some(heir) { @end_wait(edit tasks, heir) }
   @owner
+}
+
+// Returns a sleeper that would now choose to spin, for the kernel to wake. After an unlock, wake
+// the heir, and then call this until it returns none.
+//
+// Without it the lock is still correct, but one long hold can slow it for good. Each heir has to be
+// woken in turn, and meanwhile newcomers fall asleep behind it, so the queue never drains.
+pub fn Mutex.next_to_wake<State: Owned>(
+  edit self,
+  edit tasks: [Task<State>],
+  now: Cycles,
+) -> TaskId? {
+  claim never allocates
+  claim @owner == old @owner
+
+  id = try @sleepers.first
+  if not @would_spin(tasks, id, now) { return none }
+  @set_activity(edit tasks, id, :undecided)
+  id
 }
 
 // Takes a waiter whose time has run out off the queue. Returns false if it's too late, because the
@@ -144,7 +188,7 @@ pub fn Mutex.time_out<State: Owned>(edit self, edit tasks: [Task<State>], id: Ta
 
   if @owner == id { return false }
   @queue.remove(edit tasks, id)
-  tasks[id].entry.mutex = none
+  @end_wait(edit tasks, id)
   true
 }
 

@@ -118,3 +118,20 @@ test "the lock goes round as if a waiter that timed out had never come" {
     }
   }
 }
+
+test "sleepers are woken early when they would now spin, and each only once" {
+  var tasks = running_tasks([0, 0, 0, 0, 0, 0])
+  var mutex = held_again(edit tasks, 400)
+  tasks[0].is_running = false
+  for id in 1..=5 { expect mutex.lock(edit tasks, TaskId(id), 400) == :sleep }
+  expect mutex.time_out(edit tasks, 2)
+  expect mutex.unlock(edit tasks, 0, 800) == 1
+
+  tasks[1].is_running = false
+  expect mutex.next_to_wake(edit tasks, 800) is none
+
+  // Task 5 has three holds to wait, which is longer than a sleep.
+  tasks[1].is_running = true
+  expect List.filled_by(3, _ => mutex.next_to_wake(edit tasks, 800)) == [3, 4, none]
+  expect mutex.waiters(tasks) == [3, 4, 5]
+}

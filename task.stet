@@ -28,7 +28,7 @@ pub fn Task.waiting_for(self) -> u32? { @entry.mutex }
 // The fields after `mutex` only mean something while the task is in a queue.
 internal data Entry {
   mutex: u32? = none,
-  links: [Links; 2] = [Links {}; 2],
+  links: [Links; 3] = [Links {}; 3],
   // The cluster that the task was in when it joined the queue.
   cluster: u32 = 0,
   // The overtakes that passed this waiter but not the one behind it. See wait_queue.stet.
@@ -36,14 +36,16 @@ internal data Entry {
   // How many waiters will have left the queue by the time that this one is first, if they go in
   // order.
   turn: Size = 0,
-  // This is none once the task has been told to sleep.
-  spinning_since: Cycles? = none,
+  activity: Activity = :undecided,
 }
+
+// What a waiter was last told. It's undecided when it has just arrived or been woken.
+internal type Activity = undecided | spinning_since(Cycles) | asleep
 
 internal data Links { previous: TaskId? = none, next: TaskId? = none }
 
 // A waiter is in several lists at once, and has a pair of links for each.
-internal type Lane = arrival | cluster
+internal type Lane = arrival | cluster | sleepers
 
 // A doubly linked list of tasks. Every call on one chain has to name the same lane.
 internal data Chain { first: TaskId? = none, last: TaskId? = none }
