@@ -57,7 +57,11 @@ internal fn WaitQueue.pop<State: Owned>(
 ) -> TaskId? {
   if @size == 0 { return none }
   first = @by_arrival.first else panic("the queue's size is the length of its chain")
-  heir = if @overtakes < @max_overtakes { @by_cluster[cluster].first else first } else { first }
+  near = @by_cluster[cluster].first else first
+
+  // An heir that's off its core sends every spinner to sleep, which costs far more than a move.
+  would_stall = not tasks[near].is_running and tasks[first].is_running
+  heir = if @overtakes < @max_overtakes and not would_stall { near } else { first }
   if heir != first {
     // This moves to the waiter in front as the heir is removed.
     tasks[heir].entry.passes += 1

@@ -39,13 +39,29 @@ test "a waiter's count survives when those in front of it and behind it leave" {
   expect queue.pop(edit tasks, 0) == 1
 }
 
+test "a near waiter goes first, unless it's off its core and the first waiter is running" {
+  (first_runs, near_runs, heir) =
+    each((true, true, 1), (false, true, 1), (false, false, 1), (true, false, 0))
+  var (queue, tasks) = queue_of([1, 0], 2)
+  tasks[0].is_running = first_runs
+  tasks[1].is_running = near_runs
+  expect queue.pop(edit tasks, 0) == TaskId(heir)
+}
+
 // The plain version: a list that's searched from the front, with a count for each waiter.
 data PlainWaiter { id: TaskId, cluster: u32, overtaken: Int = 0 }
 
-fn plain_pop(edit waiters: List<PlainWaiter>, cluster: u32, limit: Int) -> TaskId? {
+fn plain_pop(
+  edit waiters: List<PlainWaiter>,
+  running: [Bool],
+  cluster: u32,
+  limit: Int,
+) -> TaskId? {
   if waiters.is_empty() { return none }
   near = waiters.find_where(waiter => waiter.cluster == cluster) else 0
-  at = if waiters[..near].all(waiter => waiter.overtaken < limit) { near } else { 0 }
+  may_pass = waiters[..near].all(waiter => waiter.overtaken < limit)
+  is_worthwhile = running[waiters[near].id] or not running[waiters[0].id]
+  at = if may_pass and is_worthwhile { near } else { 0 }
   for edit passed in waiters[..at] { passed.overtaken += 1 }
   waiters.remove(at).id
 }
@@ -61,6 +77,7 @@ test "the queue agrees with a plain list" (seed: u64, limit: SmallLimit) {
 
     // A kernel may move a task to another cluster at any time, even while it waits.
     tasks[id].cluster = cluster
+    tasks[id].is_running = rng.chance(0.6)
     place = model.find_where(waiter => waiter.id == id)
     if place is none {
       queue.push(edit tasks, id)
@@ -69,7 +86,8 @@ test "the queue agrees with a plain list" (seed: u64, limit: SmallLimit) {
       queue.remove(edit tasks, id)
       model.remove(at)
     } else {
-      expect queue.pop(edit tasks, cluster) == plain_pop(edit model, cluster, limit)
+      running = tasks.map(task => task.is_running)
+      expect queue.pop(edit tasks, cluster) == plain_pop(edit model, running, cluster, limit)
     }
 
     expect queue.list(tasks) == model.map(waiter => waiter.id) and queue.size == model.size

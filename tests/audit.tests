@@ -181,10 +181,13 @@ fn Auditor.release(edit self, id: Int, lock: Int, heir: Int?, now: Int) {
   limit = @workload.locks[lock].max_overtakes
   near = audited.waiters.find_where(waiter => @tasks[waiter.task].cluster == @tasks[id].cluster)
   may_pass = audited.waiters[..near else 0].all(waiter => waiter.overtaken < limit)
-  at = if may_pass { near else 0 } else { 0 }
+  is_worthwhile = @tasks[audited.waiters[near else 0].task].is_running
+    or not @tasks[audited.waiters[0].task].is_running
+  at = if may_pass and is_worthwhile { near else 0 } else { 0 }
   expect heir == audited.waiters.remove(at).task
 
-  if near == at { audited.totals.near_handoffs += 1 } else { audited.totals.far_handoffs += 1 }
+  is_near = heir is some(task) and @tasks[task].cluster == @tasks[id].cluster
+  if is_near { audited.totals.near_handoffs += 1 } else { audited.totals.far_handoffs += 1 }
   for edit passed in audited.waiters[..at] {
     passed.overtaken += 1
     expect passed.overtaken <= limit

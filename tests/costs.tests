@@ -52,6 +52,9 @@ test "one stalled owner doesn't leave the lock in a convoy of sleepers" {
   // In a convoy, every acquisition takes a sleep.
   expect 20 * report.locks[0].sleeps < report.locks[0].acquisitions
   expect 4 * report.elapsed < contend(never_spins, steps).elapsed
+
+  // The recovery takes less time than the stall did.
+  expect report.elapsed < contend(adaptive, steps).elapsed + 2 * 20_000
 }
 
 test "waiters go back to spinning when long holds turn brief" {
