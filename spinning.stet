@@ -44,18 +44,26 @@ internal fn should_spin(outlook: Outlook, sleep_cost: Cycles) -> Bool {
     outlook.typical_hold * (outlook.waiters_ahead + 1) < sleep_cost
   }
 
-  // However wrong the forecast is, nobody goes on spinning once it has cost as much as a sleep.
-  claim if result { outlook.spun_for < sleep_cost }
+  // However wrong the forecast is, nobody spins on through a hold that has lasted as long as a
+  // sleep, or once its own spinning has cost two.
+  claim if result {
+    outlook.held_for < sleep_cost and outlook.spun_for < 2 * sleep_cost
+  }
 
   // Nobody sleeps without a reason.
   claim result
     or not outlook.owner_is_running
     or outlook.typical_hold * (outlook.waiters_ahead + 1) >= sleep_cost
-    or max(outlook.held_for, outlook.spun_for) >= sleep_cost
+    or outlook.held_for >= sleep_cost
+    or outlook.spun_for >= 2 * sleep_cost
 
   expected_wait = i128(outlook.typical_hold) * (outlook.waiters_ahead + 1)
+
+  // A forecast just under one sleep often runs a little over, as when an heir is being switched in.
+  // A waiter that gave up then would be off its core just as its turn came, and stall all the rest.
+  has_patience = outlook.spun_for / 2 < sleep_cost
   outlook.owner_is_running
     and expected_wait < sleep_cost
     and outlook.held_for < sleep_cost
-    and outlook.spun_for < sleep_cost
+    and has_patience
 }

@@ -37,9 +37,9 @@ test should_spin {
   Outlook { ..promising, owner_is_running: false }, 1000 => false
   Outlook { ..promising, waiters_ahead: 2 }, 1000        => true
   Outlook { ..promising, waiters_ahead: 3 }, 1000        => false
-  Outlook { ..promising, held_for: 999, spun_for: 999 }, 1000 => true
+  Outlook { ..promising, held_for: 999, spun_for: 1999 }, 1000 => true
   Outlook { ..promising, held_for: 1000 }, 1000          => false
-  Outlook { ..promising, spun_for: 1000 }, 1000          => false
+  Outlook { ..promising, spun_for: 2000 }, 1000          => false
   Outlook { ..promising, typical_hold: 0 }, 0            => false
   Outlook { ..promising, typical_hold: Int.max_value(), waiters_ahead: 9 }, 1000 => false
 }

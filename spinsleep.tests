@@ -135,3 +135,19 @@ test "sleepers are woken early when they would now spin, and each only once" {
   expect List.filled_by(3, _ => mutex.next_to_wake(edit tasks, 800)) == [3, 4, none]
   expect mutex.waiters(tasks) == [3, 4, 5]
 }
+
+test "a waiter that keeps being overtaken stops once it has spun for two sleeps" {
+  var tasks = running_tasks([0, 0, 1])
+  var mutex = Mutex.new(0, 2, Policy { ..policy, max_overtakes: 100 })
+  _ = mutex.lock(edit tasks, 0, 0)
+  expect mutex.lock(edit tasks, 2, 0) == :spin
+
+  // Tasks 0 and 1 pass the lock back and forth.
+  for round in 1..=20 {
+    (now, heir) = (100 * round, TaskId(round % 2))
+    _ = mutex.lock(edit tasks, heir, now)
+    expect mutex.unlock(edit tasks, 1 - heir, now) == heir
+    expect mutex.poll(edit tasks, heir, now) == :enter
+    expect mutex.poll(edit tasks, 2, now) == if now < 2000 { :spin } else { :sleep }
+  }
+}

@@ -147,7 +147,7 @@ fn Auditor.spin(edit self, id: Int, lock: Int) {
   sleep_cost = 2 * @workload.machine.switch_cost
   expect @locks[lock].owner is some(owner) and owner != id and @tasks[owner].is_running
   expect recent_average(@locks[lock].holds, sleep_cost) < sleep_cost
-  expect @tasks[id].spun < sleep_cost
+  expect @tasks[id].spun < 2 * sleep_cost
 
   @tasks[id].spun += @workload.machine.spin_step
   @locks[lock].totals.spin_cycles += @workload.machine.spin_step

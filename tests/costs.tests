@@ -57,6 +57,12 @@ test "one stalled owner doesn't leave the lock in a convoy of sleepers" {
   expect report.elapsed < contend(adaptive, steps).elapsed + 2 * 20_000
 }
 
+test "a queue that's too long to spin in still keeps the lock busy" {
+  large = Machine { clusters: 4, cores_per_cluster: 8 }
+  report = contend(adaptive, [rounds(100, 300, 100)], opening: stall, machine: large)
+  expect report.elapsed < 300 * report.locks[0].acquisitions
+}
+
 test "waiters go back to spinning when long holds turn brief" {
   long_sleeps = contend(adaptive, [rounds(10, 2000, 20_000)]).locks[0].sleeps
   report = contend(adaptive, [rounds(10, 2000, 20_000), rounds(200, 2000, 100)])
