@@ -2,6 +2,7 @@
 
 pub module
 
+import unicode
 import ./spinsleep { Cycles, TaskId }
 
 // Cycles are summed over all cores. With the locks' spinning, switching and moving, those of work,
@@ -33,6 +34,38 @@ pub data LockReport {
   timeouts: Size = 0,
   // The most times that one waiter was overtaken in one wait.
   most_overtaken: u32 = 0,
+}
+
+const headings = [
+  "lock", "spinning", "switching", "moving", "taken", "near", "far", "sleeps", "timeouts",
+  "overtaken",
+]
+
+// A table with a row for each lock, and then a line for the whole machine.
+Report is Shown {
+  fn text(self) -> Text {
+    rows = [headings.map(heading => "{heading}")] + @locks.map(lock => lock.cells())
+    alignments =
+      List.filled_by(headings.size, column => if column == 0 { unicode.Align.left } else { :right })
+    unicode.format_table(rows, alignments)
+      + "{@elapsed.with_commas()} cycles elapsed. Over all cores, {@work_cycles.with_commas()} went on work, "
+      + "{@scheduling_cycles.with_commas()} on scheduling and {@idle_cycles.with_commas()} idle."
+  }
+}
+
+fn LockReport.cells(self) -> List<Text> {
+  numbers: List<Int> = [
+    @spin_cycles,
+    @switch_cycles,
+    @move_cycles,
+    @acquisitions,
+    @near_handoffs,
+    @far_handoffs,
+    @sleeps,
+    @timeouts,
+    @most_overtaken,
+  ]
+  [@name] + numbers.map(number => number.with_commas())
 }
 
 pub data Event { at: Cycles, task: TaskId, kind: EventKind }

@@ -1,0 +1,28 @@
+test "each number is printed under its own heading" {
+  lock = LockReport {
+    name: "inode",
+    spin_cycles: 1_000_000_000,
+    switch_cycles: 2,
+    move_cycles: 3,
+    acquisitions: 4,
+    near_handoffs: 5,
+    far_handoffs: 6,
+    sleeps: 7,
+    timeouts: 8,
+    most_overtaken: 9,
+  }
+
+  report = Report {
+    locks: [lock],
+    elapsed: 1000,
+    work_cycles: 11,
+    scheduling_cycles: 12,
+    idle_cycles: 13,
+  }
+
+  expect "{report}" == """
+    lock        spinning  switching  moving  taken  near  far  sleeps  timeouts  overtaken
+    inode  1,000,000,000          2       3      4     5    6       7         8          9
+    1,000 cycles elapsed. Over all cores, 11 went on work, 12 on scheduling and 13 idle.
+    """
+}
