@@ -21,12 +21,17 @@ internal fn Agenda.new(slots: Size) -> Agenda {
 internal fn Agenda.earliest(self) -> Alarm { @nodes[1] }
 
 internal fn Agenda.set(edit self, slot: u32, at: Cycles) {
-  var node = @nodes.size / 2 + slot
-  @nodes[node] = Alarm { at, slot }
+  // The winner is carried up, so that no level has to wait to read what the last one stored.
+  var node = @nodes.size / 2 + slot, winner = Alarm { at, slot }
   while node > 1 {
+    @nodes[node] = winner
+    rival = @nodes[node ^ 1]
+    rival_is_left = (node & 1) == 1
+    winner = if rival.at - Int(rival_is_left) < winner.at { rival } else { winner }
     node /= 2
-    @nodes[node] = @nodes[2 * node + Int(@nodes[2 * node + 1].at < @nodes[2 * node].at)]
   }
+
+  @nodes[1] = winner
 }
 
 internal fn Agenda.cancel(edit self, slot: u32) { @set(slot, unset) }
