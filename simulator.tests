@@ -135,6 +135,14 @@ test "a handoff has to come before the deadline, but the heir may enter after it
   expect report.locks[0].timeouts == timeouts and report.locks[0].acquisitions == 2 - timeouts
 }
 
+test "costs that are too large to count are refused" {
+  scripts: List<Script> = [on(0, [hold_a(1)]), on(2, [hold_a(1)])]
+  locks: List<Lock> = [Lock { name: "a", lines: 1 << 50 }]
+  costly =
+    each(Machine { ..machine, switch_cost: 1 << 62 }, Machine { ..machine, far_move: 1 << 50 })
+  expect run(Workload { machine: costly, locks, scripts }) fails :too_long
+}
+
 test "a deadlock is reported, unless a timeout breaks it" {
   forward = on(0, [:hold("a", [:work(100), :hold("b", [])])])
   backward = on(1, [:hold("b", [:work(100), :hold("a", [])])])

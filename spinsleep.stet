@@ -56,11 +56,12 @@ pub fn Mutex.lock<State: Owned>(
   id: TaskId,
   now: Cycles,
 ) -> Action {
-  require @owner != id, tasks[id].waiting_for() is none
+  require @owner != id, tasks[id].waiting_for() is none, tasks[id].cluster < @clusters()
   claim never allocates
   claim @owner == (old @owner else id)
   claim (result == :enter) == (old @owner is none)
   claim if result == :spin { @owner is some(owner) and tasks[owner].is_running }
+  claim if result == :spin and @typical_hold is some(typical) { typical < @sleep_cost }
 
   if @owner is none {
     @owner = id
@@ -147,7 +148,7 @@ pub fn Mutex.unlock<State: Owned>(
   id: TaskId,
   now: Cycles,
 ) -> TaskId? {
-  require @owner == id
+  require @owner == id, tasks[id].cluster < @clusters()
   claim never allocates
   claim @owner == result
   claim (result is none) == (old @waiter_count() == 0)
@@ -191,6 +192,8 @@ pub fn Mutex.time_out<State: Owned>(edit self, edit tasks: [Task<State>], id: Ta
   @end_wait(edit tasks, id)
   true
 }
+
+pub fn Mutex.clusters(self) -> Size { @queue.clusters() }
 
 pub fn Mutex.waiter_count(self) -> Size { @queue.size }
 

@@ -24,6 +24,8 @@ internal fn WaitQueue.new(clusters: Size, max_overtakes: u32) -> WaitQueue {
   WaitQueue { max_overtakes, by_cluster: List.filled(clusters, Chain {}) }
 }
 
+internal fn WaitQueue.clusters(self) -> Size { @by_cluster.size }
+
 internal fn WaitQueue.push<State: Owned>(edit self, edit tasks: [Task<State>], id: TaskId) {
   cluster = tasks[id].cluster
   tasks[id].entry.cluster = cluster
