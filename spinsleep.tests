@@ -124,14 +124,14 @@ test "sleepers are woken early when they would now spin, and each only once" {
   var mutex = held_again(edit tasks, 400)
   tasks[0].is_running = false
   for id in 1..=5 { expect mutex.lock(edit tasks, TaskId(id), 400) == :sleep }
-  expect mutex.time_out(edit tasks, 2)
-  expect mutex.unlock(edit tasks, 0, 800) == 1
+  expect mutex.time_out(edit tasks, 1)
+  expect mutex.unlock(edit tasks, 0, 800) == 2
 
-  tasks[1].is_running = false
+  tasks[2].is_running = false
   expect mutex.next_to_wake(edit tasks, 800) is none
 
   // Task 5 has three holds to wait, which is longer than a sleep.
-  tasks[1].is_running = true
+  tasks[2].is_running = true
   expect List.filled_by(3, _ => mutex.next_to_wake(edit tasks, 800)) == [3, 4, none]
   expect mutex.waiters(tasks) == [3, 4, 5]
 }
@@ -150,4 +150,18 @@ test "a waiter that keeps being overtaken stops once it has spun for two sleeps"
     expect mutex.poll(edit tasks, heir, now) == :enter
     expect mutex.poll(edit tasks, 2, now) == if now < 2000 { :spin } else { :sleep }
   }
+}
+
+test "timeouts behind a waiter don't make its wait look shorter" {
+  var tasks = running_tasks([0, 0, 0, 0, 0])
+  var mutex = held_again(edit tasks, 400)
+  expect [1, 2, 3].map(id => mutex.lock(edit tasks, TaskId(id), 400)) == [:spin, :spin, :sleep]
+  for _ in 0..5 {
+    _ = mutex.lock(edit tasks, 4, 400)
+    expect mutex.time_out(edit tasks, 4)
+  }
+
+  expect mutex.poll(edit tasks, 3, 400) == :sleep
+  expect mutex.time_out(edit tasks, 1)
+  expect mutex.poll(edit tasks, 3, 400) == :spin
 }

@@ -33,8 +33,7 @@ internal data Entry {
   cluster: u32 = 0,
   // The overtakes that passed this waiter but not the one behind it. See wait_queue.stet.
   passes: u32 = 0,
-  // How many waiters will have left the queue by the time that this one is first, if they go in
-  // order.
+  // The queue's count of advances at which this waiter expects to be first.
   turn: Size = 0,
   activity: Activity = :undecided,
 }

@@ -14,7 +14,9 @@ internal type WaitQueue {
   // How many times the first waiter has been overtaken.
   internal readonly overtakes: u32 = 0,
   internal readonly size: Size = 0,
-  departures: Size = 0,
+  // How many times the queue has moved up, by a handoff or because its first waiter timed out.
+  // Other timeouts don't count, since they bring the waiters in front no nearer to the lock.
+  advances: Size = 0,
   by_arrival: Chain = Chain {},
   by_cluster: List<Chain>,
 }
@@ -30,7 +32,7 @@ internal fn WaitQueue.push<State: Owned>(edit self, edit tasks: [Task<State>], i
   cluster = tasks[id].cluster
   tasks[id].entry.cluster = cluster
   tasks[id].entry.passes = 0
-  tasks[id].entry.turn = @departures + @size
+  tasks[id].entry.turn = @advances + @size
   @by_cluster[cluster].push(edit tasks, :cluster, id)
   @by_arrival.push(edit tasks, :arrival, id)
   @size += 1
@@ -43,12 +45,12 @@ internal fn WaitQueue.remove<State: Owned>(edit self, edit tasks: [Task<State>],
     tasks[in_front].entry.passes += passes
   } else {
     @overtakes -= passes
+    @advances += 1
   }
 
   @by_cluster[tasks[id].entry.cluster].remove(edit tasks, :cluster, id)
   @by_arrival.remove(edit tasks, :arrival, id)
   @size -= 1
-  @departures += 1
 }
 
 // Takes out the waiter that gets the lock when it's released in this cluster.
@@ -68,6 +70,7 @@ internal fn WaitQueue.pop<State: Owned>(
     // This moves to the waiter in front as the heir is removed.
     tasks[heir].entry.passes += 1
     @overtakes += 1
+    @advances += 1
   }
 
   @remove(edit tasks, heir)
@@ -75,8 +78,9 @@ internal fn WaitQueue.pop<State: Owned>(
 }
 
 // Estimates how many waiters will get the lock before this one. It's exact if all leave in order.
+// Otherwise it can drift either way, so it's kept to the places that the queue has.
 internal fn WaitQueue.ahead_of<State: Owned>(self, waiter: Task<State>) -> Size {
-  max(waiter.entry.turn - @departures, 0)
+  (waiter.entry.turn - @advances).clamp(0, @size - 1)
 }
 
 // The waiters, in the order that they joined.
