@@ -1,14 +1,31 @@
 # Notes
 
 ## Open questions
-- SPEC.md doesn't say whether a running task may take a lock that is on its way to a sleeper. Here it may not: a release hands the lock straight to one waiter.
-- SPEC.md doesn't say whether tasks move between cores. In the simulator each stays on the core that it's given.
+- May a running task take a lock that's on its way to a sleeper? SPEC.md only speaks of handoffs, so here it may not. That has a price when tasks outnumber cores and share a busy lock: the heir is often off its core, and an acquisition costs one to three sleeps. Allowing it would help most where `max_overtakes` is large.
+- Do tasks move between cores? In the simulator each stays on the core that it's given. The mutex lets them move, and files a waiter under the cluster where it began to wait.
 
 ## Rules that must always hold
 1. Two tasks never hold the same lock at once.
 2. A spinner stops by its next step once the owner is taken off its core.
 3. A waiter spins only if recent hold times make that cheaper than a sleep.
-4. No waiter is overtaken more than the configured number of times. Within that limit, the lock goes to a waiter in the same cluster if there is one, unless that waiter is off its core and the oldest one is running.
+4. No waiter is overtaken more than the configured number of times.
 5. A waiter that times out leaves the order of the others exactly as it was.
 6. Nobody is left waiting for a lock that is free, or asleep with a lock that was handed to it.
 7. Every cycle of every core is counted once, and against the lock that caused it.
+
+## Other rules
+The mutex:
+- A waiter is overtaken when the lock goes to a task that asked for it later.
+- The oldest waiter in the releaser's cluster isn't preferred if it's off its core and the oldest waiter of all is running.
+- The first hold sets the average, and each later one moves it an eighth of the way. A hold counts for at most two sleeps. Until one has ended, waiters assume that holds are brief.
+- A hold is timed from when its owner is told to enter. It includes moving the data and any time off the core, but not the time to wake the heir.
+- There are two cutoffs, whatever the average says. A waiter sleeps if the current hold has lasted as long as a sleep, or if it began its present spell of spinning two sleeps ago.
+- After a release, sleepers are woken early for as long as the one that has slept longest would now choose to spin. They keep their places in the queue.
+
+The simulator:
+- A task counts as running from the start of its switch in to the start of its switch out.
+- A switch, a step of spinning and a move of data can't be interrupted, so they may overrun a time slice.
+- A woken task waits its turn for its core, and doesn't preempt.
+- A lock pays for both switches of a waiter that sleeps. It doesn't pay for those of a preempted owner or spinner.
+- Only a lock's protected lines cost anything to move. Its first owner gets them for nothing.
+- A waiter leaves the queue on the cycle of its deadline, and a release on that same cycle is too late. With a timeout of 0, it neither spins nor sleeps.

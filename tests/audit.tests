@@ -135,7 +135,7 @@ fn Auditor.charge_switch(edit self, id: Int) {
   }
 }
 
-// The average that README.md describes.
+// The average that NOTES.md describes.
 fn recent_average(holds: [Int], sleep_cost: Int) -> Int {
   samples = holds.map(hold => min(hold, 2 * sleep_cost))
   var average = samples.first() else 0
