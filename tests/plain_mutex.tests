@@ -1,0 +1,110 @@
+// The mutex written the slow and obvious way, for tests to compare the real one with. It keeps its
+// waiters in a list, and shares none of the package's logic.
+import ../spinsleep { Action, Policy }
+
+pub data PlainTask { cluster: Int, is_running: Bool = false }
+
+data Waiter {
+  task: Int,
+  cluster: Int,
+  overtaken: Int = 0,
+  // How many times the queue will have moved up when this waiter expects to be first.
+  turn: Int,
+  spinning_since: Int? = none,
+}
+
+pub type PlainMutex {
+  policy: Policy,
+  pub readonly owner: Int? = none,
+  pub readonly typical_hold: Int? = none,
+  entered_at: Int? = none,
+  queue: List<Waiter> = [],
+  advances: Int = 0,
+  sleepers: List<Int> = [],
+}
+
+pub fn PlainMutex.new(policy: Policy) -> PlainMutex { PlainMutex { policy } }
+
+pub fn PlainMutex.lock(edit self, tasks: [PlainTask], task: Int, now: Int) -> Action {
+  if @owner is none {
+    @owner = task
+  } else {
+    @queue.push(Waiter { task, cluster: tasks[task].cluster, turn: @advances + @queue.size })
+  }
+
+  @poll(tasks, task, now)
+}
+
+pub fn PlainMutex.poll(edit self, tasks: [PlainTask], task: Int, now: Int) -> Action {
+  if @owner == task {
+    @entered_at = @entered_at else now
+    return :enter
+  }
+
+  spins = @would_spin(tasks, task, now)
+  place = @place_of(task)
+  if spins {
+    @queue[place].spinning_since = @queue[place].spinning_since else now
+    @sleepers.retain(sleeper => sleeper != task)
+    return :spin
+  }
+
+  @queue[place].spinning_since = none
+  @sleepers.push_unique(task)
+  :sleep
+}
+
+fn PlainMutex.place_of(self, task: Int) -> Int {
+  @queue.find_where(waiter => waiter.task == task) else panic("the task is waiting")
+}
+
+fn PlainMutex.would_spin(self, tasks: [PlainTask], task: Int, now: Int) -> Bool {
+  waiter = @queue[@place_of(task)]
+  ahead = (waiter.turn - @advances).clamp(0, @queue.size - 1)
+  @owner is some(owner)
+    and tasks[owner].is_running
+    and i128(@typical_hold else 0) * (ahead + 1) < @policy.sleep_cost
+    and now - (@entered_at else now) < @policy.sleep_cost
+    and now - (waiter.spinning_since else now) < 2 * i128(@policy.sleep_cost)
+}
+
+pub fn PlainMutex.unlock(edit self, tasks: [PlainTask], task: Int, now: Int) -> Int? {
+  hold = now - (@entered_at.take() else panic("the owner has entered"))
+  sample = Int(min(i128(hold), 2 * i128(@policy.sleep_cost)))
+  before = @typical_hold else sample
+  @typical_hold = before + (sample - before) / 8
+  @owner = none
+  if @queue.is_empty() { return none }
+
+  near = @queue.find_where(waiter => waiter.cluster == tasks[task].cluster) else 0
+  may_pass = @queue[..near].all(waiter => waiter.overtaken < @policy.max_overtakes)
+  is_worthwhile = tasks[@queue[near].task].is_running or not tasks[@queue[0].task].is_running
+  place = if may_pass and is_worthwhile { near } else { 0 }
+  for edit passed in @queue[..place] { passed.overtaken += 1 }
+
+  heir = @queue.remove(place).task
+  @sleepers.retain(sleeper => sleeper != heir)
+  @advances += 1
+  @owner = heir
+  heir
+}
+
+pub fn PlainMutex.next_to_wake(edit self, tasks: [PlainTask], now: Int) -> Int? {
+  task = try @sleepers.first()
+  if @would_spin(tasks, task, now) { @sleepers.remove(0) } else { none }
+}
+
+pub fn PlainMutex.time_out(edit self, task: Int) -> Bool {
+  if @owner == task { return false }
+  place = @place_of(task)
+  @queue.remove(place)
+  @sleepers.retain(sleeper => sleeper != task)
+  if place == 0 { @advances += 1 }
+  true
+}
+
+pub fn PlainMutex.waiters(self) -> List<Int> { @queue.map(waiter => waiter.task) }
+
+pub fn PlainMutex.most_overtaken(self) -> Int {
+  @queue.map(waiter => waiter.overtaken).max() else 0
+}

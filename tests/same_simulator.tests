@@ -1,0 +1,121 @@
+// Runs the same workloads on the simulator and on the plain one, and compares all that they report.
+import random
+import ../bench/workloads
+import ../report { Report }
+import ../simulator
+import ../workload { Lock, Machine, Problem, Script, Step, Workload }
+import ./plain_simulator
+
+type Outcome = finished(Report) | failed(Problem)
+
+fn outcome_of(run: fn() -> Report fails Problem) -> Outcome {
+  report = run() catch problem { return :failed(problem) }
+  :finished(report)
+}
+
+fn compare(workload: Workload) -> Outcome {
+  var plain = outcome_of(() => plain_simulator.run(workload))
+  expect outcome_of(() => simulator.run(workload, record_events: true)) == plain
+  if edit plain is :finished(report) { report.events.clear() }
+  expect outcome_of(() => simulator.run(workload)) == plain
+  plain
+}
+
+// Every time is a small multiple of `unit`, so ties are common, and so are steps that take no time.
+type Generator { rng: random.Rng, unit: Int, scale: Int, locks: Int, may_deadlock: Bool }
+
+// Mostly it's under `scale` units, and now and then it's up to ten times that.
+fn Generator.cycles(edit self) -> Int {
+  @unit * @rng.below(if @rng.chance(0.1) { 10 * @scale } else { @scale })
+}
+
+fn Generator.steps(edit self, held: [Int], depth: Int) -> List<Step> {
+  List.filled_by(@rng.between(Int(depth == 0), 3), _ => @step(held, depth))
+}
+
+fn Generator.step(edit self, held: [Int], depth: Int) -> Step {
+  lock = @rng.below(@locks)
+  may_take = held.all(other => other < lock or (@may_deadlock and other != lock))
+  if may_take and depth < 3 and @rng.chance(if held.is_empty() { 0.7 } else { 0.3 }) {
+    inside = @steps(held + [lock], depth + 1)
+    if @rng.chance(0.7) { return :hold("{lock}", inside) }
+    return :hold_within(
+      "{lock}",
+      if @rng.chance(0.05) { Int.max_value() } else { @cycles() },
+      inside,
+    )
+  }
+
+  if depth < 2 and @rng.chance(0.1) { return :repeat(@rng.below(4), @steps(held, depth + 1)) }
+  if @rng.chance(0.05) { :pause(@cycles()) } else { :work(@cycles()) }
+}
+
+fn random_workload(edit rng: random.Rng, unit: Int) -> Workload {
+  scale = rng.between(2, 10)
+  machine = Machine {
+    clusters: u16(rng.between(1, 3)),
+    cores_per_cluster: u16(rng.between(1, 4)),
+    time_slice: if rng.chance(0.2) { Int.max_value() } else { unit * (1 << rng.below(9)) },
+    switch_cost: if rng.chance(0.25) { 0 } else { unit * rng.below(4 * scale) },
+    spin_step: unit * rng.between(1, 4),
+    near_move: unit * rng.below(2),
+    far_move: unit * rng.below(4),
+  }
+
+  locks = List.filled_by(rng.between(1, 3), id => Lock {
+    name: "{id}",
+    lines: rng.below(3),
+    max_overtakes: u32(rng.below(5)),
+    sleep_cost: match rng.below(8) {
+      0 => Int.max_value()
+      1..=3 => unit * rng.below(20 * scale)
+      else => none
+    },
+  })
+
+  var generator = Generator {
+    rng: random.new(rng.next()),
+    unit,
+    scale,
+    locks: locks.size,
+    may_deadlock: rng.chance(0.4),
+  }
+
+  // Tasks that are deadlocked would otherwise spin for as long as they're allowed to.
+  if locks.any(lock => lock.sleep_cost == Int.max_value()) { generator.may_deadlock = false }
+  has_own_core = rng.chance(0.4)
+  scripts = List.filled_by(
+    if has_own_core { machine.cores() } else { rng.between(1, 12) },
+    id => Script {
+      core: if has_own_core { id } else { rng.below(machine.cores()) },
+      steps: [:repeat(rng.between(1, 5), generator.steps([], 0))],
+    },
+  )
+
+  Workload { machine, locks, scripts }
+}
+
+test "a random workload gives the plain simulator's report" (seed: u64) {
+  var rng = random.new(seed)
+  _ = compare(random_workload(edit rng, 1))
+}
+
+test "so does one whose times are large, or too large to count" (seed: u64) {
+  var rng = random.new(seed)
+  _ = compare(random_workload(edit rng, (1 << (rng.choice([13, 24, 29, 50, 52, 54]) else 0)) + 1))
+}
+
+test "so does a small sample of the benchmark's workloads" {
+  set_time_limit(120s)
+  workload = workloads.mixed(Machine { clusters: 4, cores_per_cluster: 4 }, each(16, 40), 1000, 1)
+  expect compare(workload) is :finished(report) and report.locks[0].sleeps > 0
+}
+
+test "the random workloads end in every way" {
+  set_time_limit(120s)
+  var rng = random.new(1)
+  outcomes = List.filled_by(200, _ => compare(random_workload(edit rng, 1 << 52)))
+  expect outcomes.count(outcome => outcome is :finished(_)) >= 20
+  expect outcomes.count(outcome => outcome is :failed(:too_long)) >= 20
+  expect outcomes.any(outcome => outcome is :failed(:deadlock(_)))
+}
