@@ -65,7 +65,7 @@ internal fn should_spin(outlook: Outlook, sleep_cost: Cycles) -> Bool {
     or outlook.held_for >= sleep_cost
     or outlook.spun_for >= 2 * sleep_cost
 
-  expected_wait = i128(outlook.typical_hold) * (outlook.waiters_ahead + 1)
+  expected_wait = outlook.typical_hold.checked_mul(outlook.waiters_ahead + 1) else return false
 
   // A forecast just under one sleep often runs a little over, as when an heir is being switched in.
   // A waiter that gave up then would be off its core just as its turn came, and stall all the rest.

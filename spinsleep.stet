@@ -7,7 +7,7 @@
 pub module
 
 import ./spinning { Outlook }
-import ./task { Activity, Chain }
+import ./task { Chain }
 import ./wait_queue { WaitQueue }
 
 pub type Cycles = spinning.Cycles
@@ -39,7 +39,7 @@ pub type Mutex {
   entered_at: Cycles? = none,
   queue: WaitQueue,
   // The waiters that are asleep, in the order that they were told to sleep.
-  sleepers: Chain = Chain {},
+  sleepers: Chain = Chain.new(),
 }
   // Nobody waits for a lock that's free.
   claim @owner is not none or @queue.size == 0
@@ -71,7 +71,8 @@ pub fn Mutex.lock<State: Owned>(
 
   @queue.push(edit tasks, id)
   tasks[id].entry.mutex = @id
-  @poll(edit tasks, id, now)
+  tasks[id].entry.activity = :undecided
+  @decide(edit tasks, id, now)
 }
 
 // Tells a task what to do now, after a step of spinning or after it's woken.
@@ -97,44 +98,51 @@ pub fn Mutex.poll<State: Owned>(
     return :enter
   }
 
-  if not @would_spin(tasks, id, now) {
-    @set_activity(edit tasks, id, :asleep)
-    return :sleep
-  }
-
-  if tasks[id].entry.activity is not :spinning_since(_) {
-    @set_activity(edit tasks, id, :spinning_since(now))
-  }
-
-  :spin
+  @decide(edit tasks, id, now)
 }
 
-// Keeps the list of sleepers in step with each waiter's activity.
-fn Mutex.set_activity<State: Owned>(
+// Tells a waiter whether to spin, and keeps the list of sleepers in step with its activity.
+inline fn Mutex.decide<State: Owned>(
   edit self,
   edit tasks: [Task<State>],
   id: TaskId,
-  activity: Activity,
-) {
-  was_asleep = replace(edit tasks[id].entry.activity, activity) is :asleep
-  if was_asleep and activity is not :asleep { @sleepers.remove(edit tasks, :sleepers, id) }
-  if not was_asleep and activity is :asleep { @sleepers.push(edit tasks, :sleepers, id) }
+  now: Cycles,
+) -> Action {
+  activity = tasks[id].entry.activity
+  since = if activity is :spinning { tasks[id].entry.spinning_since } else { now }
+  if @would_spin(tasks, id, now, spun_for: now - since) {
+    if activity is :asleep { @sleepers.remove(edit tasks, :sleepers, id) }
+    tasks[id].entry.activity = :spinning
+    tasks[id].entry.spinning_since = since
+    return :spin
+  }
+
+  if activity is not :asleep { @sleepers.push(edit tasks, :sleepers, id) }
+  tasks[id].entry.activity = :asleep
+  :sleep
 }
 
 // Clears the entry of a task that has left the queue.
-fn Mutex.end_wait<State: Owned>(edit self, edit tasks: [Task<State>], id: TaskId) {
-  @set_activity(edit tasks, id, :undecided)
-  tasks[id].entry.mutex = none
+inline fn Mutex.end_wait<State: Owned>(edit self, edit tasks: [Task<State>], id: TaskId) {
+  if replace(edit tasks[id].entry.activity, :not_waiting) is :asleep {
+    @sleepers.remove(edit tasks, :sleepers, id)
+  }
 }
 
-fn Mutex.would_spin<State: Owned>(self, tasks: [Task<State>], id: TaskId, now: Cycles) -> Bool {
+inline fn Mutex.would_spin<State: Owned>(
+  self,
+  tasks: [Task<State>],
+  id: TaskId,
+  now: Cycles,
+  spun_for: Cycles,
+) -> Bool {
   owner = @owner else panic("a mutex that has a waiter has an owner")
   outlook = Outlook {
     owner_is_running: tasks[owner].is_running,
     typical_hold: @typical_hold else 0,
     waiters_ahead: @queue.ahead_of(tasks[id]),
     held_for: now - (@entered_at else now),
-    spun_for: if tasks[id].entry.activity is :spinning_since(since) { now - since } else { 0 },
+    spun_for,
   }
 
   spinning.should_spin(outlook, @sleep_cost)
@@ -173,9 +181,10 @@ pub fn Mutex.next_to_wake<State: Owned>(
   claim never allocates
   claim @owner == old @owner
 
-  id = try @sleepers.first
-  if not @would_spin(tasks, id, now) { return none }
-  @set_activity(edit tasks, id, :undecided)
+  id = try @sleepers.first()
+  if not @would_spin(tasks, id, now, spun_for: 0) { return none }
+  @sleepers.remove(edit tasks, :sleepers, id)
+  tasks[id].entry.activity = :undecided
   id
 }
 

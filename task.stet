@@ -23,11 +23,14 @@ pub type Task<State: Owned> {
 pub fn Task.new(take state: State, cluster: u32) -> Task<State> { Task { state, cluster } }
 
 // The id of the mutex whose queue the task is in.
-pub fn Task.waiting_for(self) -> u32? { @entry.mutex }
+pub fn Task.waiting_for(self) -> u32? {
+  if @entry.activity is :not_waiting { none } else { @entry.mutex }
+}
 
-// The fields after `mutex` only mean something while the task is in a queue.
+// The fields after `activity` only mean something while the task is in a queue.
 internal data Entry {
-  mutex: u32? = none,
+  activity: Activity = :not_waiting,
+  mutex: u32 = 0,
   links: [Links; 3] = [Links {}; 3],
   // The cluster that the task was in when it joined the queue.
   cluster: u32 = 0,
@@ -35,21 +38,38 @@ internal data Entry {
   passes: u32 = 0,
   // The queue's count of advances at which this waiter expects to be first.
   turn: Size = 0,
-  activity: Activity = :undecided,
+  // When it began its present spell, if it's spinning.
+  spinning_since: Cycles = 0,
 }
 
 // What a waiter was last told. It's undecided when it has just arrived or been woken.
-internal type Activity = undecided | spinning_since(Cycles) | asleep
+internal type Activity = not_waiting | undecided | spinning | asleep
 
-internal data Links { previous: TaskId? = none, next: TaskId? = none }
+internal data Links { previous: TaskId = 0, next: TaskId = 0 }
 
 // A waiter is in several lists at once, and has a pair of links for each.
 internal type Lane = arrival | cluster | sleepers
 
-// A doubly linked list of tasks. Every call on one chain has to name the same lane.
-internal data Chain { first: TaskId? = none, last: TaskId? = none }
-
 internal fn Task.links(self, lane: Lane) -> edit Links { @entry.links[Int(lane)] }
+
+// A doubly linked ring of tasks, in which the last comes before the first. A ring has no ends, so
+// its changes need no branches, which the processor couldn't predict. Every call on one chain has
+// to name the same lane.
+internal type Chain { head: Int where no_task <= it <= u32.max_value() = no_task }
+
+const no_task = -1
+
+internal fn Chain.new() -> Chain { Chain {} }
+
+internal fn Chain.first(self) -> TaskId? {
+  if @head == no_task { none } else { TaskId(@head) }
+}
+
+internal inline fn Chain.first_or(self, otherwise: TaskId) -> TaskId {
+  TaskId(if @head == no_task { Int(otherwise) } else { @head })
+}
+
+internal fn Chain.starts_with(self, id: TaskId) -> Bool { @head == id }
 
 internal inline fn Chain.push<State: Owned>(
   edit self,
@@ -57,9 +77,13 @@ internal inline fn Chain.push<State: Owned>(
   lane: Lane,
   id: TaskId,
 ) {
-  tasks[id].links(lane) = Links { previous: @last }
-  if @last is some(last) { tasks[last].links(lane).next = id } else { @first = id }
-  @last = id
+  // If the ring is empty, the task goes between itself and itself.
+  first = @first_or(id)
+  tasks[id].links(lane).previous = id
+  last = replace(edit tasks[first].links(lane).previous, id)
+  tasks[last].links(lane).next = id
+  tasks[id].links(lane) = Links { previous: last, next: first }
+  @head = first
 }
 
 internal inline fn Chain.remove<State: Owned>(
@@ -69,15 +93,18 @@ internal inline fn Chain.remove<State: Owned>(
   id: TaskId,
 ) {
   Links { previous, next } = tasks[id].links(lane)
-  if previous is some(before) { tasks[before].links(lane).next = next } else { @first = next }
-  if next is some(after) { tasks[after].links(lane).previous = previous } else { @last = previous }
+  tasks[previous].links(lane).next = next
+  tasks[next].links(lane).previous = previous
+  successor = if next == id { no_task } else { Int(next) }
+  @head = if @head == id { successor } else { @head }
 }
 
 internal fn Chain.list<State: Owned>(self, tasks: [Task<State>], lane: Lane) -> List<TaskId> {
-  var ids = List<TaskId>(), cursor = @first
-  while cursor is some(id) {
+  first = @first() else return []
+  var ids: List<TaskId> = [first], id = tasks[first].links(lane).next
+  while id != first {
     ids.push(id)
-    cursor = tasks[id].links(lane).next
+    id = tasks[id].links(lane).next
   }
 
   ids

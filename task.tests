@@ -3,7 +3,7 @@ type FewTasks = TaskId where it < 5
 // Each step adds a task to a lane's chain, or removes it if it's already there.
 test "chains through the same records behave like separate lists" (steps: List<(Lane, FewTasks)>) {
   var tasks = List.filled_by(5, i => Task<Int>.new(i, 0))
-  var chains = Lane.all.map(_ => Chain {}), models = Lane.all.map(_ => List<TaskId>())
+  var chains = Lane.all.map(_ => Chain.new()), models = Lane.all.map(_ => List<TaskId>())
   for (lane, id) in steps {
     edit chain = chains[Int(lane)]
     edit model = models[Int(lane)]

@@ -17,13 +17,13 @@ internal type WaitQueue {
   // How many times the queue has moved up, by a handoff or because its first waiter timed out.
   // Other timeouts don't count, since they bring the waiters in front no nearer to the lock.
   advances: Size = 0,
-  by_arrival: Chain = Chain {},
+  by_arrival: Chain = Chain.new(),
   by_cluster: List<Chain>,
 }
   claim @overtakes <= @max_overtakes
 
 internal fn WaitQueue.new(clusters: Size, max_overtakes: u32) -> WaitQueue {
-  WaitQueue { max_overtakes, by_cluster: List.filled(clusters, Chain {}) }
+  WaitQueue { max_overtakes, by_cluster: List.filled(clusters, Chain.new()) }
 }
 
 internal fn WaitQueue.clusters(self) -> Size { @by_cluster.size }
@@ -41,12 +41,12 @@ internal fn WaitQueue.push<State: Owned>(edit self, edit tasks: [Task<State>], i
 // Takes a waiter out, and leaves the others with the places and the counts that they had.
 internal fn WaitQueue.remove<State: Owned>(edit self, edit tasks: [Task<State>], id: TaskId) {
   passes = tasks[id].entry.passes
-  if tasks[id].links(:arrival).previous is some(in_front) {
-    tasks[in_front].entry.passes += passes
-  } else {
-    @overtakes -= passes
-    @advances += 1
-  }
+  is_first = @by_arrival.starts_with(id)
+  forgotten = if is_first { passes } else { 0 }
+  in_front = tasks[id].links(:arrival).previous
+  tasks[in_front].entry.passes += passes - forgotten
+  @overtakes -= forgotten
+  @advances += Int(is_first)
 
   @by_cluster[tasks[id].entry.cluster].remove(edit tasks, :cluster, id)
   @by_arrival.remove(edit tasks, :arrival, id)
@@ -60,19 +60,18 @@ internal fn WaitQueue.pop<State: Owned>(
   cluster: u32,
 ) -> TaskId? {
   if @size == 0 { return none }
-  first = @by_arrival.first else panic("the queue's size is the length of its chain")
-  near = @by_cluster[cluster].first else first
+  first = @by_arrival.first() else panic("the queue's size is the length of its chain")
+  near = @by_cluster[cluster].first_or(first)
 
   // An heir that's off its core sends every spinner to sleep, which costs far more than a move.
-  would_stall = not tasks[near].is_running and tasks[first].is_running
-  heir = if @overtakes < @max_overtakes and not would_stall { near } else { first }
-  if heir != first {
-    // This moves to the waiter in front as the heir is removed.
-    tasks[heir].entry.passes += 1
-    @overtakes += 1
-    @advances += 1
-  }
+  would_stall = (not tasks[near].is_running) & tasks[first].is_running
+  is_overtake = (near != first) & (@overtakes < @max_overtakes) & (not would_stall)
+  heir = if is_overtake { near } else { first }
 
+  // This moves to the waiter in front as the heir is removed.
+  tasks[heir].entry.passes += u32(Int(is_overtake))
+  @overtakes += u32(Int(is_overtake))
+  @advances += Int(is_overtake)
   @remove(edit tasks, heir)
   heir
 }
@@ -80,7 +79,7 @@ internal fn WaitQueue.pop<State: Owned>(
 // Estimates how many waiters will get the lock before this one. It's exact if all leave in order.
 // Otherwise it can drift either way, so it's kept to the places that the queue has.
 internal fn WaitQueue.ahead_of<State: Owned>(self, waiter: Task<State>) -> Size {
-  (waiter.entry.turn - @advances).clamp(0, @size - 1)
+  min(max(waiter.entry.turn - @advances, 0), @size - 1)
 }
 
 // The waiters, in the order that they joined.
