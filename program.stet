@@ -1,4 +1,7 @@
-// Checks a workload's scripts, and flattens each one so that a task can stop and resume anywhere.
+// Checks a workload's scripts, and compiles each one so that a task can stop and resume anywhere.
+//
+// A program is a list of words. An instruction takes one, and some have operands in the next few.
+// Most work takes none, because it's noted in the instruction before it.
 
 import ./spinsleep { Cycles }
 import ./workload { Problem, Step, Workload }
@@ -6,21 +9,45 @@ import ./workload { Problem, Step, Workload }
 // A lock's position in the workload.
 internal type LockId = u32
 
-internal data Request {
-  lock: LockId,
-  timeout: Cycles?,
-  // How many instructions to skip if it times out, including the unlock.
-  section_size: Size,
+internal type Kind =
+  | lock
+  // Its operands are the timeout, and the distance from here to the unlock.
+  | lock_within
+  | unlock
+  // Its operand is the cycles.
+  | pause
+  | finish
+  // Work that has no instruction before it, or doesn't fit in it. Its operand is the cycles.
+  | work
+  // The end of a repeat. Its operands are the size of the body, the times that it's to run, and the
+  // times that it has.
+  | loop_end
+
+// The kind is in the low three bits, the work in the next 29, and the lock in the top half.
+internal type Instruction { word: u64 }
+
+const kind_bits = 3
+const max_noted_work = (1 << 29) - 1
+
+fn Instruction.new(kind: Kind, lock: LockId = 0) -> Instruction {
+  Instruction { word: (u64(lock) << 32) | u64(Int(kind)) }
 }
 
-internal type Instruction = work(Cycles) | pause(Cycles) | lock(Request) | unlock(LockId)
+internal fn Instruction.blank() -> Instruction { Instruction.new(:finish) }
 
-// The end of a repeat, whose body is the `body_size` lines before it.
-data LoopEnd { body_size: Size, times: Size, done: Size = 0 }
+internal inline fn Instruction.is_a(self, kind: Kind) -> Bool { @kind_number() == Int(kind) }
 
-type Line = run(Instruction) | loop_end(LoopEnd)
+inline fn Instruction.kind_number(self) -> Int { Int(@word & ((1 << kind_bits) - 1)) }
 
-internal type Program { lines: List<Line>, position: Size = 0 }
+internal inline fn Instruction.lock(self) -> LockId { LockId(@word >> 32) }
+
+// The work that comes next. For a lock, that's inside the critical section.
+internal inline fn Instruction.work(self) -> Cycles { Int((@word >> kind_bits) & max_noted_work) }
+
+// Whether it only concerns the task that runs it.
+internal inline fn Instruction.is_local(self) -> Bool { @kind_number() >= Int(Kind.work) }
+
+internal type Program { words: List<u64>, position: Size = 0 }
 
 // Returns a program for each script.
 internal fn compile(workload: Workload) -> List<Program> fails Problem {
@@ -30,71 +57,153 @@ internal fn compile(workload: Workload) -> List<Program> fails Problem {
     ids[lock.name] = LockId(id)
   }
 
+  var compiler = Compiler {}
   workload.scripts.map(script => {
     if script.core >= workload.machine.cores() { fail Problem.unknown_core(script.core) }
-    Program { lines: flatten(script.steps, ids, []) }
+    compiler.compile(script.steps, ids)
   })
 }
 
-// `held` is the locks that the task holds as it starts these steps.
-fn flatten(steps: [Step], ids: Map<Text, LockId>, held: [LockId]) -> List<Line> fails Problem {
-  var lines = List<Line>()
-  for step in steps {
-    match step {
-      :work(cycles) => lines.push(:run(:work(cycles)))
-      :pause(cycles) => lines.push(:run(:pause(cycles)))
-      :hold(name, inside) => lines.append(critical_section(name, none, inside, ids, held))
-      :hold_within(name, timeout, inside) =>
-        lines.append(critical_section(name, timeout, inside, ids, held))
-      :repeat(times, inside) => {
-        body = flatten(inside, ids, held)
-        if times > 0 and not body.is_empty() {
-          lines.extend(body)
-          lines.push(:loop_end(LoopEnd { body_size: body.size, times }))
-        }
-      }
-    }
-  }
-
-  lines
+type Compiler {
+  words: List<u64> = [],
+  // The locks that the task holds at this point.
+  held: List<LockId> = [],
+  // The position of the instruction that always runs just before this point, if there is one.
+  previous: Size? = none,
 }
 
-fn critical_section(
+fn Compiler.compile(edit self, steps: [Step], ids: Map<Text, LockId>) -> Program fails Problem {
+  @words.clear()
+  @previous = none
+  @add_steps(steps, ids)
+  @add(Instruction.new(:finish))
+
+  // The copy has no spare room.
+  Program { words: copy @words[..] }
+}
+
+fn Compiler.add(edit self, instruction: Instruction) {
+  @previous = @words.size
+  @words.push(instruction.word)
+}
+
+fn Compiler.add_operand(edit self, number: Int) { @words.push(u64(number)) }
+
+fn Compiler.add_steps(edit self, steps: [Step], ids: Map<Text, LockId>) fails Problem {
+  for step in steps {
+    match step {
+      :work(cycles) => @add_work(cycles)
+      :pause(cycles) => {
+        @add(Instruction.new(:pause))
+        @add_operand(cycles)
+      }
+      :hold(name, inside) => @add_section(name, none, inside, ids)
+      :hold_within(name, timeout, inside) => @add_section(name, timeout, inside, ids)
+      :repeat(times, inside) => @add_repeat(times, inside, ids)
+    }
+  }
+}
+
+fn Compiler.add_work(edit self, cycles: Cycles) {
+  if @previous is some(at) and cycles <= max_noted_work - Instruction { word: @words[at] }.work() {
+    @words[at] += u64(cycles) << kind_bits
+  } else if cycles > 0 {
+    @add(Instruction.new(:work))
+    @add_operand(cycles)
+    @previous = none
+  }
+}
+
+fn Compiler.add_section(
+  edit self,
   name: Str,
   timeout: Cycles?,
   inside: [Step],
   ids: Map<Text, LockId>,
-  held: [LockId],
-) -> List<Line> fails Problem {
+) fails Problem {
   lock = ids.get(name) else fail :unknown_lock(name)
-  if held.has(lock) { fail :already_held(name) }
+  if @held.has(lock) { fail :already_held(name) }
 
-  body = flatten(inside, ids, held + [lock])
-  request = Request { lock, timeout, section_size: body.size + 1 }
-  [Line.run(:lock(request))] + body + [Line.run(:unlock(lock))]
-}
-
-// Returns none when the script has ended.
-internal fn Program.next(edit self) -> Instruction? {
-  loop {
-    match edit try @lines.get(@position) {
-      :run(instruction) => {
-        @position += 1
-        return instruction
-      }
-      :loop_end(end) => {
-        end.done += 1
-        if end.done < end.times {
-          @position -= end.body_size
-        } else {
-          // An outer repeat may come back to this one.
-          end.done = 0
-          @position += 1
-        }
-      }
-    }
+  start = @words.size
+  @add(Instruction.new(if timeout is none { :lock } else { :lock_within }, lock))
+  if timeout is some(cycles) {
+    @add_operand(cycles)
+    @add_operand(0)
   }
+
+  @held.push(lock)
+  @add_steps(inside, ids)
+  @held.pop()
+  if timeout is not none { @words[start + 2] = u64(@words.size - start) }
+  @add(Instruction.new(:unlock, lock))
 }
 
-// Skips the critical section of the request that `next` has just returned.
-internal fn Program.skip_section(edit self, request: Request) { @position += request.section_size }
+fn Compiler.add_repeat(edit self, times: Size, inside: [Step], ids: Map<Text, LockId>)
+    fails Problem {
+  start = @words.size
+  before = @previous.take()
+
+  // A body that never runs is checked all the same.
+  @add_steps(inside, ids)
+  body_size = @words.size - start
+  if times == 0 or body_size == 0 {
+    @words.truncate(start)
+    @previous = before
+    return
+  }
+
+  @add(Instruction.new(:loop_end))
+  for operand in [body_size, times, 0] { @add_operand(operand) }
+}
+
+// The instruction that's to run next.
+internal inline fn Program.current(self) -> Instruction { Instruction { word: @words[@position] } }
+
+inline fn Program.operand(self, index: Int) -> Cycles { Int(@words[@position + 1 + index]) }
+
+// Moves past the present instruction, which is this lock or unlock.
+internal inline fn Program.pass(edit self, instruction: Instruction) {
+  @position += 1 + 2 * Int(instruction.is_a(:lock_within))
+}
+
+// The timeout of the present instruction, which is a lock.
+internal fn Program.timeout(self) -> Cycles? {
+  if @current().is_a(:lock_within) { @operand(0) } else { none }
+}
+
+// Skips the critical section of a lock that has timed out, and returns the work that comes next.
+internal fn Program.skip_section(edit self) -> Cycles {
+  @position += @operand(1)
+  unlock = @current()
+  @pass(unlock)
+  unlock.work()
+}
+
+// Moves past a pause, and returns its length.
+internal fn Program.pass_pause(edit self) -> Cycles {
+  cycles = @operand(0)
+  @position += 2
+  cycles
+}
+
+// Runs a local instruction, and returns the work that comes next.
+internal fn Program.run_local(edit self) -> Cycles {
+  instruction = @current()
+  if instruction.is_a(:work) {
+    cycles = @operand(0)
+    @position += 2
+    return cycles
+  }
+
+  done = @operand(2) + 1
+  if done < @operand(1) {
+    @words[@position + 3] = u64(done)
+    @position -= @operand(0)
+    return 0
+  }
+
+  // An outer repeat may come back to this one.
+  @words[@position + 3] = 0
+  @position += 4
+  instruction.work()
+}

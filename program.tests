@@ -7,17 +7,23 @@ fn workload_of(take steps: List<Step>) -> Workload {
 // The instructions that a script runs, if every request that has a timeout times out.
 fn unrolled(take steps: List<Step>) -> Text {
   var program = compile(workload_of(steps)).remove(0), words = List<Text>()
-  while program.next() is some(instruction) {
-    words.push(match instruction {
-      :work(cycles) => "w{cycles}"
-      :pause(cycles) => "p{cycles}"
-      :lock(request) => "+{request.lock}"
-      :unlock(lock) => "-{lock}"
-    })
-
-    if instruction is :lock(request) and request.timeout is not none {
-      program.skip_section(request)
+  while not program.current().is_a(:finish) {
+    instruction = program.current()
+    var work = instruction.work()
+    if instruction.is_local() {
+      work = program.run_local()
+    } else if instruction.is_a(:pause) {
+      words.push("p{program.pass_pause()}")
+    } else {
+      words.push("{if instruction.is_a(:unlock) { "-" } else { "+" }}{instruction.lock()}")
+      if program.timeout() is none {
+        program.pass(instruction)
+      } else {
+        work = program.skip_section()
+      }
     }
+
+    if work > 0 { words.push("w{work}") }
   }
 
   words.join(" ")
@@ -29,6 +35,8 @@ test unrolled {
   [:repeat(2, [:work(1), :repeat(3, [:work(2)])])] => "w1 w2 w2 w2 w1 w2 w2 w2"
   [:repeat(0, [:work(1)]), :repeat(1 << 50, []), :work(2)] => "w2"
   [:repeat(2, [:hold_within("a", 5, [:repeat(2, [:work(1)])])]), :work(2)] => "+0 +0 w2"
+  [:pause(1), :work(1), :repeat(0, [:work(4)]), :work(2), :repeat(2, [:work(8)])] => "p1 w3 w8 w8"
+  [:pause(1), :work((1 << 29) - 1), :work(1), :work(1 << 40)] => "p1 w536870911 w1 w1099511627776"
 }
 
 test "a workload that makes no sense is refused before it runs" {

@@ -7,7 +7,7 @@
 pub module
 
 import ./agenda { Agenda }
-import ./program { LockId, Program, Request }
+import ./program { Instruction, LockId, Program }
 import ./report { Event, EventKind, LockReport, Report }
 import ./spinsleep { Action, Cycles, Mutex, Policy, Task, TaskId }
 import ./workload { Lock, Machine, Problem, Workload }
@@ -15,23 +15,34 @@ import ./workload { Lock, Machine, Problem, Workload }
 type CoreId = u32
 
 type Core {
-  current: TaskId? = none,
+  next: Next = :idle,
+  // The task that has the core. It means nothing if the core is idle or about to dispatch.
+  current: TaskId = 0,
+  // What that task runs at its next step, if `next` is `:run`.
+  instruction: Instruction = Instruction.blank(),
+  // When its time slice ends, or the horizon if that's sooner.
+  slice_end: Cycles = 0,
+  idle_since: Cycles = 0,
   ready: Deque<TaskId> = Deque(),
-  slice_left: Cycles = 0,
-  idle_since: Cycles? = 0,
 }
+
+// What a core does when its step ends.
+type Next =
+  | run
+  // Its task may be at the end of a time slice, waiting for a lock, or partway through some work.
+  | resume
+  | dispatch
+  | idle
 
 // The scheduler's part of a task's record.
 type Thread {
   core: CoreId,
   program: Program,
   work_left: Cycles = 0,
-  // The request that it's made, until it enters or times out.
-  request: Request? = none,
+  // The lock that it's asked for, until it enters or times out.
+  request: LockId? = none,
   // Whether it's waiting to be woken.
   is_asleep: Bool = true,
-  // The lock that it left its core for, which also pays for switching it back in.
-  slept_for: LockId? = none,
 }
 
 type SimulatedLock {
@@ -39,6 +50,7 @@ type SimulatedLock {
   lines: Size,
   // The core whose cache has the lock's data.
   data_at: CoreId? = none,
+  totals: LockReport,
 }
 
 type Simulation {
@@ -53,7 +65,8 @@ type Simulation {
   step_ends: Agenda,
   timers: Agenda,
   records_events: Bool,
-  report: Report,
+  switches: Int = 0,
+  report: Report = Report {},
 }
 
 pub fn run(workload: Workload, record_events: Bool = false) -> Report fails Problem {
@@ -83,7 +96,6 @@ fn Simulation.new(workload: Workload, records_events: Bool) -> Simulation fails 
     tasks,
     locks,
     records_events,
-    report: Report { locks: workload.locks.map(lock => LockReport { name: lock.name }) },
   }
 }
 
@@ -94,7 +106,11 @@ fn SimulatedLock.new(id: LockId, lock: Lock, machine: Machine) -> SimulatedLock 
     max_overtakes: lock.max_overtakes,
   }
 
-  SimulatedLock { mutex: Mutex.new(id, machine.clusters, policy), lines: lock.lines }
+  SimulatedLock {
+    mutex: Mutex.new(id, machine.clusters, policy),
+    lines: lock.lines,
+    totals: LockReport { name: lock.name },
+  }
 }
 
 // Moves the clock to the next thing that happens, and does it. Returns false if there's nothing.
@@ -108,7 +124,7 @@ fn Simulation.advance(edit self) -> Bool fails Problem {
   @now = next
   if timer.at == next {
     @timers.cancel(timer.slot)
-    if @tasks[timer.slot].state.request is some(request) { @time_out(timer.slot, request) }
+    if @tasks[timer.slot].state.request is some(lock) { @time_out(timer.slot, lock) }
     @wake(timer.slot)
   } else {
     @step_core(step_end.slot)
@@ -127,8 +143,14 @@ fn Simulation.into_report(take self) -> Report fails Problem {
 
   var report = take @report
   report.elapsed = @now
-  for core in @cores {
-    report.idle_cycles += @now - (core.idle_since else panic("the run is over"))
+  for core in @cores { report.idle_cycles += @now - core.idle_since }
+
+  // A lock pays for both switches of each sleep, and the scheduler for the rest.
+  report.scheduling_cycles = @switches * @machine.switch_cost
+  for lock in @locks {
+    switch_cycles = 2 * lock.totals.sleeps * @machine.switch_cost
+    report.locks.push(LockReport { ..lock.totals, switch_cycles })
+    report.scheduling_cycles -= switch_cycles
   }
 
   report
@@ -138,12 +160,15 @@ fn Simulation.record(edit self, task: TaskId, kind: EventKind) {
   if @records_events { @report.events.push(Event { at: @now, task, kind }) }
 }
 
-// Starts a step of this length on the task's core. A step that doesn't call this takes no time.
-fn Simulation.spend(edit self, id: TaskId, cycles: Cycles) fails Problem {
-  if cycles >= @horizon - @now { fail :too_long }
-  core = @tasks[id].state.core
-  @cores[core].slice_left = max(@cores[core].slice_left - cycles, 0)
-  @step_ends.set(core, @now + cycles)
+// When a step of this length ends, if it starts at `start`.
+inline fn Simulation.end_of(self, start: Cycles, cycles: Cycles) -> Cycles fails Problem {
+  if cycles >= @horizon - start { fail :too_long }
+  start + cycles
+}
+
+inline fn Simulation.schedule(edit self, core: CoreId, at: Cycles, next: Next) {
+  @cores[core].next = next
+  @step_ends.set(core, at)
 }
 
 // A timer that's past the horizon is only a problem if it has to fire.
@@ -153,176 +178,213 @@ fn Simulation.set_timer(edit self, id: TaskId, delay: Cycles) {
 
 // The scheduler
 
-fn Simulation.step_core(edit self, core: CoreId) fails Problem {
-  id = @cores[core].current else return @dispatch(core)
-  if @cores[core].slice_left == 0 {
+inline fn Simulation.step_core(edit self, core: CoreId) fails Problem {
+  match @cores[core].next {
+    :run => @run_instruction(core)
+    :resume => @resume(core)
+    :dispatch => @dispatch(core)
+    :idle => panic("an idle core has no step")
+  }
+}
+
+fn Simulation.resume(edit self, core: CoreId) fails Problem {
+  id = @cores[core].current
+  if @now >= @cores[core].slice_end {
     if not @cores[core].ready.is_empty() {
       @cores[core].ready.push_back(id)
-      return @switch_out(id)
+      return @switch_out(core, id)
     }
 
-    @cores[core].slice_left = @machine.time_slice
+    @start_slice(core, @now)
   }
 
-  @step_task(id)
+  lock = @tasks[id].state.request else return @resume_work(core, id, @now)
+  @act(core, id, lock, @locks[lock].mutex.poll(edit @tasks, id, @now))
+}
+
+fn Simulation.start_slice(edit self, core: CoreId, at: Cycles) {
+  @cores[core].slice_end = at + min(@machine.time_slice, @horizon - at)
 }
 
 // If the task is asleep, puts it in line for its core, and starts it at once if that's idle.
 fn Simulation.wake(edit self, id: TaskId) fails Problem {
   if not replace(edit @tasks[id].state.is_asleep, false) { return }
   core = @tasks[id].state.core
-  @cores[core].ready.push_back(id)
-  if @cores[core].idle_since.take() is some(since) {
-    @report.idle_cycles += @now - since
-    @dispatch(core)
-  }
+  if @cores[core].next is not :idle { return @cores[core].ready.push_back(id) }
+  @report.idle_cycles += @now - @cores[core].idle_since
+  @switch_in(core, id)
 }
 
 // Gives an empty core to the next task in line, or lets it idle.
 fn Simulation.dispatch(edit self, core: CoreId) fails Problem {
-  id = @cores[core].ready.pop_front() else {
-    @cores[core].idle_since = @now
-    return @step_ends.cancel(core)
-  }
+  if @cores[core].ready.pop_front() is some(id) { return @switch_in(core, id) }
+  @cores[core].next = :idle
+  @cores[core].idle_since = @now
+  @step_ends.cancel(core)
+}
 
+fn Simulation.switch_in(edit self, core: CoreId, id: TaskId) fails Problem {
   @record(id, :switch_in)
-  @spend_switch(id)
-  @tasks[id].state.slept_for = none
+  @switches += 1
+  at = @end_of(@now, @machine.switch_cost)
   @tasks[id].is_running = true
   @cores[core].current = id
-  @cores[core].slice_left = @machine.time_slice
-}
-
-fn Simulation.switch_out(edit self, id: TaskId) fails Problem {
-  @record(id, :switch_out)
-  @spend_switch(id)
-  @vacate_core(id)
-}
-
-fn Simulation.sleep(edit self, id: TaskId) fails Problem {
-  @tasks[id].state.is_asleep = true
-  @switch_out(id)
-}
-
-fn Simulation.vacate_core(edit self, id: TaskId) {
-  @tasks[id].is_running = false
-  @cores[@tasks[id].state.core].current = none
-}
-
-fn Simulation.spend_switch(edit self, id: TaskId) fails Problem {
-  @spend(id, @machine.switch_cost)
-  if @tasks[id].state.slept_for is some(lock) {
-    @report.locks[lock].switch_cycles += @machine.switch_cost
+  @start_slice(core, at)
+  if @tasks[id].state.request is none {
+    @resume_work(core, id, at)
   } else {
-    @report.scheduling_cycles += @machine.switch_cost
+    @schedule(core, at, :resume)
   }
+}
+
+fn Simulation.switch_out(edit self, core: CoreId, id: TaskId) fails Problem {
+  @record(id, :switch_out)
+  @switches += 1
+  @tasks[id].is_running = false
+  @schedule(core, @end_of(@now, @machine.switch_cost), :dispatch)
+}
+
+fn Simulation.sleep(edit self, core: CoreId, id: TaskId) fails Problem {
+  @tasks[id].state.is_asleep = true
+  @switch_out(core, id)
 }
 
 // The tasks
 
-fn Simulation.step_task(edit self, id: TaskId) fails Problem {
-  if @tasks[id].state.work_left > 0 { return @work(id) }
-  if @tasks[id].state.request is some(request) {
-    action = @locks[request.lock].mutex.poll(edit @tasks, id, @now)
-    return @act(id, request.lock, action)
-  }
-
-  instruction = @tasks[id].state.program.next() else return @finish(id)
-  match instruction {
-    :work(cycles) => {
-      @tasks[id].state.work_left = cycles
-      @work(id)
-    }
-    :pause(cycles) => {
-      @set_timer(id, cycles)
-      @sleep(id)
-    }
-    :lock(request) => @request(id, request)
-    :unlock(lock) => @release(id, lock)
+inline fn Simulation.run_instruction(edit self, core: CoreId) fails Problem {
+  id = @cores[core].current
+  instruction = @cores[core].instruction
+  if instruction.is_a(:lock) | instruction.is_a(:lock_within) {
+    @request(core, id, instruction.lock())
+  } else if instruction.is_a(:unlock) {
+    @release(core, id, instruction)
+  } else if instruction.is_a(:pause) {
+    @set_timer(id, @tasks[id].state.program.pass_pause())
+    @tasks[id].state.work_left = instruction.work()
+    @sleep(core, id)
+  } else {
+    @record(id, :finish)
+    @tasks[id].is_running = false
+    @dispatch(core)
   }
 }
 
-// Works until the work or the time slice runs out.
-fn Simulation.work(edit self, id: TaskId) fails Problem {
-  cycles = min(@tasks[id].state.work_left, @cores[@tasks[id].state.core].slice_left)
-  @spend(id, cycles)
-  @tasks[id].state.work_left -= cycles
-  @report.work_cycles += cycles
+fn Simulation.resume_work(edit self, core: CoreId, id: TaskId, at: Cycles) fails Problem {
+  @work(core, id, at, replace(edit @tasks[id].state.work_left, 0))
 }
 
-fn Simulation.finish(edit self, id: TaskId) fails Problem {
-  @record(id, :finish)
-  @vacate_core(id)
-  @dispatch(@tasks[id].state.core)
+// Works for this long from `start`, and goes on through the task's local instructions. Nothing that
+// another core does can change any of that, so it's all one step, unless the time slice ends first.
+inline fn Simulation.work(edit self, core: CoreId, id: TaskId, start: Cycles, cycles: Cycles)
+    fails Problem {
+  slice_end = @cores[core].slice_end
+  var at = start, left = cycles
+  while left < slice_end - at {
+    at += left
+    instruction = @tasks[id].state.program.current()
+    if not instruction.is_local() {
+      @report.work_cycles += at - start
+      @cores[core].instruction = instruction
+      return @schedule(core, at, :run)
+    }
+
+    left = @tasks[id].state.program.run_local()
+  }
+
+  // A move of data may have overrun the slice already.
+  done = max(slice_end - at, 0)
+  at = @end_of(at, done)
+  @tasks[id].state.work_left = left - done
+  @report.work_cycles += at - start
+  @schedule(core, at, :resume)
 }
 
 // The locks
 
-fn Simulation.request(edit self, id: TaskId, request: Request) fails Problem {
-  @record(id, :request(request.lock))
-  @tasks[id].state.request = request
-  action = @locks[request.lock].mutex.lock(edit @tasks, id, @now)
-  if action != :enter and request.timeout is some(timeout) {
-    if timeout == 0 { return @time_out(id, request) }
+inline fn Simulation.request(edit self, core: CoreId, id: TaskId, lock: LockId) fails Problem {
+  @record(id, :request(lock))
+  action = @locks[lock].mutex.lock(edit @tasks, id, @now)
+  if action == :enter { return @enter(core, id, lock) }
+
+  @tasks[id].state.request = lock
+  if @tasks[id].state.program.timeout() is some(timeout) {
+    if timeout == 0 {
+      @time_out(id, lock)
+      return @resume_work(core, id, @now)
+    }
+
     @set_timer(id, timeout)
   }
 
-  @act(id, request.lock, action)
+  @act(core, id, lock, action)
 }
 
 // Does what the mutex said to.
-fn Simulation.act(edit self, id: TaskId, lock: LockId, action: Action) fails Problem {
+fn Simulation.act(edit self, core: CoreId, id: TaskId, lock: LockId, action: Action) fails Problem {
   match action {
-    :enter => @enter(id, lock)
+    :enter => {
+      @tasks[id].state.request = none
+      @enter(core, id, lock)
+    }
     :spin => {
       @record(id, :spin(lock))
-      @spend(id, @machine.spin_step)
-      @report.locks[lock].spin_cycles += @machine.spin_step
+      @schedule(core, @end_of(@now, @machine.spin_step), :resume)
+      @locks[lock].totals.spin_cycles += @machine.spin_step
     }
     :sleep => {
       @record(id, :sleep(lock))
-      @report.locks[lock].sleeps += 1
-      @tasks[id].state.slept_for = lock
-      @sleep(id)
+      @locks[lock].totals.sleeps += 1
+      @sleep(core, id)
     }
   }
 }
 
 // Starts a critical section, by fetching the lock's data from the core that last had it.
-fn Simulation.enter(edit self, id: TaskId, lock: LockId) fails Problem {
+inline fn Simulation.enter(edit self, core: CoreId, id: TaskId, lock: LockId) fails Problem {
   @record(id, :enter(lock))
-  @tasks[id].state.request = none
-  @report.locks[lock].acquisitions += 1
+  @locks[lock].totals.acquisitions += 1
 
-  core = @tasks[id].state.core
   source = replace(edit @locks[lock].data_at, core) else core
   cycles = @machine.move_cost(source, core).checked_mul(@locks[lock].lines) else fail :too_long
-  @spend(id, cycles)
-  @report.locks[lock].move_cycles += cycles
+  at = @end_of(@now, cycles)
+  @locks[lock].totals.move_cycles += cycles
+
+  instruction = @tasks[id].state.program.current()
+  @tasks[id].state.program.pass(instruction)
+  @work(core, id, at, instruction.work())
 }
 
-fn Simulation.release(edit self, id: TaskId, lock: LockId) fails Problem {
+inline fn Simulation.release(edit self, core: CoreId, id: TaskId, instruction: Instruction)
+    fails Problem {
+  lock = instruction.lock()
   next_owner = @locks[lock].mutex.unlock(edit @tasks, id, @now)
   @record(id, :release(lock, next_owner))
-  heir = next_owner else return
+  if next_owner is some(heir) { @hand_over(id, lock, heir) }
+  @tasks[id].state.program.pass(instruction)
+  @work(core, id, @now, instruction.work())
+}
 
-  edit totals = @report.locks[lock]
+fn Simulation.hand_over(edit self, id: TaskId, lock: LockId, heir: TaskId) fails Problem {
+  most_overtaken = @locks[lock].mutex.most_overtaken()
   is_near = @tasks[heir].cluster == @tasks[id].cluster
-  if is_near { totals.near_handoffs += 1 } else { totals.far_handoffs += 1 }
-  totals.most_overtaken = max(totals.most_overtaken, @locks[lock].mutex.most_overtaken())
+  edit totals = @locks[lock].totals
+  totals.near_handoffs += Int(is_near)
+  totals.far_handoffs += Int(not is_near)
+  totals.most_overtaken = max(totals.most_overtaken, most_overtaken)
 
-  @timers.cancel(heir)
+  if @tasks[heir].state.program.timeout() is not none { @timers.cancel(heir) }
   @wake(heir)
   while @locks[lock].mutex.next_to_wake(edit @tasks, @now) is some(sleeper) { @wake(sleeper) }
 }
 
-fn Simulation.time_out(edit self, id: TaskId, request: Request) {
-  if not @locks[request.lock].mutex.time_out(edit @tasks, id) {
+fn Simulation.time_out(edit self, id: TaskId, lock: LockId) {
+  if not @locks[lock].mutex.time_out(edit @tasks, id) {
     panic("a handoff cancels its heir's timer")
   }
 
-  @record(id, :time_out(request.lock))
-  @report.locks[request.lock].timeouts += 1
-  @tasks[id].state.request = none
-  @tasks[id].state.program.skip_section(request)
+  @record(id, :time_out(lock))
+  @locks[lock].totals.timeouts += 1
+  edit thread = @tasks[id].state
+  thread.request = none
+  thread.work_left = thread.program.skip_section()
 }
