@@ -10,9 +10,8 @@ import ./agenda { Agenda }
 import ./program { Instruction, LockId, Program }
 import ./report { Event, EventKind, LockReport, Report }
 import ./spinsleep { Action, Cycles, Mutex, Policy, Task, TaskId }
+import ./timeline { CoreId, Stamp, Timeline, no_step }
 import ./workload { Lock, Machine, Problem, Workload }
-
-type CoreId = u32
 
 type Core {
   next: Next = :idle,
@@ -62,8 +61,10 @@ type Simulation {
   tasks: List<Task<Thread>>,
   locks: List<SimulatedLock>,
   // When each core's step ends, and when each task's timer fires.
-  step_ends: Agenda,
+  step_ends: Timeline,
   timers: Agenda,
+  // The first timer goes before any step whose stamp is this or later.
+  first_timer: Stamp = no_step,
   records_events: Bool,
   switches: Int = 0,
   report: Report = Report {},
@@ -72,7 +73,7 @@ type Simulation {
 pub fn run(workload: Workload, record_events: Bool = false) -> Report fails Problem {
   var simulation = Simulation.new(workload, record_events)
   for id in 0..workload.scripts.size { simulation.wake(TaskId(id)) }
-  while simulation.advance() {}
+  simulation.run_to_end()
   simulation.into_report()
 }
 
@@ -91,7 +92,7 @@ fn Simulation.new(workload: Workload, records_events: Bool) -> Simulation fails 
     machine,
     horizon: (agenda.unset - 1) / machine.cores(),
     cores: List.filled(machine.cores(), Core {}),
-    step_ends: Agenda.new(machine.cores()),
+    step_ends: Timeline.new(machine.cores()),
     timers: Agenda.new(tasks.size),
     tasks,
     locks,
@@ -113,24 +114,19 @@ fn SimulatedLock.new(id: LockId, lock: Lock, machine: Machine) -> SimulatedLock 
   }
 }
 
-// Moves the clock to the next thing that happens, and does it. Returns false if there's nothing.
-fn Simulation.advance(edit self) -> Bool fails Problem {
-  timer = @timers.earliest()
-  step_end = @step_ends.earliest()
-  next = min(timer.at, step_end.at)
-  if next == agenda.unset { return false }
-  if next >= @horizon { fail :too_long }
-
-  @now = next
-  if timer.at == next {
-    @timers.cancel(timer.slot)
-    if @tasks[timer.slot].state.request is some(lock) { @time_out(timer.slot, lock) }
-    @wake(timer.slot)
-  } else {
-    @step_core(step_end.slot)
+// Moves the clock to the next thing that happens, and does it, until there's nothing.
+fn Simulation.run_to_end(edit self) fails Problem {
+  loop {
+    stamp = @step_ends.earliest()
+    if stamp < @first_timer {
+      @now = @step_ends.time_of(stamp)
+      @step_core(@step_ends.core_of(stamp))
+    } else if @first_timer != no_step {
+      @fire_timer()
+    } else {
+      return
+    }
   }
-
-  true
 }
 
 fn Simulation.into_report(take self) -> Report fails Problem {
@@ -171,9 +167,28 @@ inline fn Simulation.schedule(edit self, core: CoreId, at: Cycles, next: Next) {
   @step_ends.set(core, at)
 }
 
+// The timers
+
 // A timer that's past the horizon is only a problem if it has to fire.
 fn Simulation.set_timer(edit self, id: TaskId, delay: Cycles) {
-  @timers.set(id, @now + min(delay, @horizon - @now))
+  at = @now + min(delay, @horizon - @now)
+  @timers.set(id, at)
+  @first_timer = min(@first_timer, @step_ends.stamp(at, 0))
+}
+
+fn Simulation.cancel_timer(edit self, id: TaskId) {
+  @timers.cancel(id)
+  at = @timers.earliest().at
+  @first_timer = if at == agenda.unset { no_step } else { @step_ends.stamp(at, 0) }
+}
+
+fn Simulation.fire_timer(edit self) fails Problem {
+  timer = @timers.earliest()
+  if timer.at >= @horizon { fail :too_long }
+  @now = timer.at
+  @cancel_timer(timer.slot)
+  if @tasks[timer.slot].state.request is some(lock) { @time_out(timer.slot, lock) }
+  @wake(timer.slot)
 }
 
 // The scheduler
@@ -372,7 +387,7 @@ fn Simulation.hand_over(edit self, id: TaskId, lock: LockId, heir: TaskId) fails
   totals.far_handoffs += Int(not is_near)
   totals.most_overtaken = max(totals.most_overtaken, most_overtaken)
 
-  if @tasks[heir].state.program.timeout() is not none { @timers.cancel(heir) }
+  if @tasks[heir].state.program.timeout() is not none { @cancel_timer(heir) }
   @wake(heir)
   while @locks[lock].mutex.next_to_wake(edit @tasks, @now) is some(sleeper) { @wake(sleeper) }
 }
