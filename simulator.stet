@@ -3,8 +3,14 @@
 // Each core takes one step at a time, which can't be interrupted, and says how many cycles it
 // lasts. The core whose step ends first goes next. At a tie, timers go first, and then the lowest
 // core.
+//
+// That's the model, but most of its steps aren't run one by one. A step has to wait for its turn
+// only if it reads or changes something that another core can. spinners.stet skips the steps of
+// spinning.
 
 pub module
+
+part spinners
 
 import ./agenda { Agenda }
 import ./program { Instruction, LockId, Program }
@@ -23,6 +29,8 @@ type Core {
   slice_end: Cycles = 0,
   idle_since: Cycles = 0,
   ready: Deque<TaskId> = Deque(),
+  // It only means something if `next` is `:end_spell`.
+  spell: Spell = Spell {},
 }
 
 // What a core does when its step ends.
@@ -30,6 +38,8 @@ type Next =
   | run
   // Its task may be at the end of a time slice, waiting for a lock, or partway through some work.
   | resume
+  // Its task is spinning until then, unless the spell is cut short. Then it resumes.
+  | end_spell
   | dispatch
   | idle
 
@@ -42,6 +52,8 @@ type Thread {
   request: LockId? = none,
   // Whether it's waiting to be woken.
   is_asleep: Bool = true,
+  // The lock that it got most recently, of those that it still owns.
+  innermost: LockId? = none,
 }
 
 type SimulatedLock {
@@ -49,6 +61,11 @@ type SimulatedLock {
   lines: Size,
   // The core whose cache has the lock's data.
   data_at: CoreId? = none,
+  // The lock that its owner got before this one, and still owns.
+  outer: LockId? = none,
+  // The cores that are in a spell of spinning on it, and a turn that none of theirs is later than.
+  spinners: List<CoreId> = [],
+  last_turn: Size = 0,
   totals: LockReport,
 }
 
@@ -65,6 +82,9 @@ type Simulation {
   timers: Agenda,
   // The first timer goes before any step whose stamp is this or later.
   first_timer: Stamp = no_step,
+  // The latest step that has begun. That isn't always the present one, since a switch may take no
+  // time, and so start a lower core on the same cycle.
+  latest_step: Stamp = 0,
   records_events: Bool,
   switches: Int = 0,
   report: Report = Report {},
@@ -120,6 +140,7 @@ fn Simulation.run_to_end(edit self) fails Problem {
     stamp = @step_ends.earliest()
     if stamp < @first_timer {
       @now = @step_ends.time_of(stamp)
+      @latest_step = max(@latest_step, stamp)
       @step_core(@step_ends.core_of(stamp))
     } else if @first_timer != no_step {
       @fire_timer()
@@ -187,7 +208,11 @@ fn Simulation.fire_timer(edit self) fails Problem {
   if timer.at >= @horizon { fail :too_long }
   @now = timer.at
   @cancel_timer(timer.slot)
-  if @tasks[timer.slot].state.request is some(lock) { @time_out(timer.slot, lock) }
+  if @tasks[timer.slot].state.request is some(lock) {
+    @interrupt(timer.slot)
+    @time_out(timer.slot, lock)
+  }
+
   @wake(timer.slot)
 }
 
@@ -197,6 +222,10 @@ inline fn Simulation.step_core(edit self, core: CoreId) fails Problem {
   match @cores[core].next {
     :run => @run_instruction(core)
     :resume => @resume(core)
+    :end_spell => {
+      @leave_spinners(core)
+      @resume(core)
+    }
     :dispatch => @dispatch(core)
     :idle => panic("an idle core has no step")
   }
@@ -256,6 +285,12 @@ fn Simulation.switch_out(edit self, core: CoreId, id: TaskId) fails Problem {
   @record(id, :switch_out)
   @switches += 1
   @tasks[id].is_running = false
+  var owned = @tasks[id].state.innermost
+  while owned is some(lock) {
+    @interrupt_all(lock)
+    owned = @locks[lock].outer
+  }
+
   @schedule(core, @end_of(@now, @machine.switch_cost), :dispatch)
 }
 
@@ -319,7 +354,10 @@ inline fn Simulation.work(edit self, core: CoreId, id: TaskId, start: Cycles, cy
 inline fn Simulation.request(edit self, core: CoreId, id: TaskId, lock: LockId) fails Problem {
   @record(id, :request(lock))
   action = @locks[lock].mutex.lock(edit @tasks, id, @now)
-  if action == :enter { return @enter(core, id, lock) }
+  if action == :enter {
+    @note_owner(id, lock)
+    return @enter(core, id, lock)
+  }
 
   @tasks[id].state.request = lock
   if @tasks[id].state.program.timeout() is some(timeout) {
@@ -341,17 +379,17 @@ fn Simulation.act(edit self, core: CoreId, id: TaskId, lock: LockId, action: Act
       @tasks[id].state.request = none
       @enter(core, id, lock)
     }
-    :spin => {
-      @record(id, :spin(lock))
-      @schedule(core, @end_of(@now, @machine.spin_step), :resume)
-      @locks[lock].totals.spin_cycles += @machine.spin_step
-    }
+    :spin => @spin(core, id, lock)
     :sleep => {
       @record(id, :sleep(lock))
       @locks[lock].totals.sleeps += 1
       @sleep(core, id)
     }
   }
+}
+
+inline fn Simulation.note_owner(edit self, id: TaskId, lock: LockId) {
+  @locks[lock].outer = replace(edit @tasks[id].state.innermost, lock)
 }
 
 // Starts a critical section, by fetching the lock's data from the core that last had it.
@@ -374,6 +412,7 @@ inline fn Simulation.release(edit self, core: CoreId, id: TaskId, instruction: I
   lock = instruction.lock()
   next_owner = @locks[lock].mutex.unlock(edit @tasks, id, @now)
   @record(id, :release(lock, next_owner))
+  @tasks[id].state.innermost = @locks[lock].outer
   if next_owner is some(heir) { @hand_over(id, lock, heir) }
   @tasks[id].state.program.pass(instruction)
   @work(core, id, @now, instruction.work())
@@ -388,7 +427,10 @@ fn Simulation.hand_over(edit self, id: TaskId, lock: LockId, heir: TaskId) fails
   totals.most_overtaken = max(totals.most_overtaken, most_overtaken)
 
   if @tasks[heir].state.program.timeout() is not none { @cancel_timer(heir) }
+  @note_owner(heir, lock)
+  @interrupt(heir)
   @wake(heir)
+  if @tasks[heir].is_running { @interrupt_doubtful(lock) } else { @interrupt_all(lock) }
   while @locks[lock].mutex.next_to_wake(edit @tasks, @now) is some(sleeper) { @wake(sleeper) }
 }
 

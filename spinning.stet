@@ -65,13 +65,28 @@ internal fn should_spin(outlook: Outlook, sleep_cost: Cycles) -> Bool {
     or outlook.held_for >= sleep_cost
     or outlook.spun_for >= 2 * sleep_cost
 
-  expected_wait = outlook.typical_hold.checked_mul(outlook.waiters_ahead + 1) else return false
-
   // A forecast just under one sleep often runs a little over, as when an heir is being switched in.
   // A waiter that gave up then would be off its core just as its turn came, and stall all the rest.
   has_patience = outlook.spun_for / 2 < sleep_cost
   outlook.owner_is_running
-    and expected_wait < sleep_cost
+    and is_worth_spinning(outlook.typical_hold, outlook.waiters_ahead, sleep_cost)
     and outlook.held_for < sleep_cost
     and has_patience
+}
+
+internal inline fn is_worth_spinning(
+  typical_hold: Cycles,
+  waiters_ahead: Size,
+  sleep_cost: Cycles,
+) -> Bool {
+  typical_hold.checked_mul(waiters_ahead + 1) is some(expected_wait) and expected_wait < sleep_cost
+}
+
+// How much longer a waiter can spin before it reaches one of `should_spin`'s two cutoffs.
+internal fn time_to_cutoff(held_for: Cycles, spun_for: Cycles, sleep_cost: Cycles) -> Int {
+  claim never panics
+  claim held_for + result <= sleep_cost and spun_for + result <= 2 * sleep_cost
+  claim held_for + result == sleep_cost or spun_for + result == 2 * sleep_cost
+
+  sleep_cost - max(held_for, spun_for - sleep_cost)
 }

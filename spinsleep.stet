@@ -148,6 +148,27 @@ inline fn Mutex.would_spin<State: Owned>(
   spinning.should_spin(outlook, @sleep_cost)
 }
 
+// The simulator skips the polls whose answers it knows from the next two.
+
+// Whether the forecast favors spinning for a waiter with this turn, and will until the next unlock,
+// whoever joins or leaves the queue. If so, it does for every earlier turn too.
+internal inline fn Mutex.favors_spinning(self, turn: Size) -> Bool {
+  spinning.is_worth_spinning(@typical_hold else 0, @queue.most_ahead_of(turn), @sleep_cost)
+}
+
+// How long it will be, at least, before a cutoff stops a waiter that has just been told to spin.
+internal inline fn Mutex.time_to_cutoff<State: Owned>(
+  self,
+  waiter: Task<State>,
+  now: Cycles,
+) -> Int {
+  spinning.time_to_cutoff(
+    now - (@entered_at else now),
+    now - waiter.entry.spinning_since,
+    @sleep_cost,
+  )
+}
+
 // Releases the lock. If anyone is waiting, it's handed straight to one of them, and that task is
 // returned. The kernel has to wake it if it's asleep.
 pub fn Mutex.unlock<State: Owned>(

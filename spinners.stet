@@ -1,0 +1,88 @@
+// Skips the steps of spinning, which would otherwise be most of a simulation's steps.
+//
+// A spinner's poll changes nothing so long as it's told to go on. So its core is given one long
+// step, a spell, which ends at the first poll that a cutoff or the end of its time slice could
+// affect. Only three other things can change the answer, and each cuts the spell short at the next
+// poll that's due: the spinner times out, the owner leaves its core, or the lock is released. It's
+// always safe to cut a spell short, since the poll that ends it is a real one.
+
+part of simulator
+
+data Spell {
+  lock: LockId = 0,
+  // The core's position among the lock's spinners.
+  place: Size = 0,
+  // The spinner's turn in the mutex's queue.
+  turn: Size = 0,
+  end: Cycles = 0,
+}
+
+fn Simulation.spin(edit self, core: CoreId, id: TaskId, lock: LockId) fails Problem {
+  step = @machine.spin_step
+  turn = @tasks[id].entry.turn
+  if @records_events or not @locks[lock].mutex.favors_spinning(turn) {
+    @record(id, :spin(lock))
+    @schedule(core, @end_of(@now, step), :resume)
+    @locks[lock].totals.spin_cycles += step
+    return
+  }
+
+  span = min(@locks[lock].mutex.time_to_cutoff(@tasks[id], @now), @cores[core].slice_end - @now)
+  last_sure_poll = @now + (span - 1) / step * step
+
+  // A step that passes the horizon is only a problem if the spinner gets that far.
+  stops_short = step >= @horizon - last_sure_poll and last_sure_poll > @now
+  end = if stops_short { last_sure_poll } else { @end_of(last_sure_poll, step) }
+
+  edit simulated = @locks[lock]
+  @cores[core].spell = Spell { lock, place: simulated.spinners.size, turn, end }
+  simulated.spinners.push(core)
+  simulated.last_turn = max(simulated.last_turn, turn)
+  simulated.totals.spin_cycles += end - @now
+  @schedule(core, end, :end_spell)
+}
+
+inline fn Simulation.leave_spinners(edit self, core: CoreId) {
+  Spell { lock, place, .. } = @cores[core].spell
+  edit spinners = @locks[lock].spinners
+  @cores[spinners[spinners.size - 1]].spell.place = place
+  spinners.swap_remove(place)
+}
+
+// Ends the core's spell at the next poll that's due, and takes back the cycles after that.
+fn Simulation.cut_spell(edit self, core: CoreId) {
+  Spell { lock, end, .. } = @cores[core].spell
+  soonest = @now + Int(@step_ends.stamp(@now, core) <= @latest_step)
+  unspun = (end - soonest) / @machine.spin_step * @machine.spin_step
+  @locks[lock].totals.spin_cycles -= unspun
+  @leave_spinners(core)
+  @schedule(core, end - unspun, :resume)
+}
+
+// Cuts the task's spell short, if it's in one.
+inline fn Simulation.interrupt(edit self, id: TaskId) {
+  core = @tasks[id].state.core
+  if (@cores[core].next is :end_spell) & (@cores[core].current == id) { @cut_spell(core) }
+}
+
+inline fn Simulation.interrupt_all(edit self, lock: LockId) {
+  while @locks[lock].spinners.last() is some(core) { @cut_spell(core) }
+}
+
+// After a release, interrupts the spinners that the new average of holds might send to sleep.
+inline fn Simulation.interrupt_doubtful(edit self, lock: LockId) {
+  if @locks[lock].mutex.favors_spinning(@locks[lock].last_turn) { return }
+
+  var last_turn = 0
+  for place in reverse 0..@locks[lock].spinners.size {
+    core = @locks[lock].spinners[place]
+    turn = @cores[core].spell.turn
+    if @locks[lock].mutex.favors_spinning(turn) {
+      last_turn = max(last_turn, turn)
+    } else {
+      @cut_spell(core)
+    }
+  }
+
+  @locks[lock].last_turn = last_turn
+}
