@@ -41,6 +41,7 @@ type Next =
   // Its task is spinning until then, unless the spell is cut short. Then it resumes.
   | end_spell
   | dispatch
+  // It has nothing to run, though it may be switching its last task out until `idle_since`.
   | idle
 
 // The scheduler's part of a task's record.
@@ -51,7 +52,7 @@ type Thread {
   // The lock that it's asked for, until it enters or times out.
   request: LockId? = none,
   // Whether it's waiting to be woken.
-  is_asleep: Bool = true,
+  is_asleep: Bool = false,
   // The lock that it got most recently, of those that it still owns.
   innermost: LockId? = none,
 }
@@ -82,9 +83,9 @@ type Simulation {
   timers: Agenda,
   // The first timer goes before any step whose stamp is this or later.
   first_timer: Stamp = no_step,
-  // The latest step that has begun. That isn't always the present one, since a switch may take no
-  // time, and so start a lower core on the same cycle.
-  latest_step: Stamp = 0,
+  // The steps before this have ended, including those that were skipped. It isn't always just after
+  // the present step, since a switch may take no time, and so start a lower core on the same cycle.
+  frontier: Stamp = 0,
   records_events: Bool,
   switches: Int = 0,
   report: Report = Report {},
@@ -92,7 +93,7 @@ type Simulation {
 
 pub fn run(workload: Workload, record_events: Bool = false) -> Report fails Problem {
   var simulation = Simulation.new(workload, record_events)
-  for id in 0..workload.scripts.size { simulation.wake(TaskId(id)) }
+  for id in 0..workload.scripts.size { simulation.start(TaskId(id)) }
   simulation.run_to_end()
   simulation.into_report()
 }
@@ -140,7 +141,7 @@ fn Simulation.run_to_end(edit self) fails Problem {
     stamp = @step_ends.earliest()
     if stamp < @first_timer {
       @now = @step_ends.time_of(stamp)
-      @latest_step = max(@latest_step, stamp)
+      @frontier = max(@frontier, stamp + 1)
       @step_core(@step_ends.core_of(stamp))
     } else if @first_timer != no_step {
       @fire_timer()
@@ -183,6 +184,11 @@ inline fn Simulation.end_of(self, start: Cycles, cycles: Cycles) -> Cycles fails
   start + cycles
 }
 
+// Whether a step that this core was given on an earlier cycle, to end at this time, has ended.
+inline fn Simulation.has_passed(self, at: Cycles, core: CoreId) -> Bool {
+  @step_ends.stamp(at, core) < @frontier
+}
+
 inline fn Simulation.schedule(edit self, core: CoreId, at: Cycles, next: Next) {
   @cores[core].next = next
   @step_ends.set(core, at)
@@ -207,9 +213,10 @@ fn Simulation.fire_timer(edit self) fails Problem {
   timer = @timers.earliest()
   if timer.at >= @horizon { fail :too_long }
   @now = timer.at
+  @frontier = max(@frontier, @first_timer)
   @cancel_timer(timer.slot)
   if @tasks[timer.slot].state.request is some(lock) {
-    @interrupt(timer.slot)
+    if @is_in_spell(timer.slot) { @cut_spell(@tasks[timer.slot].state.core) }
     @time_out(timer.slot, lock)
   }
 
@@ -250,20 +257,39 @@ fn Simulation.start_slice(edit self, core: CoreId, at: Cycles) {
   @cores[core].slice_end = at + min(@machine.time_slice, @horizon - at)
 }
 
+fn Simulation.start(edit self, id: TaskId) fails Problem {
+  core = @tasks[id].state.core
+  if @cores[core].next is :idle { @switch_in(core, id) } else { @cores[core].ready.push_back(id) }
+}
+
 // If the task is asleep, puts it in line for its core, and starts it at once if that's idle.
 fn Simulation.wake(edit self, id: TaskId) fails Problem {
   if not replace(edit @tasks[id].state.is_asleep, false) { return }
   core = @tasks[id].state.core
   if @cores[core].next is not :idle { return @cores[core].ready.push_back(id) }
-  @report.idle_cycles += @now - @cores[core].idle_since
+
+  idle_since = @cores[core].idle_since
+  if not @has_passed(idle_since, core) {
+    @cores[core].ready.push_back(id)
+    return @schedule(core, idle_since, :dispatch)
+  }
+
+  @report.idle_cycles += @now - idle_since
   @switch_in(core, id)
 }
 
 // Gives an empty core to the next task in line, or lets it idle.
 fn Simulation.dispatch(edit self, core: CoreId) fails Problem {
-  if @cores[core].ready.pop_front() is some(id) { return @switch_in(core, id) }
+  if @cores[core].ready.pop_front() is some(id) {
+    @switch_in(core, id)
+  } else {
+    @go_idle(core, @now)
+  }
+}
+
+inline fn Simulation.go_idle(edit self, core: CoreId, at: Cycles) {
   @cores[core].next = :idle
-  @cores[core].idle_since = @now
+  @cores[core].idle_since = at
   @step_ends.cancel(core)
 }
 
@@ -274,11 +300,9 @@ fn Simulation.switch_in(edit self, core: CoreId, id: TaskId) fails Problem {
   @tasks[id].is_running = true
   @cores[core].current = id
   @start_slice(core, at)
-  if @tasks[id].state.request is none {
-    @resume_work(core, id, at)
-  } else {
-    @schedule(core, at, :resume)
-  }
+  lock = @tasks[id].state.request else return @resume_work(core, id, at)
+  if @locks[lock].mutex.owner == id and not @records_events { return @inherit(core, id, lock, at) }
+  @schedule(core, at, :resume)
 }
 
 fn Simulation.switch_out(edit self, core: CoreId, id: TaskId) fails Problem {
@@ -291,7 +315,13 @@ fn Simulation.switch_out(edit self, core: CoreId, id: TaskId) fails Problem {
     owned = @locks[lock].outer
   }
 
-  @schedule(core, @end_of(@now, @machine.switch_cost), :dispatch)
+  // With nobody in line, the end of the switch needs no step, unless `wake` finds that it does.
+  at = @end_of(@now, @machine.switch_cost)
+  if @cores[core].ready.is_empty() and at > @now {
+    @go_idle(core, at)
+  } else {
+    @schedule(core, at, :dispatch)
+  }
 }
 
 fn Simulation.sleep(edit self, core: CoreId, id: TaskId) fails Problem {
@@ -356,7 +386,7 @@ inline fn Simulation.request(edit self, core: CoreId, id: TaskId, lock: LockId) 
   action = @locks[lock].mutex.lock(edit @tasks, id, @now)
   if action == :enter {
     @note_owner(id, lock)
-    return @enter(core, id, lock)
+    return @enter(core, id, lock, @now)
   }
 
   @tasks[id].state.request = lock
@@ -375,10 +405,7 @@ inline fn Simulation.request(edit self, core: CoreId, id: TaskId, lock: LockId) 
 // Does what the mutex said to.
 fn Simulation.act(edit self, core: CoreId, id: TaskId, lock: LockId, action: Action) fails Problem {
   match action {
-    :enter => {
-      @tasks[id].state.request = none
-      @enter(core, id, lock)
-    }
+    :enter => @inherit(core, id, lock, @now)
     :spin => @spin(core, id, lock)
     :sleep => {
       @record(id, :sleep(lock))
@@ -392,14 +419,22 @@ inline fn Simulation.note_owner(edit self, id: TaskId, lock: LockId) {
   @locks[lock].outer = replace(edit @tasks[id].state.innermost, lock)
 }
 
+// Has an heir enter at its next poll. Nothing can stop it once it's running, so that may be later.
+fn Simulation.inherit(edit self, core: CoreId, id: TaskId, lock: LockId, at: Cycles) fails Problem {
+  @tasks[id].state.request = none
+  @locks[lock].mutex.enter_at(at)
+  @enter(core, id, lock, at)
+}
+
 // Starts a critical section, by fetching the lock's data from the core that last had it.
-inline fn Simulation.enter(edit self, core: CoreId, id: TaskId, lock: LockId) fails Problem {
+inline fn Simulation.enter(edit self, core: CoreId, id: TaskId, lock: LockId, start: Cycles)
+    fails Problem {
   @record(id, :enter(lock))
   @locks[lock].totals.acquisitions += 1
 
   source = replace(edit @locks[lock].data_at, core) else core
   cycles = @machine.move_cost(source, core).checked_mul(@locks[lock].lines) else fail :too_long
-  at = @end_of(@now, cycles)
+  at = @end_of(start, cycles)
   @locks[lock].totals.move_cycles += cycles
 
   instruction = @tasks[id].state.program.current()
@@ -428,8 +463,18 @@ fn Simulation.hand_over(edit self, id: TaskId, lock: LockId, heir: TaskId) fails
 
   if @tasks[heir].state.program.timeout() is not none { @cancel_timer(heir) }
   @note_owner(heir, lock)
-  @interrupt(heir)
-  @wake(heir)
+  core = @tasks[heir].state.core
+  if @is_in_spell(heir) {
+    at = @stop_spell(core)
+    if at < @cores[core].slice_end {
+      @inherit(core, heir, lock, at)
+    } else {
+      @schedule(core, at, :resume)
+    }
+  } else {
+    @wake(heir)
+  }
+
   if @tasks[heir].is_running { @interrupt_doubtful(lock) } else { @interrupt_all(lock) }
   while @locks[lock].mutex.next_to_wake(edit @tasks, @now) is some(sleeper) { @wake(sleeper) }
 }

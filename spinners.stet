@@ -49,20 +49,21 @@ inline fn Simulation.leave_spinners(edit self, core: CoreId) {
   spinners.swap_remove(place)
 }
 
-// Ends the core's spell at the next poll that's due, and takes back the cycles after that.
-fn Simulation.cut_spell(edit self, core: CoreId) {
+// Returns the time of the next poll that's due, and takes back the spell's cycles after that.
+inline fn Simulation.stop_spell(edit self, core: CoreId) -> Cycles {
   Spell { lock, end, .. } = @cores[core].spell
-  soonest = @now + Int(@step_ends.stamp(@now, core) <= @latest_step)
+  soonest = @now + Int(@has_passed(@now, core))
   unspun = (end - soonest) / @machine.spin_step * @machine.spin_step
   @locks[lock].totals.spin_cycles -= unspun
   @leave_spinners(core)
-  @schedule(core, end - unspun, :resume)
+  end - unspun
 }
 
-// Cuts the task's spell short, if it's in one.
-inline fn Simulation.interrupt(edit self, id: TaskId) {
-  core = @tasks[id].state.core
-  if (@cores[core].next is :end_spell) & (@cores[core].current == id) { @cut_spell(core) }
+fn Simulation.cut_spell(edit self, core: CoreId) { @schedule(core, @stop_spell(core), :resume) }
+
+inline fn Simulation.is_in_spell(self, id: TaskId) -> Bool {
+  core = @cores[@tasks[id].state.core]
+  (core.next is :end_spell) & (core.current == id)
 }
 
 inline fn Simulation.interrupt_all(edit self, lock: LockId) {

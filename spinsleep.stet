@@ -37,6 +37,8 @@ pub type Mutex {
   // time that it takes to wake a sleeper would make holds look long, and send the next waiter to
   // sleep too.
   entered_at: Cycles? = none,
+  // Whether `entered_at` may be in the future, which only the simulator can arrange.
+  is_told_early: Bool = false,
   queue: WaitQueue,
   // The waiters that are asleep, in the order that they were told to sleep.
   sleepers: Chain = Chain.new(),
@@ -141,14 +143,26 @@ inline fn Mutex.would_spin<State: Owned>(
     owner_is_running: tasks[owner].is_running,
     typical_hold: @typical_hold else 0,
     waiters_ahead: @queue.ahead_of(tasks[id]),
-    held_for: now - (@entered_at else now),
+    held_for: @held_for(now),
     spun_for,
   }
 
   spinning.should_spin(outlook, @sleep_cost)
 }
 
-// The simulator skips the polls whose answers it knows from the next two.
+inline fn Mutex.held_for(self, now: Cycles) -> Cycles {
+  entered_at = @entered_at else now
+  if now >= entered_at { return now - entered_at }
+  if @is_told_early { 0 } else { panic("the time has gone backward") }
+}
+
+// The rest of the internal methods let the simulator skip the calls whose answers it knows.
+
+// Stands for a poll that the owner is certain to make at this time, which may be still to come.
+internal inline fn Mutex.enter_at(edit self, at: Cycles) {
+  @entered_at = at
+  @is_told_early = true
+}
 
 // Whether the forecast favors spinning for a waiter with this turn, and will until the next unlock,
 // whoever joins or leaves the queue. If so, it does for every earlier turn too.
@@ -162,11 +176,7 @@ internal inline fn Mutex.time_to_cutoff<State: Owned>(
   waiter: Task<State>,
   now: Cycles,
 ) -> Int {
-  spinning.time_to_cutoff(
-    now - (@entered_at else now),
-    now - waiter.entry.spinning_since,
-    @sleep_cost,
-  )
+  spinning.time_to_cutoff(@held_for(now), now - waiter.entry.spinning_since, @sleep_cost)
 }
 
 // Releases the lock. If anyone is waiting, it's handed straight to one of them, and that task is
