@@ -166,6 +166,9 @@ internal inline fn Program.pass(edit self, instruction: Instruction) {
   @position += 1 + 2 * Int(instruction.is_a(:lock_within))
 }
 
+// Goes back to the unlock that has just been passed.
+internal fn Program.return_to_unlock(edit self) { @position -= 1 }
+
 // The timeout of the present instruction, which is a lock.
 internal fn Program.timeout(self) -> Cycles? {
   if @current().is_a(:lock_within) { @operand(0) } else { none }

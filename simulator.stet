@@ -10,7 +10,7 @@
 
 pub module
 
-part spinners
+part bookings, spinners
 
 import ./agenda { Agenda }
 import ./program { Instruction, LockId, Program }
@@ -59,9 +59,13 @@ type Thread {
 
 type SimulatedLock {
   mutex: Mutex,
-  lines: Size,
-  // The core whose cache has the lock's data.
+  // What it costs to move all of its lines to another core in the same cluster, and in another.
+  near_move: Cycles,
+  far_move: Cycles,
+  // The core whose cache has the lock's data, and that core's cluster.
   data_at: CoreId? = none,
+  data_cluster: u32 = 0,
+  booking: Booking = Booking {},
   // The lock that its owner got before this one, and still owns.
   outer: LockId? = none,
   // The cores that are in a spell of spinning on it, and a turn that none of theirs is later than.
@@ -128,11 +132,20 @@ fn SimulatedLock.new(id: LockId, lock: Lock, machine: Machine) -> SimulatedLock 
     max_overtakes: lock.max_overtakes,
   }
 
+  // A cost that's too large to count is past the horizon, and only a problem if it has to be paid.
   SimulatedLock {
     mutex: Mutex.new(id, machine.clusters, policy),
-    lines: lock.lines,
+    near_move: machine.near_move.checked_mul(lock.lines) else Int.max_value(),
+    far_move: machine.far_move.checked_mul(lock.lines) else Int.max_value(),
     totals: LockReport { name: lock.name },
   }
+}
+
+// Brings the lock's data to this core, and returns what that costs.
+inline fn SimulatedLock.fetch_data(edit self, core: CoreId, cluster: u32) -> Cycles {
+  source = replace(edit @data_at, core) else core
+  cost = if replace(edit @data_cluster, cluster) == cluster { @near_move } else { @far_move }
+  if source == core { 0 } else { cost }
 }
 
 // Moves the clock to the next thing that happens, and does it, until there's nothing.
@@ -335,9 +348,11 @@ inline fn Simulation.run_instruction(edit self, core: CoreId) fails Problem {
   id = @cores[core].current
   instruction = @cores[core].instruction
   if instruction.is_a(:lock) | instruction.is_a(:lock_within) {
-    @request(core, id, instruction.lock())
+    @request(core, id, instruction)
   } else if instruction.is_a(:unlock) {
     @release(core, id, instruction)
+  } else if instruction.is_local() {
+    @resume_work(core, id, @now)
   } else if instruction.is_a(:pause) {
     @set_timer(id, @tasks[id].state.program.pass_pause())
     @tasks[id].state.work_left = instruction.work()
@@ -381,14 +396,27 @@ inline fn Simulation.work(edit self, core: CoreId, id: TaskId, start: Cycles, cy
 
 // The locks
 
-inline fn Simulation.request(edit self, core: CoreId, id: TaskId, lock: LockId) fails Problem {
+inline fn Simulation.request(edit self, core: CoreId, id: TaskId, instruction: Instruction)
+    fails Problem {
+  lock = instruction.lock()
   @record(id, :request(lock))
-  action = @locks[lock].mutex.lock(edit @tasks, id, @now)
-  if action == :enter {
-    @note_owner(id, lock)
-    return @enter(core, id, lock, @now)
-  }
+  if @locks[lock].booking.release >= @frontier { @undo_booking(lock) }
+  if @locks[lock].mutex.owner is not none { return @wait(core, id, lock) }
 
+  at = @enter(core, id, instruction, @now)
+  if @book(core, id, lock, at, instruction.work()) { return }
+  @take_free(id, lock, @now)
+  @work(core, id, at, instruction.work())
+}
+
+// Takes a lock that's free.
+inline fn Simulation.take_free(edit self, id: TaskId, lock: LockId, at: Cycles) {
+  _ = @locks[lock].mutex.lock(edit @tasks, id, at)
+  @note_owner(id, lock)
+}
+
+fn Simulation.wait(edit self, core: CoreId, id: TaskId, lock: LockId) fails Problem {
+  action = @locks[lock].mutex.lock(edit @tasks, id, @now)
   @tasks[id].state.request = lock
   if @tasks[id].state.program.timeout() is some(timeout) {
     if timeout == 0 {
@@ -423,23 +451,26 @@ inline fn Simulation.note_owner(edit self, id: TaskId, lock: LockId) {
 fn Simulation.inherit(edit self, core: CoreId, id: TaskId, lock: LockId, at: Cycles) fails Problem {
   @tasks[id].state.request = none
   @locks[lock].mutex.enter_at(at)
-  @enter(core, id, lock, at)
+  instruction = @tasks[id].state.program.current()
+  @work(core, id, @enter(core, id, instruction, at), instruction.work())
 }
 
-// Starts a critical section, by fetching the lock's data from the core that last had it.
-inline fn Simulation.enter(edit self, core: CoreId, id: TaskId, lock: LockId, start: Cycles)
-    fails Problem {
+// Starts a critical section, by fetching the lock's data. Returns the time at which that arrives.
+inline fn Simulation.enter(
+  edit self,
+  core: CoreId,
+  id: TaskId,
+  instruction: Instruction,
+  start: Cycles,
+) -> Cycles fails Problem {
+  lock = instruction.lock()
   @record(id, :enter(lock))
-  @locks[lock].totals.acquisitions += 1
-
-  source = replace(edit @locks[lock].data_at, core) else core
-  cycles = @machine.move_cost(source, core).checked_mul(@locks[lock].lines) else fail :too_long
-  at = @end_of(start, cycles)
-  @locks[lock].totals.move_cycles += cycles
-
-  instruction = @tasks[id].state.program.current()
   @tasks[id].state.program.pass(instruction)
-  @work(core, id, at, instruction.work())
+  cycles = @locks[lock].fetch_data(core, @tasks[id].cluster)
+  at = @end_of(start, cycles)
+  @locks[lock].totals.acquisitions += 1
+  @locks[lock].totals.move_cycles += cycles
+  at
 }
 
 inline fn Simulation.release(edit self, core: CoreId, id: TaskId, instruction: Instruction)

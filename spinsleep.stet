@@ -164,6 +164,14 @@ internal inline fn Mutex.enter_at(edit self, at: Cycles) {
   @is_told_early = true
 }
 
+// Stands for a lock and an unlock this far apart, with no other call between them.
+internal inline fn Mutex.count_hold(edit self, hold: Cycles) {
+  @typical_hold = spinning.average_with(@typical_hold, hold, @sleep_cost)
+}
+
+// Takes back a call of `count_hold`, given the average from before it.
+internal fn Mutex.uncount_hold(edit self, typical_hold: Cycles?) { @typical_hold = typical_hold }
+
 // Whether the forecast favors spinning for a waiter with this turn, and will until the next unlock,
 // whoever joins or leaves the queue. If so, it does for every earlier turn too.
 internal inline fn Mutex.favors_spinning(self, turn: Size) -> Bool {
@@ -193,7 +201,7 @@ pub fn Mutex.unlock<State: Owned>(
   claim (result is none) == (old @waiter_count() == 0)
 
   entered_at = @entered_at.take() else panic("a task unlocks only after it's been told to enter")
-  @typical_hold = spinning.average_with(@typical_hold, now - entered_at, @sleep_cost)
+  @count_hold(now - entered_at)
   @owner = @queue.pop(edit tasks, tasks[id].cluster)
   if @owner is some(heir) { @end_wait(edit tasks, heir) }
   @owner
