@@ -26,6 +26,7 @@ internal type Kind =
 // The kind is in the low three bits, the work in the next 29, and the lock in the top half.
 internal type Instruction { word: u64 }
 
+const words_per_cache_line = 8
 const kind_bits = 3
 const max_noted_work = (1 << 29) - 1
 
@@ -158,6 +159,13 @@ fn Compiler.add_repeat(edit self, times: Size, inside: [Step], ids: Map<Text, Lo
 
 // The instruction that's to run next.
 internal inline fn Program.current(self) -> Instruction { Instruction { word: @words[@position] } }
+
+// With many tasks, a program has usually left the cache by the time that it runs again. This starts
+// to fetch the present instruction and those after it.
+internal inline fn Program.prefetch(self) {
+  @words.prefetch(@position)
+  @words.prefetch(@position + words_per_cache_line)
+}
 
 inline fn Program.operand(self, index: Int) -> Cycles { Int(@words[@position + 1 + index]) }
 

@@ -239,16 +239,12 @@ fn Simulation.fire_timer(edit self) fails Problem {
 // The scheduler
 
 inline fn Simulation.step_core(edit self, core: CoreId) fails Problem {
-  match @cores[core].next {
-    :run => @run_instruction(core)
-    :resume => @resume(core)
-    :end_spell => {
-      @leave_spinners(core)
-      @resume(core)
-    }
-    :dispatch => @dispatch(core)
-    :idle => panic("an idle core has no step")
-  }
+  // The commonest case is tested first, which is quicker than a `match`.
+  next = @cores[core].next
+  if next is :run { return @run_instruction(core) }
+  if next is :dispatch { return @dispatch(core) }
+  if next is :end_spell { @leave_spinners(core) }
+  @resume(core)
 }
 
 fn Simulation.resume(edit self, core: CoreId) fails Problem {
@@ -313,6 +309,7 @@ fn Simulation.switch_in(edit self, core: CoreId, id: TaskId) fails Problem {
   @tasks[id].is_running = true
   @cores[core].current = id
   @start_slice(core, at)
+  @tasks[id].state.program.prefetch()
   lock = @tasks[id].state.request else return @resume_work(core, id, at)
   if @locks[lock].mutex.owner == id and not @records_events { return @inherit(core, id, lock, at) }
   @schedule(core, at, :resume)
@@ -466,6 +463,7 @@ inline fn Simulation.enter(
   lock = instruction.lock()
   @record(id, :enter(lock))
   @tasks[id].state.program.pass(instruction)
+  @tasks[id].state.program.prefetch()
   cycles = @locks[lock].fetch_data(core, @tasks[id].cluster)
   at = @end_of(start, cycles)
   @locks[lock].totals.acquisitions += 1
