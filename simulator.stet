@@ -105,6 +105,7 @@ pub fn run(workload: Workload, record_events: Bool = false) -> Report fails Prob
 fn Simulation.new(workload: Workload, records_events: Bool) -> Simulation fails Problem {
   machine = workload.machine
   var tasks = List<Task<Thread>>()
+  tasks.reserve_exact(workload.scripts.size)
   for id, program in take program.compile(workload) {
     core = CoreId(workload.scripts[id].core)
     tasks.push(Task.new(Thread { core, program }, machine.cluster_of(core)))
@@ -311,7 +312,13 @@ fn Simulation.switch_in(edit self, core: CoreId, id: TaskId) fails Problem {
   @start_slice(core, at)
   @tasks[id].state.program.prefetch()
   lock = @tasks[id].state.request else return @resume_work(core, id, at)
-  if @locks[lock].mutex.owner == id and not @records_events { return @inherit(core, id, lock, at) }
+  if not @records_events {
+    if @locks[lock].mutex.owner == id { return @inherit(core, id, lock, at) }
+    if at > @now and @locks[lock].mutex.spin_from(edit @tasks, id, at) {
+      return @start_spell(core, id, lock, at)
+    }
+  }
+
   @schedule(core, at, :resume)
 }
 

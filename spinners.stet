@@ -14,31 +14,37 @@ data Spell {
   place: Size = 0,
   // The spinner's turn in the mutex's queue.
   turn: Size = 0,
+  start: Cycles = 0,
   end: Cycles = 0,
 }
 
-fn Simulation.spin(edit self, core: CoreId, id: TaskId, lock: LockId) fails Problem {
-  step = @machine.spin_step
-  turn = @tasks[id].entry.turn
-  if @records_events or not @locks[lock].mutex.favors_spinning(turn) {
-    @record(id, :spin(lock))
-    @schedule(core, @end_of(@now, step), :resume)
-    @locks[lock].totals.spin_cycles += step
-    return
+inline fn Simulation.spin(edit self, core: CoreId, id: TaskId, lock: LockId) fails Problem {
+  if not @records_events and @locks[lock].mutex.favors_spinning(@tasks[id].entry.turn) {
+    return @start_spell(core, id, lock, @now)
   }
 
-  span = min(@locks[lock].mutex.time_to_cutoff(@tasks[id], @now), @cores[core].slice_end - @now)
-  last_sure_poll = @now + (span - 1) / step * step
+  @record(id, :spin(lock))
+  @schedule(core, @end_of(@now, @machine.spin_step), :resume)
+  @locks[lock].totals.spin_cycles += @machine.spin_step
+}
+
+// The waiter's first poll is at `start`, which is later than now if it's still being switched in.
+fn Simulation.start_spell(edit self, core: CoreId, id: TaskId, lock: LockId, start: Cycles)
+    fails Problem {
+  step = @machine.spin_step
+  span = min(@locks[lock].mutex.time_to_cutoff(@tasks[id], start), @cores[core].slice_end - start)
+  last_sure_poll = start + (span - 1) / step * step
 
   // A step that passes the horizon is only a problem if the spinner gets that far.
   stops_short = step >= @horizon - last_sure_poll and last_sure_poll > @now
   end = if stops_short { last_sure_poll } else { @end_of(last_sure_poll, step) }
 
   edit simulated = @locks[lock]
-  @cores[core].spell = Spell { lock, place: simulated.spinners.size, turn, end }
+  turn = @tasks[id].entry.turn
+  @cores[core].spell = Spell { lock, place: simulated.spinners.size, turn, start, end }
   simulated.spinners.push(core)
   simulated.last_turn = max(simulated.last_turn, turn)
-  simulated.totals.spin_cycles += end - @now
+  simulated.totals.spin_cycles += end - start
   @schedule(core, end, :end_spell)
 }
 
@@ -51,8 +57,8 @@ inline fn Simulation.leave_spinners(edit self, core: CoreId) {
 
 // Returns the time of the next poll that's due, and takes back the spell's cycles after that.
 inline fn Simulation.stop_spell(edit self, core: CoreId) -> Cycles {
-  Spell { lock, end, .. } = @cores[core].spell
-  soonest = @now + Int(@has_passed(@now, core))
+  Spell { lock, start, end, .. } = @cores[core].spell
+  soonest = max(@now + Int(@has_passed(@now, core)), start)
   unspun = (end - soonest) / @machine.spin_step * @machine.spin_step
   @locks[lock].totals.spin_cycles -= unspun
   @leave_spinners(core)

@@ -178,6 +178,28 @@ internal inline fn Mutex.favors_spinning(self, turn: Size) -> Bool {
   spinning.is_worth_spinning(@typical_hold else 0, @queue.most_ahead_of(turn), @sleep_cost)
 }
 
+// Stands for a poll that a waiter is certain to make at this later time, if it would be told to
+// spin as things stand, and the forecast favors it. Otherwise it changes nothing, and returns
+// false.
+internal inline fn Mutex.spin_from<State: Owned>(
+  edit self,
+  edit tasks: [Task<State>],
+  id: TaskId,
+  at: Cycles,
+) -> Bool {
+  // An owner that's yet to enter might do so before then, which would bring the cutoff nearer.
+  will_spin = tasks[id].entry.activity is :undecided
+    and @entered_at is not none
+    and @favors_spinning(tasks[id].entry.turn)
+    and @would_spin(tasks, id, at, spun_for: 0)
+  if will_spin {
+    tasks[id].entry.activity = :spinning
+    tasks[id].entry.spinning_since = at
+  }
+
+  will_spin
+}
+
 // How long it will be, at least, before a cutoff stops a waiter that has just been told to spin.
 internal inline fn Mutex.time_to_cutoff<State: Owned>(
   self,

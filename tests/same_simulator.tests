@@ -96,13 +96,22 @@ fn random_workload(edit rng: random.Rng, unit: Int) -> Workload {
 }
 
 test "a random workload gives the plain simulator's report" (seed: u64) {
+  set_time_limit(120s)
   var rng = random.new(seed)
-  _ = compare(random_workload(edit rng, 1))
+  for _ in 0..10 { _ = compare(random_workload(edit rng, 1)) }
+}
+
+fn compare_with_large_times(seed: u64) {
+  var rng = random.new(seed)
+  _ = compare(random_workload(edit rng, (1 << (rng.choice([13, 24, 29, 50, 52, 54]) else 0)) + 1))
 }
 
 test "so does one whose times are large, or too large to count" (seed: u64) {
-  var rng = random.new(seed)
-  _ = compare(random_workload(edit rng, (1 << (rng.choice([13, 24, 29, 50, 52, 54]) else 0)) + 1))
+  compare_with_large_times(seed)
+}
+
+test "so does one in which an owner enters while a waiter is being switched in" {
+  compare_with_large_times(2838828985218650757)
 }
 
 test "so does a small sample of the benchmark's workloads" {
