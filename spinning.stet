@@ -79,7 +79,7 @@ internal inline fn is_worth_spinning(
   waiters_ahead: Size,
   sleep_cost: Cycles,
 ) -> Bool {
-  typical_hold.checked_mul(waiters_ahead + 1) is some(expected_wait) and expected_wait < sleep_cost
+  u64(typical_hold).saturating_mul(u64(waiters_ahead) + 1) < u64(sleep_cost)
 }
 
 // How much longer a waiter can spin before it reaches one of `should_spin`'s two cutoffs.

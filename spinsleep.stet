@@ -84,7 +84,7 @@ pub fn Mutex.poll<State: Owned>(
   id: TaskId,
   now: Cycles,
 ) -> Action {
-  require @owner == id or tasks[id].waiting_for() == @id
+  require tasks[id].waits_for(@id) or @owner == id
   claim never allocates
   claim @owner == old @owner
   claim (result == :enter) == (@owner == id)
@@ -252,7 +252,7 @@ pub fn Mutex.next_to_wake<State: Owned>(
 // Takes a waiter whose time has run out off the queue. Returns false if it's too late, because the
 // lock has been handed to it. It then has to poll, and unlock as any owner does.
 pub fn Mutex.time_out<State: Owned>(edit self, edit tasks: [Task<State>], id: TaskId) -> Bool {
-  require @owner == id or tasks[id].waiting_for() == @id
+  require tasks[id].waits_for(@id) or @owner == id
   claim never allocates
   claim @owner == old @owner
   claim result == (@owner != id)

@@ -27,10 +27,13 @@ pub fn Task.waiting_for(self) -> u32? {
   if @entry.activity is :not_waiting { none } else { @entry.mutex }
 }
 
-// The fields after `activity` only mean something while the task is in a queue.
+internal inline fn Task.waits_for(self, mutex: u32) -> Bool {
+  @entry.activity is not :not_waiting and @entry.mutex == mutex
+}
+
+// The fields before `activity` only mean something while the task is in a queue. Those that a poll
+// reads come last, next to the rest of the task's record, so that they tend to share a cache line.
 internal data Entry {
-  activity: Activity = :not_waiting,
-  mutex: u32 = 0,
   links: [Links; 3] = [Links {}; 3],
   // The cluster that the task was in when it joined the queue.
   cluster: u32 = 0,
@@ -40,6 +43,8 @@ internal data Entry {
   turn: Size = 0,
   // When it began its present spell, if it's spinning.
   spinning_since: Cycles = 0,
+  mutex: u32 = 0,
+  activity: Activity = :not_waiting,
 }
 
 // What a waiter was last told. It's undecided when it has just arrived or been woken.

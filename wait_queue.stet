@@ -78,12 +78,14 @@ internal fn WaitQueue.pop<State: Owned>(
 
 // Estimates how many waiters will get the lock before this one. It's exact if all leave in order.
 // Otherwise it can drift either way, so it's kept to the places that the queue has.
-internal fn WaitQueue.ahead_of<State: Owned>(self, waiter: Task<State>) -> Size {
+internal inline fn WaitQueue.ahead_of<State: Owned>(self, waiter: Task<State>) -> Size {
+  require @size > 0
+
   min(@most_ahead_of(waiter.entry.turn), @size - 1)
 }
 
 // The most that `ahead_of` can ever be from now on, for a waiter with this turn.
-internal fn WaitQueue.most_ahead_of(self, turn: Size) -> Size { max(turn - @advances, 0) }
+internal inline fn WaitQueue.most_ahead_of(self, turn: Size) -> Size { max(turn - @advances, 0) }
 
 // The waiters, in the order that they joined.
 internal fn WaitQueue.list<State: Owned>(self, tasks: [Task<State>]) -> List<TaskId> {
