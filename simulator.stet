@@ -4,13 +4,15 @@
 // lasts. The core whose step ends first goes next. At a tie, timers go first, and then the lowest
 // core.
 //
-// That's the model, but most of its steps aren't run one by one. A step has to wait for its turn
-// only if it reads or changes something that another core can. spinners.stet skips the steps of
-// spinning.
+// That's the model, which tests/plain_simulator.tests follows to the letter. Here, a step only
+// waits for its turn if it reads or changes something that another core can, and the rest are
+// worked out ahead. spinners.stet does that for spinning, and bookings.stet for holds that nobody
+// contends. A run that records events also takes each step that makes one, so that they come in
+// order.
 
 pub module
 
-part bookings, spinners
+part bookings, locking, spinners
 
 import ./agenda { Agenda }
 import ./program { Instruction, LockId, Program }
@@ -35,6 +37,7 @@ type Core {
 
 // What a core does when its step ends.
 type Next =
+  // Its task runs `instruction`, before the end of its time slice.
   | run
   // Its task may be at the end of a time slice, waiting for a lock, or partway through some work.
   | resume
@@ -55,23 +58,6 @@ type Thread {
   is_asleep: Bool = false,
   // The lock that it got most recently, of those that it still owns.
   innermost: LockId? = none,
-}
-
-type SimulatedLock {
-  mutex: Mutex,
-  // What it costs to move all of its lines to another core in the same cluster, and in another.
-  near_move: Cycles,
-  far_move: Cycles,
-  // The core whose cache has the lock's data, and that core's cluster.
-  data_at: CoreId? = none,
-  data_cluster: u32 = 0,
-  booking: Booking = Booking {},
-  // The lock that its owner got before this one, and still owns.
-  outer: LockId? = none,
-  // The cores that are in a spell of spinning on it, and a turn that none of theirs is later than.
-  spinners: List<CoreId> = [],
-  last_turn: Size = 0,
-  totals: LockReport,
 }
 
 type Simulation {
@@ -124,29 +110,6 @@ fn Simulation.new(workload: Workload, records_events: Bool) -> Simulation fails 
     locks,
     records_events,
   }
-}
-
-fn SimulatedLock.new(id: LockId, lock: Lock, machine: Machine) -> SimulatedLock fails Problem {
-  two_switches = machine.switch_cost.checked_mul(2) else fail :too_long
-  policy = Policy {
-    sleep_cost: lock.sleep_cost else two_switches,
-    max_overtakes: lock.max_overtakes,
-  }
-
-  // A cost that's too large to count is past the horizon, and only a problem if it has to be paid.
-  SimulatedLock {
-    mutex: Mutex.new(id, machine.clusters, policy),
-    near_move: machine.near_move.checked_mul(lock.lines) else Int.max_value(),
-    far_move: machine.far_move.checked_mul(lock.lines) else Int.max_value(),
-    totals: LockReport { name: lock.name },
-  }
-}
-
-// Brings the lock's data to this core, and returns what that costs.
-inline fn SimulatedLock.fetch_data(edit self, core: CoreId, cluster: u32) -> Cycles {
-  source = replace(edit @data_at, core) else core
-  cost = if replace(edit @data_cluster, cluster) == cluster { @near_move } else { @far_move }
-  if source == core { 0 } else { cost }
 }
 
 // Moves the clock to the next thing that happens, and does it, until there's nothing.
@@ -303,6 +266,7 @@ inline fn Simulation.go_idle(edit self, core: CoreId, at: Cycles) {
   @step_ends.cancel(core)
 }
 
+// The task's first step begins when the switch ends, and is worked out now if it can be.
 fn Simulation.switch_in(edit self, core: CoreId, id: TaskId) fails Problem {
   @record(id, :switch_in)
   @switches += 1
@@ -326,6 +290,8 @@ fn Simulation.switch_out(edit self, core: CoreId, id: TaskId) fails Problem {
   @record(id, :switch_out)
   @switches += 1
   @tasks[id].is_running = false
+
+  // Spinners stop by their next step once the owner is taken off its core.
   var owned = @tasks[id].state.innermost
   while owned is some(lock) {
     @interrupt_all(lock)
@@ -356,6 +322,7 @@ inline fn Simulation.run_instruction(edit self, core: CoreId) fails Problem {
   } else if instruction.is_a(:unlock) {
     @release(core, id, instruction)
   } else if instruction.is_local() {
+    // Only a booking stops at one of these.
     @resume_work(core, id, @now)
   } else if instruction.is_a(:pause) {
     @set_timer(id, @tasks[id].state.program.pass_pause())
@@ -396,133 +363,4 @@ inline fn Simulation.work(edit self, core: CoreId, id: TaskId, start: Cycles, cy
   @tasks[id].state.work_left = left - done
   @report.work_cycles += at - start
   @schedule(core, at, :resume)
-}
-
-// The locks
-
-inline fn Simulation.request(edit self, core: CoreId, id: TaskId, instruction: Instruction)
-    fails Problem {
-  lock = instruction.lock()
-  @record(id, :request(lock))
-  if @locks[lock].booking.release >= @frontier { @undo_booking(lock) }
-  if @locks[lock].mutex.owner is not none { return @wait(core, id, lock) }
-
-  at = @enter(core, id, instruction, @now)
-  if @book(core, id, lock, at, instruction.work()) { return }
-  @take_free(id, lock, @now)
-  @work(core, id, at, instruction.work())
-}
-
-// Takes a lock that's free.
-inline fn Simulation.take_free(edit self, id: TaskId, lock: LockId, at: Cycles) {
-  _ = @locks[lock].mutex.lock(edit @tasks, id, at)
-  @note_owner(id, lock)
-}
-
-fn Simulation.wait(edit self, core: CoreId, id: TaskId, lock: LockId) fails Problem {
-  action = @locks[lock].mutex.lock(edit @tasks, id, @now)
-  @tasks[id].state.request = lock
-  if @tasks[id].state.program.timeout() is some(timeout) {
-    if timeout == 0 {
-      @time_out(id, lock)
-      return @resume_work(core, id, @now)
-    }
-
-    @set_timer(id, timeout)
-  }
-
-  @act(core, id, lock, action)
-}
-
-// Does what the mutex said to.
-fn Simulation.act(edit self, core: CoreId, id: TaskId, lock: LockId, action: Action) fails Problem {
-  match action {
-    :enter => @inherit(core, id, lock, @now)
-    :spin => @spin(core, id, lock)
-    :sleep => {
-      @record(id, :sleep(lock))
-      @locks[lock].totals.sleeps += 1
-      @sleep(core, id)
-    }
-  }
-}
-
-inline fn Simulation.note_owner(edit self, id: TaskId, lock: LockId) {
-  @locks[lock].outer = replace(edit @tasks[id].state.innermost, lock)
-}
-
-// Has an heir enter at its next poll. Nothing can stop it once it's running, so that may be later.
-fn Simulation.inherit(edit self, core: CoreId, id: TaskId, lock: LockId, at: Cycles) fails Problem {
-  @tasks[id].state.request = none
-  @locks[lock].mutex.enter_at(at)
-  instruction = @tasks[id].state.program.current()
-  @work(core, id, @enter(core, id, instruction, at), instruction.work())
-}
-
-// Starts a critical section, by fetching the lock's data. Returns the time at which that arrives.
-inline fn Simulation.enter(
-  edit self,
-  core: CoreId,
-  id: TaskId,
-  instruction: Instruction,
-  start: Cycles,
-) -> Cycles fails Problem {
-  lock = instruction.lock()
-  @record(id, :enter(lock))
-  @tasks[id].state.program.pass(instruction)
-  @tasks[id].state.program.prefetch()
-  cycles = @locks[lock].fetch_data(core, @tasks[id].cluster)
-  at = @end_of(start, cycles)
-  @locks[lock].totals.acquisitions += 1
-  @locks[lock].totals.move_cycles += cycles
-  at
-}
-
-inline fn Simulation.release(edit self, core: CoreId, id: TaskId, instruction: Instruction)
-    fails Problem {
-  lock = instruction.lock()
-  next_owner = @locks[lock].mutex.unlock(edit @tasks, id, @now)
-  @record(id, :release(lock, next_owner))
-  @tasks[id].state.innermost = @locks[lock].outer
-  if next_owner is some(heir) { @hand_over(id, lock, heir) }
-  @tasks[id].state.program.pass(instruction)
-  @work(core, id, @now, instruction.work())
-}
-
-fn Simulation.hand_over(edit self, id: TaskId, lock: LockId, heir: TaskId) fails Problem {
-  most_overtaken = @locks[lock].mutex.most_overtaken()
-  is_near = @tasks[heir].cluster == @tasks[id].cluster
-  edit totals = @locks[lock].totals
-  totals.near_handoffs += Int(is_near)
-  totals.far_handoffs += Int(not is_near)
-  totals.most_overtaken = max(totals.most_overtaken, most_overtaken)
-
-  if @tasks[heir].state.program.timeout() is not none { @cancel_timer(heir) }
-  @note_owner(heir, lock)
-  core = @tasks[heir].state.core
-  if @is_in_spell(heir) {
-    at = @stop_spell(core)
-    if at < @cores[core].slice_end {
-      @inherit(core, heir, lock, at)
-    } else {
-      @schedule(core, at, :resume)
-    }
-  } else {
-    @wake(heir)
-  }
-
-  if @tasks[heir].is_running { @interrupt_doubtful(lock) } else { @interrupt_all(lock) }
-  while @locks[lock].mutex.next_to_wake(edit @tasks, @now) is some(sleeper) { @wake(sleeper) }
-}
-
-fn Simulation.time_out(edit self, id: TaskId, lock: LockId) {
-  if not @locks[lock].mutex.time_out(edit @tasks, id) {
-    panic("a handoff cancels its heir's timer")
-  }
-
-  @record(id, :time_out(lock))
-  @locks[lock].totals.timeouts += 1
-  edit thread = @tasks[id].state
-  thread.request = none
-  thread.work_left = thread.program.skip_section()
 }

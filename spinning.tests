@@ -43,3 +43,10 @@ test should_spin {
   Outlook { ..promising, typical_hold: 0 }, 0            => false
   Outlook { ..promising, typical_hold: Int.max_value(), waiters_ahead: 9 }, 1000 => false
 }
+
+test time_to_cutoff {
+  0, 0, 1000            => 1000
+  300, 1200, 1000       => 700
+  300, 1900, 1000       => 100
+  0, 0, Int.max_value() => Int.max_value()
+}

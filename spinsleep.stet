@@ -156,59 +156,6 @@ inline fn Mutex.held_for(self, now: Cycles) -> Cycles {
   if @is_told_early { 0 } else { panic("the time has gone backward") }
 }
 
-// The rest of the internal methods let the simulator skip the calls whose answers it knows.
-
-// Stands for a poll that the owner is certain to make at this time, which may be still to come.
-internal inline fn Mutex.enter_at(edit self, at: Cycles) {
-  @entered_at = at
-  @is_told_early = true
-}
-
-// Stands for a lock and an unlock this far apart, with no other call between them.
-internal inline fn Mutex.count_hold(edit self, hold: Cycles) {
-  @typical_hold = spinning.average_with(@typical_hold, hold, @sleep_cost)
-}
-
-// Takes back a call of `count_hold`, given the average from before it.
-internal fn Mutex.uncount_hold(edit self, typical_hold: Cycles?) { @typical_hold = typical_hold }
-
-// Whether the forecast favors spinning for a waiter with this turn, and will until the next unlock,
-// whoever joins or leaves the queue. If so, it does for every earlier turn too.
-internal inline fn Mutex.favors_spinning(self, turn: Size) -> Bool {
-  spinning.is_worth_spinning(@typical_hold else 0, @queue.most_ahead_of(turn), @sleep_cost)
-}
-
-// Stands for a poll that a waiter is certain to make at this later time, if it would be told to
-// spin as things stand, and the forecast favors it. Otherwise it changes nothing, and returns
-// false.
-internal inline fn Mutex.spin_from<State: Owned>(
-  edit self,
-  edit tasks: [Task<State>],
-  id: TaskId,
-  at: Cycles,
-) -> Bool {
-  // An owner that's yet to enter might do so before then, which would bring the cutoff nearer.
-  will_spin = tasks[id].entry.activity is :undecided
-    and @entered_at is not none
-    and @favors_spinning(tasks[id].entry.turn)
-    and @would_spin(tasks, id, at, spun_for: 0)
-  if will_spin {
-    tasks[id].entry.activity = :spinning
-    tasks[id].entry.spinning_since = at
-  }
-
-  will_spin
-}
-
-// How long it will be, at least, before a cutoff stops a waiter that has just been told to spin.
-internal inline fn Mutex.time_to_cutoff<State: Owned>(
-  self,
-  waiter: Task<State>,
-  now: Cycles,
-) -> Int {
-  spinning.time_to_cutoff(@held_for(now), now - waiter.entry.spinning_since, @sleep_cost)
-}
-
 // Releases the lock. If anyone is waiting, it's handed straight to one of them, and that task is
 // returned. The kernel has to wake it if it's asleep.
 pub fn Mutex.unlock<State: Owned>(
@@ -274,3 +221,56 @@ pub fn Mutex.waiters<State: Owned>(self, tasks: [Task<State>]) -> List<TaskId> {
 
 // The most times that any of the present waiters has been overtaken.
 pub fn Mutex.most_overtaken(self) -> u32 { @queue.overtakes }
+
+// These methods let the simulator skip the calls whose answers it knows.
+
+// Stands for a poll that the owner is certain to make at this time, which may be still to come.
+internal inline fn Mutex.enter_at(edit self, at: Cycles) {
+  @entered_at = at
+  @is_told_early = true
+}
+
+// Stands for a lock and an unlock this far apart, with no other call between them.
+internal inline fn Mutex.count_hold(edit self, hold: Cycles) {
+  @typical_hold = spinning.average_with(@typical_hold, hold, @sleep_cost)
+}
+
+// Takes back a call of `count_hold`, given the average from before it.
+internal fn Mutex.uncount_hold(edit self, typical_hold: Cycles?) { @typical_hold = typical_hold }
+
+// Whether the forecast favors spinning for a waiter with this turn, and will until the next unlock,
+// whoever joins or leaves the queue. If so, it does for every earlier turn too.
+internal inline fn Mutex.favors_spinning(self, turn: Size) -> Bool {
+  spinning.is_worth_spinning(@typical_hold else 0, @queue.most_ahead_of(turn), @sleep_cost)
+}
+
+// Stands for a poll that a waiter is certain to make at this later time, if it would be told to
+// spin as things stand, and the forecast favors it. Otherwise it changes nothing, and returns
+// false.
+internal inline fn Mutex.spin_from<State: Owned>(
+  edit self,
+  edit tasks: [Task<State>],
+  id: TaskId,
+  at: Cycles,
+) -> Bool {
+  // An owner that's yet to enter might do so before then, which would bring the cutoff nearer.
+  will_spin = tasks[id].entry.activity is :undecided
+    and @entered_at is not none
+    and @favors_spinning(tasks[id].entry.turn)
+    and @would_spin(tasks, id, at, spun_for: 0)
+  if will_spin {
+    tasks[id].entry.activity = :spinning
+    tasks[id].entry.spinning_since = at
+  }
+
+  will_spin
+}
+
+// How long it will be, at least, before a cutoff stops a waiter that has just been told to spin.
+internal inline fn Mutex.time_to_cutoff<State: Owned>(
+  self,
+  waiter: Task<State>,
+  now: Cycles,
+) -> Int {
+  spinning.time_to_cutoff(@held_for(now), now - waiter.entry.spinning_since, @sleep_cost)
+}
