@@ -50,13 +50,19 @@ fn random_workload(edit rng: random.Rng) -> Workload {
   Workload { machine, locks, scripts }
 }
 
-data Waiter { task: Int, overtaken: Int = 0 }
+data Waiter {
+  task: Int,
+  overtaken: Int = 0,
+  // The waiters that it found in the queue, less the times that the queue has moved up since.
+  ahead: Int,
+  spinning_since: Int? = none,
+}
 
 data AuditedLock {
   totals: LockReport,
   owner: Int? = none,
   waiters: List<Waiter> = [],
-  entered_at: Int = 0,
+  entered_at: Int? = none,
   holds: List<Int> = [],
   data_at: Int? = none,
 }
@@ -69,6 +75,8 @@ data AuditedTask {
   slept_for: Int? = none,
   // The cycles that it has spun since it last asked for a lock or slept.
   spun: Int = 0,
+  // When its step of spinning ends, if it's in one.
+  next_poll: Int? = none,
 }
 
 data Auditor { workload: Workload, locks: List<AuditedLock>, tasks: List<AuditedTask> }
@@ -88,6 +96,7 @@ fn Auditor.new(take workload: Workload) -> Auditor {
 fn Auditor.observe(edit self, event: Event) {
   id = Int(event.task)
   expect @tasks[id].is_running or event.kind is :switch_in | :time_out(_)
+  if @tasks[id].next_poll.take() is some(at) { expect event.at == at or event.kind is :time_out(_) }
   match event.kind {
     :switch_in => {
       expect not @tasks.any(other => other.is_running and other.core == @tasks[id].core)
@@ -109,21 +118,12 @@ fn Auditor.observe(edit self, event: Event) {
       if audited.owner is none {
         audited.owner = id
       } else {
-        audited.waiters.push(Waiter { task: id })
+        audited.waiters.push(Waiter { task: id, ahead: audited.waiters.size })
       }
     }
-    :spin(lock) => @spin(id, lock)
-    :sleep(lock) => {
-      expect @locks[lock].waiters.any(waiter => waiter.task == id)
-      @tasks[id].spun = 0
-      @tasks[id].slept_for = lock
-      @locks[lock].totals.sleeps += 1
-    }
-    :time_out(lock) => {
-      expect @locks[lock].waiters.any(waiter => waiter.task == id)
-      @locks[lock].waiters.retain(waiter => waiter.task != id)
-      @locks[lock].totals.timeouts += 1
-    }
+    :spin(lock) => @spin(id, lock, event.at)
+    :sleep(lock) => @sleep(id, lock, event.at)
+    :time_out(lock) => @time_out(id, lock)
     :enter(lock) => @enter(id, lock, event.at)
     :release(lock, heir) => @release(id, lock, heir.map(task => Int(task)), event.at)
   }
@@ -143,14 +143,61 @@ fn recent_average(holds: [Int], sleep_cost: Int) -> Int {
   average
 }
 
-fn Auditor.spin(edit self, id: Int, lock: Int) {
+fn AuditedLock.place_of(self, id: Int) -> Int {
+  @waiters.find_where(waiter => waiter.task == id) else panic("the task is waiting for this lock")
+}
+
+fn AuditedLock.move_up(edit self) {
+  for edit waiter in @waiters { waiter.ahead = max(waiter.ahead - 1, 0) }
+}
+
+// Whether README.md's rule, with the two cutoffs in NOTES.md, has this waiter spin.
+fn Auditor.should_spin(self, id: Int, lock: Int, now: Int) -> Bool {
+  sleep_cost = 2 * @workload.machine.switch_cost
+  audited = @locks[lock]
+  waiter = audited.waiters[audited.place_of(id)]
+  holds_to_wait = min(waiter.ahead + 1, audited.waiters.size)
+  audited.owner is some(owner)
+    and @tasks[owner].is_running
+    and recent_average(audited.holds, sleep_cost) * holds_to_wait < sleep_cost
+    and now - (audited.entered_at else now) < sleep_cost
+    and now - (waiter.spinning_since else now) < 2 * sleep_cost
+}
+
+fn Auditor.spin(edit self, id: Int, lock: Int, now: Int) {
+  expect @should_spin(id, lock, now)
+
+  // Whatever the rule says, these would be a waste of the core.
   sleep_cost = 2 * @workload.machine.switch_cost
   expect @locks[lock].owner is some(owner) and owner != id and @tasks[owner].is_running
   expect recent_average(@locks[lock].holds, sleep_cost) < sleep_cost
   expect @tasks[id].spun < 2 * sleep_cost
 
   @tasks[id].spun += @workload.machine.spin_step
+  @tasks[id].next_poll = now + @workload.machine.spin_step
   @locks[lock].totals.spin_cycles += @workload.machine.spin_step
+  place = @locks[lock].place_of(id)
+  edit waiter = @locks[lock].waiters[place]
+  waiter.spinning_since = waiter.spinning_since else now
+}
+
+fn Auditor.sleep(edit self, id: Int, lock: Int, now: Int) {
+  expect not @should_spin(id, lock, now)
+
+  @tasks[id].spun = 0
+  @tasks[id].slept_for = lock
+  edit audited = @locks[lock]
+  place = audited.place_of(id)
+  audited.waiters[place].spinning_since = none
+  audited.totals.sleeps += 1
+}
+
+fn Auditor.time_out(edit self, id: Int, lock: Int) {
+  edit audited = @locks[lock]
+  place = audited.place_of(id)
+  audited.waiters.remove(place)
+  if place == 0 { audited.move_up() }
+  audited.totals.timeouts += 1
 }
 
 fn Auditor.enter(edit self, id: Int, lock: Int, now: Int) {
@@ -171,7 +218,7 @@ fn Auditor.enter(edit self, id: Int, lock: Int, now: Int) {
 fn Auditor.release(edit self, id: Int, lock: Int, heir: Int?, now: Int) {
   edit audited = @locks[lock]
   expect audited.owner == id
-  audited.holds.push(now - audited.entered_at)
+  audited.holds.push(now - (audited.entered_at.take() else panic("the owner has entered")))
   audited.owner = heir
   if audited.waiters.is_empty() {
     expect heir is none
@@ -185,6 +232,7 @@ fn Auditor.release(edit self, id: Int, lock: Int, heir: Int?, now: Int) {
     or not @tasks[audited.waiters[0].task].is_running
   at = if may_pass and is_worthwhile { near else 0 } else { 0 }
   expect heir == audited.waiters.remove(at).task
+  audited.move_up()
 
   is_near = heir is some(task) and @tasks[task].cluster == @tasks[id].cluster
   if is_near { audited.totals.near_handoffs += 1 } else { audited.totals.far_handoffs += 1 }
