@@ -50,8 +50,26 @@ fn random_workload(edit rng: random.Rng) -> Workload {
   Workload { machine, locks, scripts }
 }
 
+// A timeout skips the requests that are `nested` in its section.
+data Request { lock: Text, timeout: Int?, nested: Int }
+
+fn requests_in(steps: [Step]) -> List<Request> {
+  steps.flat_map(step => match step {
+    :work(_) | :pause(_) => List<Request>()
+    :hold(lock, inside) => requests_of_section(lock, none, inside)
+    :hold_within(lock, timeout, inside) => requests_of_section(lock, timeout, inside)
+    :repeat(times, inside) => List.filled(times, requests_in(inside)).flatten()
+  })
+}
+
+fn requests_of_section(lock: Str, timeout: Int?, inside: [Step]) -> List<Request> {
+  nested = requests_in(inside)
+  [Request { lock, timeout, nested: nested.size }] + nested
+}
+
 data Waiter {
   task: Int,
+  deadline: Int?,
   overtaken: Int = 0,
   // The waiters that it found in the queue, less the times that the queue has moved up since.
   ahead: Int,
@@ -70,6 +88,9 @@ data AuditedLock {
 data AuditedTask {
   core: Int,
   cluster: Int,
+  // Its script's requests, and how many of them it has made or skipped.
+  requests: List<Request>,
+  position: Int = 0,
   is_running: Bool = false,
   is_finished: Bool = false,
   slept_for: Int? = none,
@@ -88,6 +109,7 @@ fn Auditor.new(take workload: Workload) -> Auditor {
     tasks: workload.scripts.map(script => AuditedTask {
       core: script.core,
       cluster: script.core / width,
+      requests: requests_in(script.steps),
     }),
     workload,
   }
@@ -97,6 +119,7 @@ fn Auditor.observe(edit self, event: Event) {
   id = Int(event.task)
   expect @tasks[id].is_running or event.kind is :switch_in | :time_out(_)
   if @tasks[id].next_poll.take() is some(at) { expect event.at == at or event.kind is :time_out(_) }
+  if event.kind is not :time_out(_) | :switch_in { @expect_nobody_overdue(event.at) }
   match event.kind {
     :switch_in => {
       expect not @tasks.any(other => other.is_running and other.core == @tasks[id].core)
@@ -111,21 +134,37 @@ fn Auditor.observe(edit self, event: Event) {
     :finish => {
       @tasks[id].is_running = false
       @tasks[id].is_finished = true
+      expect @tasks[id].position == @tasks[id].requests.size
     }
-    :request(lock) => {
-      @tasks[id].spun = 0
-      edit audited = @locks[lock]
-      if audited.owner is none {
-        audited.owner = id
-      } else {
-        audited.waiters.push(Waiter { task: id, ahead: audited.waiters.size })
-      }
-    }
+    :request(lock) => @request(id, lock, event.at)
     :spin(lock) => @spin(id, lock, event.at)
     :sleep(lock) => @sleep(id, lock, event.at)
-    :time_out(lock) => @time_out(id, lock)
+    :time_out(lock) => @time_out(id, lock, event.at)
     :enter(lock) => @enter(id, lock, event.at)
     :release(lock, heir) => @release(id, lock, heir.map(task => Int(task)), event.at)
+  }
+}
+
+// A cycle's timeouts come before all else on it, apart from switching in the tasks that they wake.
+fn Auditor.expect_nobody_overdue(self, now: Int) {
+  for audited in @locks {
+    expect audited.waiters.all(waiter => now < (waiter.deadline else Int.max_value()))
+  }
+}
+
+fn Auditor.request(edit self, id: Int, lock: Int, now: Int) {
+  edit task = @tasks[id]
+  request = task.requests[task.position]
+  expect request.lock == @workload.locks[lock].name
+  task.position += 1
+  task.spun = 0
+
+  edit audited = @locks[lock]
+  if audited.owner is none {
+    audited.owner = id
+  } else {
+    deadline = request.timeout.map(timeout => now + timeout)
+    audited.waiters.push(Waiter { task: id, deadline, ahead: audited.waiters.size })
   }
 }
 
@@ -192,10 +231,13 @@ fn Auditor.sleep(edit self, id: Int, lock: Int, now: Int) {
   audited.totals.sleeps += 1
 }
 
-fn Auditor.time_out(edit self, id: Int, lock: Int) {
+fn Auditor.time_out(edit self, id: Int, lock: Int, now: Int) {
+  edit task = @tasks[id]
+  task.position += task.requests[task.position - 1].nested
+
   edit audited = @locks[lock]
   place = audited.place_of(id)
-  audited.waiters.remove(place)
+  expect audited.waiters.remove(place).deadline == now
   if place == 0 { audited.move_up() }
   audited.totals.timeouts += 1
 }
