@@ -80,6 +80,8 @@ data AuditedLock {
   totals: LockReport,
   owner: Int? = none,
   waiters: List<Waiter> = [],
+  // The waiters that haven't been woken, in the order that they went to sleep.
+  sleepers: List<Int> = [],
   entered_at: Int? = none,
   holds: List<Int> = [],
   data_at: Int? = none,
@@ -100,10 +102,33 @@ data AuditedTask {
   next_poll: Int? = none,
 }
 
-data Auditor { workload: Workload, locks: List<AuditedLock>, tasks: List<AuditedTask> }
+// No event marks a wake. So the auditor works out who should be woken, and holds the switches to
+// that. A task that was preempted or is pausing has no `woken_at`, and may come back at any time.
+data Absentee { task: Int, woken_at: Int? = none }
+
+data AuditedCore {
+  is_taken: Bool = false,
+  // When its last task had left.
+  free_at: Int = 0,
+  // Its tasks that are neither running nor asleep on a lock, in the order that they left or woke.
+  line: List<Absentee> = [],
+}
+
+data Auditor {
+  workload: Workload,
+  locks: List<AuditedLock>,
+  tasks: List<AuditedTask>,
+  cores: List<AuditedCore>,
+  early_wakes: Int = 0,
+}
 
 fn Auditor.new(take workload: Workload) -> Auditor {
   width = Int(workload.machine.cores_per_cluster)
+  var cores = List.filled(workload.machine.cores(), AuditedCore {})
+  for task, script in workload.scripts {
+    cores[script.core].line.push(Absentee { task, woken_at: 0 })
+  }
+
   Auditor {
     locks: workload.locks.map(lock => AuditedLock { totals: LockReport { name: lock.name } }),
     tasks: workload.scripts.map(script => AuditedTask {
@@ -111,6 +136,7 @@ fn Auditor.new(take workload: Workload) -> Auditor {
       cluster: script.core / width,
       requests: requests_in(script.steps),
     }),
+    cores,
     workload,
   }
 }
@@ -120,19 +146,16 @@ fn Auditor.observe(edit self, event: Event) {
   expect @tasks[id].is_running or event.kind is :switch_in | :time_out(_)
   if @tasks[id].next_poll.take() is some(at) { expect event.at == at or event.kind is :time_out(_) }
   if event.kind is not :time_out(_) | :switch_in { @expect_nobody_overdue(event.at) }
+  @expect_no_wake_ignored(event.at)
   match event.kind {
-    :switch_in => {
-      expect not @tasks.any(other => other.is_running and other.core == @tasks[id].core)
-      @tasks[id].is_running = true
-      @charge_switch(id)
-      @tasks[id].slept_for = none
-    }
+    :switch_in => @switch_in(id)
     :switch_out => {
-      @tasks[id].is_running = false
+      @leave_core(id, event.at + @workload.machine.switch_cost)
       @charge_switch(id)
+      if @tasks[id].slept_for is none { @cores[@tasks[id].core].line.push(Absentee { task: id }) }
     }
     :finish => {
-      @tasks[id].is_running = false
+      @leave_core(id, event.at)
       @tasks[id].is_finished = true
       expect @tasks[id].position == @tasks[id].requests.size
     }
@@ -141,7 +164,10 @@ fn Auditor.observe(edit self, event: Event) {
     :sleep(lock) => @sleep(id, lock, event.at)
     :time_out(lock) => @time_out(id, lock, event.at)
     :enter(lock) => @enter(id, lock, event.at)
-    :release(lock, heir) => @release(id, lock, heir.map(task => Int(task)), event.at)
+    :release(lock, heir) => {
+      @release(id, lock, heir.map(task => Int(task)), event.at)
+      if heir is some(task) { @wake_after_release(id, lock, task, event.at) }
+    }
   }
 }
 
@@ -149,6 +175,60 @@ fn Auditor.observe(edit self, event: Event) {
 fn Auditor.expect_nobody_overdue(self, now: Int) {
   for audited in @locks {
     expect audited.waiters.all(waiter => now < (waiter.deadline else Int.max_value()))
+  }
+}
+
+// A core isn't left empty while a task that should have been woken could run on it.
+fn Auditor.expect_no_wake_ignored(self, now: Int) {
+  for core in @cores {
+    if not core.is_taken and core.free_at < now {
+      expect core.line.all(absentee => (absentee.woken_at else now) == now)
+    }
+  }
+}
+
+fn Auditor.switch_in(edit self, id: Int) {
+  expect not @tasks.any(other => other.is_running and other.core == @tasks[id].core)
+  edit core = @cores[@tasks[id].core]
+  place = core.line.find_where(absentee => absentee.task == id)
+    else panic("a sleeper only comes back if it should have been woken")
+  expect core.line[..place].all(absentee => absentee.woken_at is none)
+  core.line.remove(place)
+  core.is_taken = true
+
+  @tasks[id].is_running = true
+  @charge_switch(id)
+  @tasks[id].slept_for = none
+}
+
+fn Auditor.leave_core(edit self, id: Int, free_at: Int) {
+  @tasks[id].is_running = false
+  edit core = @cores[@tasks[id].core]
+  core.is_taken = false
+  core.free_at = free_at
+}
+
+// Does nothing unless the task is asleep on this lock.
+fn Auditor.wake(edit self, id: Int, lock: Int, now: Int) {
+  place = @locks[lock].sleepers.find(id) else return
+  @locks[lock].sleepers.remove(place)
+  @cores[@tasks[id].core].line.push(Absentee { task: id, woken_at: now })
+}
+
+// Wakes the heir, and then the sleepers that NOTES.md says to wake early.
+fn Auditor.wake_after_release(edit self, releaser: Int, lock: Int, heir: Int, now: Int) {
+  // An heir whose core is idle starts at once. On any one cycle, the lower core goes first.
+  core = @tasks[heir].core
+  is_idle =
+    not @cores[core].is_taken and (@cores[core].free_at, core) < (now, @tasks[releaser].core)
+  heir_runs = @tasks[heir].is_running or (is_idle and @locks[lock].sleepers.has(heir))
+  @wake(heir, lock, now)
+
+  while heir_runs
+      and @locks[lock].sleepers.first() is some(sleeper)
+      and @is_wait_brief(sleeper, lock, now) {
+    @wake(sleeper, lock, now)
+    @early_wakes += 1
   }
 }
 
@@ -192,13 +272,15 @@ fn AuditedLock.move_up(edit self) {
 
 // Whether README.md's rule, with the two cutoffs in NOTES.md, has this waiter spin.
 fn Auditor.should_spin(self, id: Int, lock: Int, now: Int) -> Bool {
+  @locks[lock].owner is some(owner) and @tasks[owner].is_running and @is_wait_brief(id, lock, now)
+}
+
+fn Auditor.is_wait_brief(self, id: Int, lock: Int, now: Int) -> Bool {
   sleep_cost = 2 * @workload.machine.switch_cost
   audited = @locks[lock]
   waiter = audited.waiters[audited.place_of(id)]
   holds_to_wait = min(waiter.ahead + 1, audited.waiters.size)
-  audited.owner is some(owner)
-    and @tasks[owner].is_running
-    and recent_average(audited.holds, sleep_cost) * holds_to_wait < sleep_cost
+  recent_average(audited.holds, sleep_cost) * holds_to_wait < sleep_cost
     and now - (audited.entered_at else now) < sleep_cost
     and now - (waiter.spinning_since else now) < 2 * sleep_cost
 }
@@ -228,6 +310,7 @@ fn Auditor.sleep(edit self, id: Int, lock: Int, now: Int) {
   edit audited = @locks[lock]
   place = audited.place_of(id)
   audited.waiters[place].spinning_since = none
+  audited.sleepers.push(id)
   audited.totals.sleeps += 1
 }
 
@@ -240,6 +323,7 @@ fn Auditor.time_out(edit self, id: Int, lock: Int, now: Int) {
   expect audited.waiters.remove(place).deadline == now
   if place == 0 { audited.move_up() }
   audited.totals.timeouts += 1
+  @wake(id, lock, now)
 }
 
 fn Auditor.enter(edit self, id: Int, lock: Int, now: Int) {
@@ -285,7 +369,9 @@ fn Auditor.release(edit self, id: Int, lock: Int, heir: Int?, now: Int) {
   }
 }
 
-fn audit(workload: Workload) -> Report {
+data Audit { report: Report, early_wakes: Int }
+
+fn audit(workload: Workload) -> Audit {
   report = simulator.run(workload, record_events: true)
   var auditor = Auditor.new(workload)
   expect report.events.map(event => event.at).is_sorted()
@@ -298,19 +384,21 @@ fn audit(workload: Workload) -> Report {
   locking = report.locks.sum(lock => lock.spin_cycles + lock.switch_cycles + lock.move_cycles)
   other = report.work_cycles + report.idle_cycles + report.scheduling_cycles
   expect locking + other == report.elapsed * workload.machine.cores()
-  report
+  Audit { report, early_wakes: auditor.early_wakes }
 }
 
 test "a random workload keeps every rule" (seed: u64) {
   var rng = random.new(seed)
   workload = random_workload(edit rng)
-  expect simulator.run(workload) == Report { ..audit(workload), events: [] }
+  expect simulator.run(workload) == Report { ..audit(workload).report, events: [] }
 }
 
 test "the random workloads reach the cases that the rules are about" {
-  var rng = random.new(1), locks = List<LockReport>()
-  for _ in 0..100 { locks.extend(audit(random_workload(edit rng)).locks) }
+  var rng = random.new(1)
+  audits = List.filled_by(100, _ => audit(random_workload(edit rng)))
+  locks = audits.flat_map(audited => audited.report.locks)
 
+  expect audits.count(audited => audited.early_wakes > 0) >= 20
   expect locks.count(lock => lock.spin_cycles > 0 and lock.sleeps > 0) >= 30
   expect locks.count(lock => lock.timeouts > 0 and lock.most_overtaken >= 2) >= 10
 }
