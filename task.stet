@@ -90,6 +90,10 @@ internal spec fn is_distinct(ids: [TaskId]) -> Bool {
 
 // The other tasks, in the order that they had.
 internal spec fn all_but(ids: [TaskId], id: TaskId) -> [TaskId] {
+  claim if is_distinct(ids) {
+    every other: TaskId { result.has(other) == (ids.has(other) and other != id) }
+  }
+
   if ids.find(id) is some(place) { ids.without(place) } else { ids }
 }
 
