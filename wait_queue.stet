@@ -19,15 +19,57 @@ internal type WaitQueue {
   advances: Size = 0,
   by_arrival: Chain = Chain.new(),
   by_cluster: List<Chain>,
+  tally: ProofOnly<Tally> = proof_only(Tally { overtaken: [] }),
 }
   claim @overtakes <= @max_overtakes
+
+// It has a count for each waiter, which the queue itself is too quick to keep.
+spec data Tally { overtaken: List<Int> }
+
+spec fn Tally.without(self, place: Int) -> Tally {
+  if 0 <= place < @overtaken.size { Tally { overtaken: @overtaken.without(place) } } else { self }
+}
+
+spec fn Tally.raised_through(self, place: Int) -> Tally {
+  if not (0 <= place < @overtaken.size) { return self }
+  Tally { overtaken: @overtaken[..place + 1].map(times => times + 1) + @overtaken[place + 1..] }
+}
 
 // The waiters, in the order that they joined.
 internal spec fn WaitQueue.order(self) -> [TaskId] { @by_arrival.order }
 
+// How many times each of them has really been overtaken.
+internal spec fn WaitQueue.overtaken(self) -> [Int] { @tally.overtaken }
+
+// The counts once the lock has gone to the waiter in this place, and so passed all those in front.
+internal spec fn after_handoff(overtaken: [Int], place: Int) -> [Int] {
+  require 0 <= place < overtaken.size
+
+  overtaken[..place].map(times => times + 1) + overtaken[place + 1..]
+}
+
 // Whether the waiters' entries in this table say what the queue means them to.
 internal spec fn WaitQueue.is_sound<State: Owned>(self, tasks: [Task<State>]) -> Bool {
-  @by_arrival.is_linked(tasks, :arrival) and @size == @order().size and @files_by_cluster(tasks)
+  @by_arrival.is_linked(tasks, :arrival)
+    and @size == @order().size
+    and @files_by_cluster(tasks)
+    and @counts_overtakes(tasks)
+}
+
+// The sums of `passes` are the real counts, and `overtakes` is the first and the largest of them.
+spec fn WaitQueue.counts_overtakes<State: Owned>(self, tasks: [Task<State>]) -> Bool {
+  overtaken = @overtaken()
+  overtaken.size == @order().size
+    and @overtakes == (overtaken.first() else 0)
+    and (every i, id in @order() {
+      every j in i + 1..=overtaken.size {
+        behind = if j < overtaken.size { overtaken[j] } else { 0 }
+        overtaken[i] >= behind
+          and if j == i + 1 {
+            id < tasks.size and overtaken[i] == tasks[id].entry.passes + behind
+          }
+      }
+    })
 }
 
 // Each cluster's chain has the waiters that joined from there, in the same order as the queue.
@@ -80,6 +122,7 @@ internal fn WaitQueue.push<State: Owned>(edit self, edit tasks: [Task<State>], i
   spec was_sound = (old self).is_sound(old tasks) and not (old self).order().has(id)
 
   claim @order() == (old self).order() + [id]
+  claim @overtaken() == (old self).overtaken() + [0]
   claim if was_sound { @is_sound(tasks) }
 
   cluster = tasks[id].cluster
@@ -89,6 +132,7 @@ internal fn WaitQueue.push<State: Owned>(edit self, edit tasks: [Task<State>], i
   @by_cluster[cluster].push(edit tasks, :cluster, id)
   @by_arrival.push(edit tasks, :arrival, id)
   @size += 1
+  @tally = proof_only(Tally { overtaken: @overtaken() + [0] })
   prove if was_sound {
     every chain in @by_cluster { keeps_order(chain.order, @order()) }
   } by {
@@ -103,6 +147,10 @@ internal fn WaitQueue.remove<State: Owned>(edit self, edit tasks: [Task<State>],
   spec was_sound = (old self).is_sound(old tasks) and (old self).order().has(id)
 
   claim @order() == all_but((old self).order(), id)
+  claim if was_sound and (old self).order().find(id) is some(place) {
+    @overtaken() == (old self).overtaken().without(place)
+  }
+
   claim if was_sound { @is_sound(tasks) }
 
   passes = tasks[id].entry.passes
@@ -112,6 +160,7 @@ internal fn WaitQueue.remove<State: Owned>(edit self, edit tasks: [Task<State>],
   tasks[in_front].entry.passes += passes - forgotten
   @overtakes -= forgotten
   @advances += Int(is_first)
+  @tally = proof_only(@tally.without(@order().find(id) else -1))
 
   @by_cluster[tasks[id].entry.cluster].remove(edit tasks, :cluster, id)
   @by_arrival.remove(edit tasks, :arrival, id)
@@ -138,6 +187,10 @@ internal fn WaitQueue.pop<State: Owned>(
     (old self).order().has(heir) and @order() == all_but((old self).order(), heir)
   }
 
+  claim if was_sound and result is some(heir) and (old self).order().find(heir) is some(place) {
+    @overtaken() == after_handoff((old self).overtaken(), place)
+  }
+
   claim if was_sound { @is_sound(tasks) }
 
   if @size == 0 { return none }
@@ -153,6 +206,10 @@ internal fn WaitQueue.pop<State: Owned>(
   tasks[heir].entry.passes += u32(Int(is_overtake))
   @overtakes += u32(Int(is_overtake))
   @advances += Int(is_overtake)
+  @tally = proof_only(
+    if is_overtake { @tally.raised_through(@order().find(heir) else -1) } else { @tally }
+  )
+  prove if was_sound { @is_sound(tasks) }
   @remove(edit tasks, heir)
   heir
 }
