@@ -45,6 +45,7 @@ pub type Mutex {
 }
   // Nobody waits for a lock that's free.
   claim @owner is not none or @queue.size == 0
+  claim every method { @id == old @id and @policy() == (old self).policy() }
 
 // Whether the table agrees with the mutex on who's waiting, and in what order. Most claims start
 // from this. It's true of a new mutex, every call keeps it true, and a kernel can only spoil it by
@@ -69,8 +70,60 @@ pub spec fn Mutex.overtaken(self) -> [Int] { @queue.overtaken() }
 // The waiters that were told to sleep and haven't been woken, from the one that has slept longest.
 pub spec fn Mutex.sleeping(self) -> [TaskId] { @sleepers.order }
 
+pub spec fn Mutex.policy(self) -> Policy {
+  Policy { sleep_cost: @sleep_cost, max_overtakes: @queue.max_overtakes }
+}
+
+// The waiters that this one found in the queue, less the times that the queue has moved up since.
+pub spec fn Mutex.expected_ahead<State: Owned>(self, waiter: Task<State>) -> Int {
+  waiter.entry.turn - @queue.advances
+}
+
+spec fn Mutex.has_moved_up<State: Owned>(
+  self,
+  places: Int,
+  was: Mutex,
+  before: [Task<State>],
+  after: [Task<State>],
+) -> Bool {
+  every id in @order() {
+    id < after.size
+      and id < before.size
+      and @expected_ahead(after[id]) == was.expected_ahead(before[id]) - places
+  }
+}
+
+// The rule for spinning, for a waiter that expects this many others to go first.
+pub spec fn Mutex.is_wait_brief<State: Owned>(
+  self,
+  tasks: [Task<State>],
+  ahead: Int,
+  now: Int,
+) -> Bool {
+  @owner is some(owner)
+    and owner < tasks.size
+    and tasks[owner].is_running
+    and (@typical_hold else 0) * (ahead + 1) < @sleep_cost
+    and now - (@entered_at else now) < @sleep_cost
+}
+
+// The same for a task that's already waiting, which also gives up after spinning for two sleeps.
+pub spec fn Mutex.should_spin<State: Owned>(
+  self,
+  tasks: [Task<State>],
+  id: TaskId,
+  now: Int,
+) -> Bool {
+  id < tasks.size
+    and @is_wait_brief(tasks, max(min(@expected_ahead(tasks[id]), @queue.size - 1), 0), now)
+    and now - (tasks[id].spinning_since() else now) < 2 * @sleep_cost
+}
+
 // Mutexes that share a table of tasks need different ids. Clusters are numbered from 0.
 pub fn Mutex.new(id: u32, clusters: Size, policy: Policy) -> Mutex {
+  claim result.id == id and result.policy() == policy
+  claim result.owner is none and result.typical_hold is none
+
   Mutex { id, sleep_cost: policy.sleep_cost, queue: WaitQueue.new(clusters, policy.max_overtakes) }
 }
 
@@ -89,6 +142,12 @@ pub fn Mutex.lock<State: Owned>(
   claim @order() == (old self).order() + if result == :enter { [] } else { [id] }
   claim @overtaken() == (old self).overtaken() + if result == :enter { [] } else { [0] }
   claim (result == :enter) == (old @owner is none)
+  claim (result == :spin) == (old self).is_wait_brief(old tasks, old @waiter_count(), now)
+  claim @entered_at == if result == :enter { now } else { old @entered_at }
+  claim @typical_hold == old @typical_hold
+  claim if result != :enter { @expected_ahead(tasks[id]) == old @waiter_count() }
+  claim tasks[id].spinning_since() == if result == :spin { now } else { none }
+  claim @sleeping() == (old self).sleeping() + if result == :sleep { [id] } else { [] }
   claim if result == :spin { @owner is some(owner) and tasks[owner].is_running }
   claim if result == :spin and @typical_hold is some(typical) { typical < @sleep_cost }
 
@@ -120,6 +179,30 @@ pub fn Mutex.poll<State: Owned>(
   claim (result == :enter) == (@owner == id)
   claim if (old self).is_sound(old tasks) { @is_sound(tasks) }
   claim @order() == (old self).order() and @overtaken() == (old self).overtaken()
+
+  // A waiter spins exactly when the rule says to.
+  claim if @owner != id {
+    (result == :spin) == (old self).should_spin(old tasks, id, now)
+  }
+
+  claim if @owner != id {
+    tasks[id].spinning_since()
+      == if result == :spin { (old tasks)[id].spinning_since() else now } else { none }
+  }
+
+  claim @entered_at == if result == :enter { old @entered_at else now } else { old @entered_at }
+  claim @typical_hold == old @typical_hold
+  claim if (old self).is_sound(old tasks) {
+    before = (old self).sleeping()
+    @sleeping()
+      == if result != :sleep {
+        all_but(before, id)
+      } else if before.has(id) {
+        before
+      } else {
+        before + [id]
+      }
+  }
 
   // Spinners stop by their next step once the owner is taken off its core.
   claim if result == :spin { @owner is some(owner) and tasks[owner].is_running }
@@ -206,6 +289,15 @@ pub fn Mutex.unlock<State: Owned>(
   spec was_sound = (old self).is_sound(old tasks)
   claim if was_sound { @is_sound(tasks) }
 
+  claim old @entered_at is some(entered_at)
+    and @entered_at is none
+    and @typical_hold == spinning.average_with(old @typical_hold, now - entered_at, @sleep_cost)
+  claim if was_sound and result is some(heir) {
+    heir == (old @queue).rightful_heir(old tasks, tasks[id].cluster)
+  }
+
+  claim if was_sound and result is not none { @has_moved_up(1, old self, old tasks, tasks) }
+
   // The heir was a waiter, and has overtaken just those that were in front of it.
   claim if was_sound and result is some(heir) {
     (old self).order().find(heir) is some(place)
@@ -242,6 +334,20 @@ pub fn Mutex.next_to_wake<State: Owned>(
 
   claim @order() == (old self).order() and @overtaken() == (old self).overtaken()
 
+  // It names the one that has slept longest, exactly when that one should now spin.
+  claim if (old self).is_sound(old tasks) {
+    longest = (old self).sleeping().first()
+    result
+      == if longest is some(id) and (old self).should_spin(old tasks, id, now) { id } else { none }
+  }
+
+  // So it only names a task that's asleep in this queue, and only once for each sleep.
+  claim if (old self).is_sound(old tasks) and result is some(id) {
+    @order().has(id) and not @sleeping().has(id) and (old self).sleeping() == [id] + @sleeping()
+  }
+
+  claim if result is none { identical(self, old self) and identical(tasks, old tasks) }
+
   id = try @sleepers.first()
   if not @would_spin(tasks, id, now, spun_for: 0) { return none }
   @sleepers.remove(edit tasks, :sleepers, id)
@@ -265,6 +371,10 @@ pub fn Mutex.time_out<State: Owned>(edit self, edit tasks: [Task<State>], id: Ta
       and @order() == (old self).order().without(place)
       and @overtaken() == (old self).overtaken().without(place)
       and @sleeping() == all_but((old self).sleeping(), id)
+  }
+
+  claim if was_sound and result {
+    @has_moved_up(Int((old self).order()[0] == id), old self, old tasks, tasks)
   }
 
   claim if not result { identical(self, old self) and identical(tasks, old tasks) }

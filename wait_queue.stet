@@ -18,7 +18,7 @@ internal type WaitQueue {
   internal readonly size: Size = 0,
   // How many times the queue has moved up, by a handoff or because its first waiter timed out.
   // Other timeouts don't count, since they bring the waiters in front no nearer to the lock.
-  advances: Size = 0,
+  internal readonly advances: Size = 0,
   by_arrival: Chain = Chain.new(),
   by_cluster: List<Chain>,
   tally: ProofOnly<Tally> = proof_only(Tally { overtaken: [] }),
@@ -65,6 +65,11 @@ internal fn WaitQueue.push<State: Owned>(edit self, edit tasks: [Task<State>], i
 
   claim @order() == (old self).order() + [id]
   claim @overtaken() == (old self).overtaken() + [0]
+  claim every other, task in tasks {
+    task.entry.turn
+      == if other == id { @advances + old @size } else { (old tasks)[other].entry.turn }
+  }
+
   claim only_queue_fields_differ(old tasks, tasks)
   claim if was_sound { only_entries_of(@order(), old tasks, tasks) }
   claim if was_sound { @is_sound(tasks) }
@@ -93,6 +98,11 @@ internal fn WaitQueue.remove<State: Owned>(edit self, edit tasks: [Task<State>],
   spec was_sound = (old self).is_sound(old tasks) and (old self).order().has(id)
 
   claim @order() == all_but((old self).order(), id)
+  claim if was_sound {
+    @advances == old @advances + Int((old self).order()[0] == id)
+  }
+
+  claim every other, task in tasks { task.entry.turn == (old tasks)[other].entry.turn }
   claim if was_sound and (old self).order().find(id) is some(place) {
     @overtaken() == (old self).overtaken().without(place)
   }
@@ -136,6 +146,8 @@ internal fn WaitQueue.pop<State: Owned>(
   spec was_sound = (old self).is_sound(old tasks)
 
   claim (result is none) == (old @size == 0)
+  claim if was_sound and result is not none { @advances == old @advances + 1 }
+  claim every other, task in tasks { task.entry.turn == (old tasks)[other].entry.turn }
   claim if was_sound and result is some(heir) {
     (old self).order().has(heir) and @order() == all_but((old self).order(), heir)
   }
