@@ -95,8 +95,8 @@ internal spec fn only_entries_of<State: Owned>(
   before: [Task<State>],
   after: [Task<State>],
 ) -> Bool {
-  after.size == before.size and every id: TaskId {
-    if id < after.size and not ids.has(id) { after[id].entry == before[id].entry }
+  after.size == before.size and every id, task in after {
+    if not has_position(ids, id) { task.has_entry_of(before[id]) }
   }
 }
 
