@@ -1,7 +1,9 @@
 // The spec's rules, for a kernel that makes any calls in any order, on any number of mutexes that
-// share one table of tasks. Nothing runs this file. It's here to be proved.
+// share one table of tasks. This file is only here to be proved, and no build includes it.
 
-import ./spinsleep { Cycles, Mutex, Policy, Task, TaskId, starts_sound, stays_sound }
+import ./spinsleep {
+  Cycles, Mutex, Policy, Task, TaskId, overtakes_are_limited, starts_sound, stays_sound,
+}
 
 pub type Kernel { mutexes: List<Mutex> = [], tasks: List<Task<Int>> = [] }
   claim every id, mutex in @mutexes { mutex.id == id and mutex.is_sound(@tasks) }
@@ -29,7 +31,9 @@ pub type Call =
 
 pub data Scheduling { state: Int, cluster: u32, is_running: Bool }
 
-pub fn Kernel.make(edit self, call: Call) {
+// Returns the heir, if the call hands a lock over.
+pub fn Kernel.make(edit self, call: Call) -> TaskId? {
+  var heir: TaskId? = none
   match call {
     :add_task(cluster) => @tasks.push(Task.new(0, cluster))
     :schedule(id, scheduling) => {
@@ -39,7 +43,7 @@ pub fn Kernel.make(edit self, call: Call) {
     }
     :lock(lock, id, now) => { _ = @mutexes[lock].lock(edit @tasks, id, now) }
     :poll(lock, id, now) => { _ = @mutexes[lock].poll(edit @tasks, id, now) }
-    :unlock(lock, id, now) => { _ = @mutexes[lock].unlock(edit @tasks, id, now) }
+    :unlock(lock, id, now) => { heir = @mutexes[lock].unlock(edit @tasks, id, now) }
     :next_to_wake(lock, now) => { _ = @mutexes[lock].next_to_wake(edit @tasks, now) }
     :time_out(lock, id) => { _ = @mutexes[lock].time_out(edit @tasks, id) }
   }
@@ -47,6 +51,8 @@ pub fn Kernel.make(edit self, call: Call) {
   prove every lock, mutex in @mutexes { mutex.is_sound(@tasks) } by {
     if call.mutex() != lock { stays_sound(mutex, old @tasks, @tasks) }
   }
+
+  heir
 }
 
 spec fn Call.mutex(self) -> Int? {
@@ -55,4 +61,62 @@ spec fn Call.mutex(self) -> Int? {
     :lock(lock, _, _) | :poll(lock, _, _) | :unlock(lock, _, _) => lock
     :next_to_wake(lock, _) | :time_out(lock, _) => lock
   }
+}
+
+// A task asks for a lock, and then the kernel makes these calls. For as long as the task waits,
+// this counts the handoffs to tasks that asked after it did. It only looks at the calls and their
+// answers.
+pub fn Kernel.count_overtakes(
+  edit self,
+  lock: Size,
+  waiter: TaskId,
+  now: Cycles,
+  calls: [Call],
+) -> Int {
+  claim result <= (old @mutexes)[lock].policy().max_overtakes
+
+  _ = @make(:lock(lock, waiter, now))
+  var asked_later = List<TaskId>(), overtakes = 0
+  for call in calls {
+    invariant lock < @mutexes.size and @mutexes[lock].policy() == (old @mutexes)[lock].policy()
+    invariant overtakes <= @mutexes[lock].policy().max_overtakes
+    invariant stands_at(@mutexes[lock], waiter, overtakes, asked_later)
+
+    if @tasks[waiter].waiting_for() != @mutexes[lock].id { break }
+    proof overtakes_are_limited(@mutexes[lock], @tasks)
+    heir = @make(call)
+    if call is :lock(which, asker, _) and which == lock { asked_later.push(asker) }
+    if call is :unlock(which, _, _)
+        and which == lock
+        and heir is some(task)
+        and asked_later.has(task) {
+      overtakes += 1
+    }
+
+    proof overtakes_are_limited(@mutexes[lock], @tasks)
+  }
+
+  overtakes
+}
+
+// If the task is still waiting, the mutex has its count, and those that asked later are behind it.
+spec fn stands_at(mutex: Mutex, waiter: TaskId, overtakes: Int, asked_later: [TaskId]) -> Bool {
+  every place, id in mutex.order() {
+    if id == waiter {
+      mutex.overtaken().get(place) == overtakes and every other_place, other in mutex.order() {
+        asked_later.has(other) == (other_place > place)
+      }
+    }
+  }
+}
+
+// Whether the waiters that a kernel sees after a timeout are the ones that it saw before, in the
+// same order, but for the one that left.
+pub fn Kernel.timeout_keeps_order(edit self, lock: Size, leaver: TaskId) -> Bool {
+  claim result
+
+  var expected = @mutexes[lock].waiters(@tasks)
+  if expected.find(leaver) is some(place) { expected.remove(place) }
+  _ = @make(:time_out(lock, leaver))
+  @mutexes[lock].waiters(@tasks) == expected
 }

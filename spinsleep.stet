@@ -147,6 +147,16 @@ pub proof fn stays_sound<State: Owned>(mutex: Mutex, before: [Task<State>], afte
   queue_stays_sound(mutex.queue, before, after)
 }
 
+// No waiter has been overtaken more than the limit, and `most_overtaken` is the real maximum.
+pub proof fn overtakes_are_limited<State: Owned>(mutex: Mutex, tasks: [Task<State>]) {
+  require mutex.is_sound(tasks)
+
+  claim every times in mutex.overtaken() { 0 <= times <= mutex.most_overtaken() }
+  claim mutex.most_overtaken() <= mutex.policy().max_overtakes
+  claim mutex.most_overtaken() == (mutex.overtaken().first() else 0)
+  claim mutex.overtaken().size == mutex.waiter_count() == mutex.order().size
+}
+
 // A new mutex is sound if no task is waiting for its id.
 pub proof fn starts_sound<State: Owned>(
   id: u32,

@@ -1,0 +1,28 @@
+// A claim says nothing about calls that panic, and a count that was always 0 would meet any limit.
+// So these show that the proved functions do what their comments say.
+
+// Task 0 holds the lock. Tasks 0 and 1 share a cluster, and tasks 2 and 3 are in another.
+fn kernel(max_overtakes: u32) -> Kernel {
+  var kernel = Kernel.new()
+  kernel.add_mutex(2, Policy { sleep_cost: 1000, max_overtakes })
+  for cluster in [u32(0), 0, 1, 1] { _ = kernel.make(:add_task(cluster)) }
+  _ = kernel.make(:lock(0, 0, 0))
+  kernel
+}
+
+test "a far waiter is overtaken exactly as often as the limit allows" {
+  limit = u32(each(0..5))
+  calls = List.filled_by(8, round => {
+    (owner, heir) = (TaskId(round % 2), TaskId(1 - round % 2))
+    [Call.lock(0, heir, 0), :unlock(0, owner, 0), :poll(0, heir, 0)].list()
+  })
+
+  var busy = kernel(limit)
+  expect busy.count_overtakes(0, 2, 0, calls.flatten()) == limit and busy.mutexes[0].owner == 2
+}
+
+test "a timeout can be made from any place in the queue" {
+  var busy = kernel(2)
+  for id in 1..=3 { _ = busy.make(:lock(0, TaskId(id), 0)) }
+  expect busy.timeout_keeps_order(0, TaskId(each(1..=3))) and busy.mutexes[0].waiter_count() == 2
+}
