@@ -1,0 +1,143 @@
+// The terms that the mutex's claims are written in, and the lemmas that a kernel's proofs can use.
+// None of this is built.
+
+part of spinsleep
+
+// Whether the table agrees with the mutex on who's waiting, and in what order. Most claims start
+// from this. It's true of a new mutex, every call keeps it true, and a kernel can only spoil it by
+// passing another table, replacing a waiter's record or giving two mutexes the same id.
+pub spec fn Mutex.is_sound<State: Owned>(self, tasks: [Task<State>]) -> Bool {
+  @queue.is_sound(tasks)
+    and @sleepers.is_linked(tasks, :sleepers)
+    and not (@owner is some(owner) and @order().has(owner))
+    and every id: TaskId {
+      is_waiting = id < tasks.size and tasks[id].waits_for(@id)
+      @order().has(id) == is_waiting
+        and @sleeping().has(id) == (is_waiting and tasks[id].entry.activity is :asleep)
+    }
+}
+
+// The waiters, in the order that they asked.
+pub spec fn Mutex.order(self) -> [TaskId] { @queue.order() }
+
+// For each of them, how many times the lock has gone to a task that asked later.
+pub spec fn Mutex.overtaken(self) -> [Int] { @queue.overtaken() }
+
+// The waiters that were told to sleep and haven't been woken, from the one that has slept longest.
+pub spec fn Mutex.sleeping(self) -> [TaskId] { @sleepers.order }
+
+pub spec fn Mutex.policy(self) -> Policy {
+  Policy { sleep_cost: @sleep_cost, max_overtakes: @queue.max_overtakes }
+}
+
+// The waiters that this one found in the queue, less the times that the queue has moved up since.
+pub spec fn Mutex.expected_ahead<State: Owned>(self, waiter: Task<State>) -> Int {
+  waiter.entry.turn - @queue.advances
+}
+
+// Whether every waiter that's left expects this many fewer to go first than it did.
+spec fn Mutex.has_moved_up<State: Owned>(
+  self,
+  places: Int,
+  was: Mutex,
+  before: [Task<State>],
+  after: [Task<State>],
+) -> Bool {
+  every id in @order() {
+    id < after.size
+      and id < before.size
+      and @expected_ahead(after[id]) == was.expected_ahead(before[id]) - places
+  }
+}
+
+// The rule for spinning, for a waiter that expects this many others to go first.
+pub spec fn Mutex.is_wait_brief<State: Owned>(
+  self,
+  tasks: [Task<State>],
+  ahead: Int,
+  now: Int,
+) -> Bool {
+  @owner is some(owner)
+    and owner < tasks.size
+    and tasks[owner].is_running
+    and (@typical_hold else 0) * (ahead + 1) < @sleep_cost
+    and now - (@entered_at else now) < @sleep_cost
+}
+
+// The same for a task that's already waiting, which also gives up after spinning for two sleeps.
+pub spec fn Mutex.should_spin<State: Owned>(
+  self,
+  tasks: [Task<State>],
+  id: TaskId,
+  now: Int,
+) -> Bool {
+  id < tasks.size
+    and @is_wait_brief(tasks, max(min(@expected_ahead(tasks[id]), @queue.size - 1), 0), now)
+    and now - (tasks[id].spinning_since() else now) < 2 * @sleep_cost
+}
+
+// Whether the tables agree on the kernel's own fields, and on how every other task's wait stands.
+pub spec fn only_concerns<State: Owned>(
+  id: TaskId?,
+  before: [Task<State>],
+  after: [Task<State>],
+) -> Bool {
+  after.size == before.size and every other, task in after {
+    was = before[other]
+    task.has_kernel_fields_of(was)
+      and ((id is some(changed) and changed == other)
+        or (task.waiting_for() == was.waiting_for()
+          and task.spinning_since() == was.spinning_since()
+          and task.entry.turn == was.entry.turn))
+  }
+}
+
+// Whether a call has left this mutex sound, and hasn't touched the waiters of any other.
+pub spec fn Mutex.is_still_sound<State: Owned>(
+  self,
+  before: [Task<State>],
+  after: [Task<State>],
+) -> Bool {
+  @is_sound(after) and after.size == before.size and every id, task in after {
+    is_anothers = (task.waiting_for() else @id) != @id or (before[id].waiting_for() else @id) != @id
+    if is_anothers { task.has_entry_of(before[id]) }
+  }
+}
+
+// A mutex only depends on its own waiters' entries. So it doesn't mind the other mutexes' calls, or
+// what the kernel does to the rest of the table, such as adding tasks, moving them or running them.
+pub proof fn stays_sound<State: Owned>(mutex: Mutex, before: [Task<State>], after: [Task<State>]) {
+  require mutex.is_sound(before), after.size >= before.size
+  require every id, task in after {
+    if task.waiting_for() == mutex.id
+        or (id < before.size and before[id].waiting_for() == mutex.id) {
+      id < before.size and task.has_entry_of(before[id])
+    }
+  }
+
+  claim mutex.is_sound(after)
+
+  queue_stays_sound(mutex.queue, before, after)
+}
+
+// No waiter has been overtaken more than the limit, and `most_overtaken` is the real maximum.
+pub proof fn overtakes_are_limited<State: Owned>(mutex: Mutex, tasks: [Task<State>]) {
+  require mutex.is_sound(tasks)
+
+  claim every times in mutex.overtaken() { 0 <= times <= mutex.most_overtaken() }
+  claim mutex.most_overtaken() <= mutex.policy().max_overtakes
+  claim mutex.most_overtaken() == (mutex.overtaken().first() else 0)
+  claim mutex.overtaken().size == mutex.waiter_count() == mutex.order().size
+}
+
+// A new mutex is sound if no task is waiting for its id.
+pub proof fn starts_sound<State: Owned>(
+  id: u32,
+  clusters: Size,
+  policy: Policy,
+  tasks: [Task<State>],
+) {
+  require every task in tasks { task.waiting_for() != id }
+
+  claim Mutex.new(id, clusters, policy).is_sound(tasks)
+}
