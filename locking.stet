@@ -78,6 +78,8 @@ fn Simulation.wait(edit self, core: CoreId, id: TaskId, lock: LockId) fails Prob
 
 // Does what the mutex said to.
 fn Simulation.act(edit self, core: CoreId, id: TaskId, lock: LockId, action: Action) fails Problem {
+  proved require if action is :enter { @locks[lock].mutex.owner == id }
+
   match action {
     :enter => @inherit(core, id, lock, @now)
     :spin => @spin(core, id, lock)
@@ -95,6 +97,8 @@ inline fn Simulation.note_owner(edit self, id: TaskId, lock: LockId) {
 
 // Has an heir enter at its next poll. Nothing can stop it once it's running, so that may be later.
 fn Simulation.inherit(edit self, core: CoreId, id: TaskId, lock: LockId, at: Cycles) fails Problem {
+  proved require @locks[lock].mutex.owner == id
+
   @tasks[id].state.request = none
   @locks[lock].mutex.enter_at(at)
   instruction = @tasks[id].state.program.current()
@@ -132,6 +136,8 @@ inline fn Simulation.release(edit self, core: CoreId, id: TaskId, instruction: I
 }
 
 fn Simulation.hand_over(edit self, id: TaskId, lock: LockId, heir: TaskId) fails Problem {
+  proved require @locks[lock].mutex.owner == heir
+
   most_overtaken = @locks[lock].mutex.most_overtaken()
   is_near = @tasks[heir].cluster == @tasks[id].cluster
   edit totals = @locks[lock].totals

@@ -120,3 +120,75 @@ pub fn Kernel.timeout_keeps_order(edit self, lock: Size, leaver: TaskId) -> Bool
   _ = @make(:time_out(lock, leaver))
   @mutexes[lock].waiters(@tasks) == expected
 }
+
+// The rest show that the simulator's shortcuts do what the calls that they stand for would have.
+
+pub fn counted_hold_is_a_lock_and_an_unlock(
+  mutex: Mutex,
+  tasks: [Task<Int>],
+  id: TaskId,
+  start: Cycles,
+  end: Cycles,
+) -> ProofOnly<Bool> {
+  require mutex.owner is none
+
+  claim result
+
+  var called = copy mutex, called_tasks = copy tasks, skipped = copy mutex
+  action = called.lock(edit called_tasks, id, start)
+  heir = called.unlock(edit called_tasks, id, end)
+  skipped.count_hold(end - start)
+  proof_only(
+    action == :enter
+      and heir is none
+      and identical(called, skipped)
+      and identical(called_tasks, tasks)
+  )
+}
+
+pub fn uncounted_hold_leaves_no_trace(mutex: Mutex, hold: Cycles) -> ProofOnly<Bool> {
+  claim result
+
+  var skipped = copy mutex
+  skipped.count_hold(hold)
+  skipped.uncount_hold(mutex.typical_hold)
+  proof_only(identical(skipped, mutex))
+}
+
+pub fn early_spin_is_a_poll(
+  mutex: Mutex,
+  tasks: [Task<Int>],
+  id: TaskId,
+  at: Cycles,
+) -> ProofOnly<Bool> {
+  require mutex.owner != id
+
+  claim result
+
+  var called = copy mutex
+  var called_tasks = copy tasks
+  var skipped = copy mutex
+  var skipped_tasks = copy tasks
+  if not skipped.spin_from(edit skipped_tasks, id, at) { return proof_only(true) }
+  action = called.poll(edit called_tasks, id, at)
+  proof_only(
+    action == :spin and identical(called, skipped) and identical(called_tasks, skipped_tasks)
+  )
+}
+
+pub fn skipped_poll_changes_nothing(
+  mutex: Mutex,
+  tasks: [Task<Int>],
+  id: TaskId,
+  at: Cycles,
+) -> ProofOnly<Bool> {
+  proved require mutex.owner != id,
+    mutex.should_spin(tasks, id, at),
+    tasks[id].spinning_since() is not none
+
+  claim result
+
+  var called = copy mutex, called_tasks = copy tasks
+  action = called.poll(edit called_tasks, id, at)
+  proof_only(action == :spin and identical(called, mutex) and identical(called_tasks, tasks))
+}

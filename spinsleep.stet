@@ -49,6 +49,7 @@ pub type Mutex {
 }
   // Nobody waits for a lock that's free.
   claim @owner is not none or @queue.size == 0
+  claim @owner is not none or @entered_at is none
   claim every method { @id == old @id and @policy() == (old self).policy() }
 
 // Mutexes that share a table of tasks need different ids. Clusters are numbered from 0.
@@ -336,6 +337,10 @@ pub fn Mutex.most_overtaken(self) -> u32 { @queue.overtakes }
 
 // Stands for a poll that the owner is certain to make at this time, which may be still to come.
 internal inline fn Mutex.enter_at(edit self, at: Cycles) {
+  proved require @owner is not none
+
+  claim identical(self, Mutex { ..old self, entered_at: at, is_told_early: true })
+
   @entered_at = at
   @is_told_early = true
 }
@@ -351,6 +356,8 @@ internal fn Mutex.uncount_hold(edit self, typical_hold: Cycles?) { @typical_hold
 // Whether the forecast favors spinning for a waiter with this turn, and will until the next unlock,
 // whoever joins or leaves the queue. If so, it does for every earlier turn too.
 internal inline fn Mutex.favors_spinning(self, turn: Size) -> Bool {
+  claim result == @favors(turn)
+
   spinning.is_worth_spinning(@typical_hold else 0, @queue.most_ahead_of(turn), @sleep_cost)
 }
 
@@ -363,6 +370,17 @@ internal inline fn Mutex.spin_from<State: Owned>(
   id: TaskId,
   at: Cycles,
 ) -> Bool {
+  require tasks[id].waits_for(@id)
+
+  spec was_sound = (old self).is_sound(old tasks)
+
+  claim if was_sound { @is_still_sound(old tasks, tasks) }
+  claim only_concerns(id, old tasks, tasks) and identical(self, old self)
+  claim if not result { identical(tasks, old tasks) }
+  claim if result {
+    tasks[id].spinning_since() == at and @may_spin_unwatched(tasks, id, at)
+  }
+
   // An owner that's yet to enter might do so before then, which would bring the cutoff nearer.
   will_spin = tasks[id].entry.activity is :undecided
     and @entered_at is not none
@@ -373,6 +391,7 @@ internal inline fn Mutex.spin_from<State: Owned>(
     tasks[id].entry.spinning_since = at
   }
 
+  proof if was_sound { queue_stays_sound(@queue, old tasks, tasks) }
   will_spin
 }
 
@@ -382,5 +401,7 @@ internal inline fn Mutex.time_to_cutoff<State: Owned>(
   waiter: Task<State>,
   now: Cycles,
 ) -> Int {
+  claim result == @cutoff(waiter, now) - now
+
   spinning.time_to_cutoff(@held_for(now), now - waiter.entry.spinning_since, @sleep_cost)
 }

@@ -141,3 +141,48 @@ pub proof fn starts_sound<State: Owned>(
 
   claim Mutex.new(id, clusters, policy).is_sound(tasks)
 }
+
+// The rest are for the simulator's shortcuts.
+
+// Whether the forecast is brief for a waiter with this turn, however long the queue grows.
+internal spec fn Mutex.favors(self, turn: Int) -> Bool {
+  (@typical_hold else 0) * (max(turn - @queue.advances, 0) + 1) < @sleep_cost
+}
+
+// The first time at which a cutoff could stop a waiter that's spinning now.
+internal spec fn Mutex.cutoff<State: Owned>(self, waiter: Task<State>, now: Int) -> Int {
+  min(min(@entered_at else now, now) + @sleep_cost, waiter.entry.spinning_since + 2 * @sleep_cost)
+}
+
+// Whether a waiter has been told to spin, rightly, and on a forecast that the queue can't spoil.
+internal spec fn Mutex.may_spin_unwatched<State: Owned>(
+  self,
+  tasks: [Task<State>],
+  id: TaskId,
+  now: Int,
+) -> Bool {
+  @should_spin(tasks, id, now)
+    and tasks[id].spinning_since() is not none
+    and @favors(tasks[id].entry.turn)
+}
+
+// Such a waiter needn't poll before its cutoff. It would be told to go on, even if others have come
+// and gone and the lock has changed hands, so long as the owner is running and the forecast holds.
+internal proof fn spins_until_cutoff<State: Owned>(
+  mutex: Mutex,
+  tasks: [Task<State>],
+  start: Cycles,
+  later: Mutex,
+  later_tasks: [Task<State>],
+  at: Cycles,
+  id: TaskId,
+) {
+  require mutex.may_spin_unwatched(tasks, id, start), at < mutex.cutoff(tasks[id], start)
+  require later.policy() == mutex.policy(), later.favors(tasks[id].entry.turn)
+  require later.owner is some(owner) and owner < later_tasks.size and later_tasks[owner].is_running
+  require (later.entered_at else at) >= min(mutex.entered_at else start, start)
+  require id < later_tasks.size, later_tasks[id].entry.turn == tasks[id].entry.turn
+  require later_tasks[id].spinning_since() == tasks[id].spinning_since()
+
+  claim later.should_spin(later_tasks, id, at)
+}
