@@ -14,6 +14,24 @@ data Booking {
   typical_hold_before: Cycles? = none,
 }
 
+inline fn SimulatedLock.is_booked(self, frontier: Stamp) -> Bool { @booking.release >= frontier }
+
+// Whether nobody holds the lock, in either way.
+spec fn Simulation.is_free(self, lock: LockId) -> Bool {
+  lock < @locks.size and @locks[lock].mutex.owner is none and not @locks[lock].is_booked(@frontier)
+}
+
+// Whether every lock that was held then still has that owner or booking, or an owner in its place.
+spec fn Simulation.keeps_holds_of(self, before: Simulation) -> Bool {
+  @locks.size == before.locks.size and every id, was in before.locks {
+    lock = @locks[id]
+    (was.mutex.owner is none or lock.mutex.owner == was.mutex.owner)
+      and (not was.is_booked(before.frontier)
+        or lock.booking == was.booking
+        or lock.mutex.owner is not none)
+  }
+}
+
 // The task has entered, and works for `cycles` from `start`. Returns false if that can't be booked.
 inline fn Simulation.book(
   edit self,
@@ -23,6 +41,14 @@ inline fn Simulation.book(
   start: Cycles,
   cycles: Cycles,
 ) -> Bool {
+  proved require @is_free(lock)
+
+  claim if result {
+    @locks[lock].booking.release == @step_ends.stamp(start + cycles, core)
+  }
+
+  claim if not result { identical(self, old self) }
+
   unlock = @tasks[id].state.program.current()
   work = cycles + unlock.work()
   if not unlock.is_a(:unlock) or work >= @cores[core].slice_end - start or @records_events {
@@ -46,6 +72,13 @@ inline fn Simulation.book(
 }
 
 fn Simulation.undo_booking(edit self, lock: LockId) {
+  proved require @frontier > 0, lock < @locks.size, @locks[lock].is_booked(@frontier)
+
+  // The task on the core that booked the lock is now its owner, as of when it entered.
+  spec undone = (old @locks)[lock].booking
+  claim @locks[lock].mutex.owner == @cores[@step_ends.core_of(undone.release)].current
+  claim @locks[lock].mutex.typical_hold == undone.typical_hold_before
+
   booking = replace(edit @locks[lock].booking, Booking {})
   core = @step_ends.core_of(booking.release)
   id = @cores[core].current

@@ -44,12 +44,20 @@ inline fn SimulatedLock.fetch_data(edit self, core: CoreId, cluster: u32) -> Cyc
 
 inline fn Simulation.request(edit self, core: CoreId, id: TaskId, instruction: Instruction)
     fails Problem {
+  proved require @frontier > 0
+
+  // A task that enters is on record as holding the lock before any other can ask for it.
+  claim after Simulation.enter(_, _, task, entered, _, _) returned _ {
+    Simulation.book(id: task, lock: entered) returned true
+      or Simulation.take_free(id: task, lock: entered) called
+  }
+
   lock = instruction.lock()
   @record(id, :request(lock))
-  if @locks[lock].booking.release >= @frontier { @undo_booking(lock) }
+  if @locks[lock].is_booked(@frontier) { @undo_booking(lock) }
   if @locks[lock].mutex.owner is not none { return @wait(core, id, lock) }
 
-  at = @enter(core, id, instruction, @now)
+  at = @enter(core, id, lock, instruction, @now)
   if @book(core, id, lock, at, instruction.work()) { return }
   @take_free(id, lock, @now)
   @work(core, id, at, instruction.work())
@@ -57,11 +65,17 @@ inline fn Simulation.request(edit self, core: CoreId, id: TaskId, instruction: I
 
 // Takes a lock that's free.
 inline fn Simulation.take_free(edit self, id: TaskId, lock: LockId, at: Cycles) {
+  proved require @is_free(lock)
+
+  claim @locks[lock].mutex.owner == id
+
   _ = @locks[lock].mutex.lock(edit @tasks, id, at)
   @note_owner(id, lock)
 }
 
 fn Simulation.wait(edit self, core: CoreId, id: TaskId, lock: LockId) fails Problem {
+  proved require @locks[lock].mutex.owner is not none
+
   action = @locks[lock].mutex.lock(edit @tasks, id, @now)
   @tasks[id].state.request = lock
   if @tasks[id].state.program.timeout() is some(timeout) {
@@ -102,7 +116,7 @@ fn Simulation.inherit(edit self, core: CoreId, id: TaskId, lock: LockId, at: Cyc
   @tasks[id].state.request = none
   @locks[lock].mutex.enter_at(at)
   instruction = @tasks[id].state.program.current()
-  @work(core, id, @enter(core, id, instruction, at), instruction.work())
+  @work(core, id, @enter(core, id, lock, instruction, at), instruction.work())
 }
 
 // Starts a critical section, by fetching the lock's data. Returns the time at which that arrives.
@@ -110,10 +124,14 @@ inline fn Simulation.enter(
   edit self,
   core: CoreId,
   id: TaskId,
+  lock: LockId,
   instruction: Instruction,
   start: Cycles,
 ) -> Cycles fails Problem {
-  lock = instruction.lock()
+  // Every way in comes through here, so nobody enters a lock that another task holds.
+  proved require @is_free(lock)
+    or (@locks[lock].mutex.owner == id and not @locks[lock].is_booked(@frontier))
+
   @record(id, :enter(lock))
   @tasks[id].state.program.pass(instruction)
   @tasks[id].state.program.prefetch()

@@ -80,6 +80,11 @@ type Simulation {
   switches: Int = 0,
   report: Report = Report {},
 }
+  // A task holds a lock either as the mutex's owner or by a booking, and never both at once.
+  claim every lock in @locks { lock.mutex.owner is none or not lock.is_booked(@frontier) }
+  claim every method except [run_to_end, step_core, run_instruction, release] {
+    @keeps_holds_of(old self)
+  }
 
 pub fn run(workload: Workload, record_events: Bool = false) -> Report fails Problem {
   var simulation = Simulation.new(workload, record_events)
@@ -203,6 +208,8 @@ fn Simulation.fire_timer(edit self) fails Problem {
 // The scheduler
 
 inline fn Simulation.step_core(edit self, core: CoreId) fails Problem {
+  proved require @frontier > 0
+
   // The commonest case is tested first, which is quicker than a `match`.
   next = @cores[core].next
   if next is :run { return @run_instruction(core) }
@@ -315,6 +322,8 @@ fn Simulation.sleep(edit self, core: CoreId, id: TaskId) fails Problem {
 // The tasks
 
 inline fn Simulation.run_instruction(edit self, core: CoreId) fails Problem {
+  proved require @frontier > 0
+
   id = @cores[core].current
   instruction = @cores[core].instruction
   if instruction.is_a(:lock) | instruction.is_a(:lock_within) {
