@@ -82,6 +82,22 @@ type Simulation {
 }
   // A task holds a lock either as the mutex's owner or by a booking, and never both at once.
   claim every lock in @locks { lock.mutex.owner is none or not lock.is_booked(@frontier) }
+  // A lock's list of spinners has just the cores that are in a spell on it.
+  claim every id, core in @cores {
+    if core.next is :end_spell {
+      core.spell.lock < @locks.size
+        and @locks[core.spell.lock].spinners.get(core.spell.place) is some(listed)
+        and listed == id
+    }
+  }
+  claim every id, lock in @locks {
+    every place, core in lock.spinners {
+      core < @cores.size
+        and @cores[core].next is :end_spell
+        and @cores[core].spell.lock == id
+        and @cores[core].spell.place == place
+    }
+  }
   claim every method except [run_to_end, step_core, run_instruction, release] {
     @keeps_holds_of(old self)
   }
@@ -172,6 +188,9 @@ inline fn Simulation.has_passed(self, at: Cycles, core: CoreId) -> Bool {
 }
 
 inline fn Simulation.schedule(edit self, core: CoreId, at: Cycles, next: Next) {
+  require @cores[core].next is not :end_spell
+  proved require next is not :end_spell
+
   @cores[core].next = next
   @step_ends.set(core, at)
 }
@@ -268,6 +287,8 @@ fn Simulation.dispatch(edit self, core: CoreId) fails Problem {
 }
 
 inline fn Simulation.go_idle(edit self, core: CoreId, at: Cycles) {
+  require @cores[core].next is not :end_spell
+
   @cores[core].next = :idle
   @cores[core].idle_since = at
   @step_ends.cancel(core)

@@ -31,6 +31,8 @@ inline fn Simulation.spin(edit self, core: CoreId, id: TaskId, lock: LockId) fai
 // The waiter's first poll is at `start`, which is later than now if it's still being switched in.
 fn Simulation.start_spell(edit self, core: CoreId, id: TaskId, lock: LockId, start: Cycles)
     fails Problem {
+  require @cores[core].next is not :end_spell
+
   step = @machine.spin_step
   span = min(@locks[lock].mutex.time_to_cutoff(@tasks[id], start), @cores[core].slice_end - start)
   last_sure_poll = start + (span - 1) / step * step
@@ -45,11 +47,15 @@ fn Simulation.start_spell(edit self, core: CoreId, id: TaskId, lock: LockId, sta
   simulated.spinners.push(core)
   simulated.last_turn = max(simulated.last_turn, turn)
   simulated.totals.spin_cycles += end - start
-  @schedule(core, end, :end_spell)
+  @cores[core].next = :end_spell
+  @step_ends.set(core, end)
 }
 
 inline fn Simulation.leave_spinners(edit self, core: CoreId) {
+  proved require core < @cores.size and @cores[core].next is :end_spell
+
   Spell { lock, place, .. } = @cores[core].spell
+  @cores[core].next = :resume
   edit spinners = @locks[lock].spinners
   @cores[spinners[spinners.size - 1]].spell.place = place
   spinners.swap_remove(place)
@@ -57,6 +63,8 @@ inline fn Simulation.leave_spinners(edit self, core: CoreId) {
 
 // Returns the time of the next poll that's due, and takes back the spell's cycles after that.
 inline fn Simulation.stop_spell(edit self, core: CoreId) -> Cycles {
+  proved require core < @cores.size and @cores[core].next is :end_spell
+
   Spell { lock, start, end, .. } = @cores[core].spell
   soonest = max(@now + Int(@has_passed(@now, core)), start)
   unspun = (end - soonest) / @machine.spin_step * @machine.spin_step
@@ -65,7 +73,11 @@ inline fn Simulation.stop_spell(edit self, core: CoreId) -> Cycles {
   end - unspun
 }
 
-fn Simulation.cut_spell(edit self, core: CoreId) { @schedule(core, @stop_spell(core), :resume) }
+fn Simulation.cut_spell(edit self, core: CoreId) {
+  proved require core < @cores.size and @cores[core].next is :end_spell
+
+  @schedule(core, @stop_spell(core), :resume)
+}
 
 inline fn Simulation.is_in_spell(self, id: TaskId) -> Bool {
   core = @cores[@tasks[id].state.core]
