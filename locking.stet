@@ -13,6 +13,7 @@ type SimulatedLock {
   booking: Booking = Booking {},
   // The lock that its owner got before this one, and still owns.
   outer: LockId? = none,
+  depth: ProofOnly<Depth> = proof_only(Depth { value: 0 }),
   // The cores that are in a spell of spinning on it, and a turn that none of theirs is later than.
   spinners: List<CoreId> = [],
   last_turn: Size = 0,
@@ -70,7 +71,7 @@ inline fn Simulation.take_free(edit self, id: TaskId, lock: LockId, at: Cycles) 
   claim @locks[lock].mutex.owner == id
 
   _ = @locks[lock].mutex.lock(edit @tasks, id, at)
-  @note_owner(id, lock)
+  note_owner(edit @locks, lock, edit @tasks[id].state)
 }
 
 fn Simulation.wait(edit self, core: CoreId, id: TaskId, lock: LockId) fails Problem {
@@ -105,8 +106,9 @@ fn Simulation.act(edit self, core: CoreId, id: TaskId, lock: LockId, action: Act
   }
 }
 
-inline fn Simulation.note_owner(edit self, id: TaskId, lock: LockId) {
-  @locks[lock].outer = replace(edit @tasks[id].state.innermost, lock)
+inline fn note_owner(edit locks: [SimulatedLock], lock: LockId, edit owner: Thread) {
+  locks[lock].depth = proof_only(depth_inside(locks, owner.innermost))
+  locks[lock].outer = replace(edit owner.innermost, lock)
 }
 
 // Has an heir enter at its next poll. Nothing can stop it once it's running, so that may be later.
@@ -145,9 +147,11 @@ inline fn Simulation.enter(
 inline fn Simulation.release(edit self, core: CoreId, id: TaskId, instruction: Instruction)
     fails Problem {
   lock = instruction.lock()
+  if @tasks[id].state.innermost != lock { panic("a script's sections nest") }
   next_owner = @locks[lock].mutex.unlock(edit @tasks, id, @now)
-  @record(id, :release(lock, next_owner))
   @tasks[id].state.innermost = @locks[lock].outer
+  if next_owner is some(heir) { note_owner(edit @locks, lock, edit @tasks[heir].state) }
+  @record(id, :release(lock, next_owner))
   if next_owner is some(heir) { @hand_over(id, lock, heir) }
   @tasks[id].state.program.pass(instruction)
   @work(core, id, @now, instruction.work())
@@ -164,7 +168,6 @@ fn Simulation.hand_over(edit self, id: TaskId, lock: LockId, heir: TaskId) fails
   totals.most_overtaken = max(totals.most_overtaken, most_overtaken)
 
   if @tasks[heir].state.program.timeout() is not none { @cancel_timer(heir) }
-  @note_owner(heir, lock)
   core = @tasks[heir].state.core
   if @is_in_spell(heir) {
     at = @stop_spell(core)

@@ -12,7 +12,7 @@
 
 pub module
 
-part bookings, locking, spinners
+part bookings, locking, spinners, proofs/simulator
 
 import ./agenda { Agenda }
 import ./program { Instruction, LockId, Program }
@@ -98,6 +98,7 @@ type Simulation {
         and @cores[core].spell.place == place
     }
   }
+  claim lists_owned_locks(@tasks, @locks)
   claim every method except [run_to_end, step_core, run_instruction, release] {
     @keeps_holds_of(old self)
   }
@@ -359,6 +360,7 @@ inline fn Simulation.run_instruction(edit self, core: CoreId) fails Problem {
     @tasks[id].state.work_left = instruction.work()
     @sleep(core, id)
   } else {
+    if @tasks[id].state.innermost is not none { panic("a script's sections end before it does") }
     @record(id, :finish)
     @tasks[id].is_running = false
     @dispatch(core)
