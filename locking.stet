@@ -94,6 +94,7 @@ fn Simulation.wait(edit self, core: CoreId, id: TaskId, lock: LockId) fails Prob
 // Does what the mutex said to.
 fn Simulation.act(edit self, core: CoreId, id: TaskId, lock: LockId, action: Action) fails Problem {
   proved require if action is :enter { @locks[lock].mutex.owner == id }
+  proved require if action is :spin { @is_told_to_spin(id, lock) }
 
   match action {
     :enter => @inherit(core, id, lock, @now)
@@ -152,13 +153,20 @@ inline fn Simulation.release(edit self, core: CoreId, id: TaskId, instruction: I
   @tasks[id].state.innermost = @locks[lock].outer
   if next_owner is some(heir) { note_owner(edit @locks, lock, edit @tasks[heir].state) }
   @record(id, :release(lock, next_owner))
-  if next_owner is some(heir) { @hand_over(id, lock, heir) }
+  if next_owner is some(heir) {
+    @hand_over(id, lock, heir)
+  } else if not @locks[lock].spinners.is_empty() {
+    panic("a spinner is a waiter")
+  }
+
   @tasks[id].state.program.pass(instruction)
   @work(core, id, @now, instruction.work())
 }
 
 fn Simulation.hand_over(edit self, id: TaskId, lock: LockId, heir: TaskId) fails Problem {
   proved require @locks[lock].mutex.owner == heir
+
+  claim if succeeds { @are_spells_right(lock) }
 
   most_overtaken = @locks[lock].mutex.most_overtaken()
   is_near = @tasks[heir].cluster == @tasks[id].cluster
@@ -180,8 +188,14 @@ fn Simulation.hand_over(edit self, id: TaskId, lock: LockId, heir: TaskId) fails
     @wake(heir)
   }
 
+  prove @keeps_spells_right(old self)
+  prove @locks[lock].mutex.owner == heir
   if @tasks[heir].is_running { @interrupt_doubtful(lock) } else { @interrupt_all(lock) }
-  while @locks[lock].mutex.next_to_wake(edit @tasks, @now) is some(sleeper) { @wake(sleeper) }
+  while @locks[lock].mutex.next_to_wake(edit @tasks, @now) is some(sleeper) {
+    invariant @are_spells_right(lock) and @keeps_spells_right(old self)
+
+    @wake(sleeper)
+  }
 }
 
 fn Simulation.time_out(edit self, id: TaskId, lock: LockId) {

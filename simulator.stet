@@ -96,16 +96,25 @@ type Simulation {
         and @cores[core].next is :end_spell
         and @cores[core].spell.lock == id
         and @cores[core].spell.place == place
+        and @cores[core].spell.turn <= lock.last_turn
     }
   }
   claim lists_owned_locks(@tasks, @locks)
+  claim every method {
+    if succeeds { @keeps_spells_right(old self) }
+  }
   claim every method except [run_to_end, step_core, run_instruction, release] {
     @keeps_holds_of(old self)
   }
 
 pub fn run(workload: Workload, record_events: Bool = false) -> Report fails Problem {
   var simulation = Simulation.new(workload, record_events)
-  for id in 0..workload.scripts.size { simulation.start(TaskId(id)) }
+  for id in 0..workload.scripts.size {
+    invariant simulation.are_all_spells_right()
+
+    simulation.start(TaskId(id))
+  }
+
   simulation.run_to_end()
   simulation.into_report()
 }
@@ -136,7 +145,12 @@ fn Simulation.new(workload: Workload, records_events: Bool) -> Simulation fails 
 
 // Moves the clock to the next thing that happens, and does it, until there's nothing.
 fn Simulation.run_to_end(edit self) fails Problem {
+  proved require @are_all_spells_right()
+
   loop {
+    // Between any two steps, no core is in a spell on a lock whose owner is off its core.
+    invariant @are_all_spells_right()
+
     stamp = @step_ends.earliest()
     if stamp < @first_timer {
       @now = @step_ends.time_of(stamp)
@@ -323,6 +337,14 @@ fn Simulation.switch_out(edit self, core: CoreId, id: TaskId) fails Problem {
   // Spinners stop by their next step once the owner is taken off its core.
   var owned = @tasks[id].state.innermost
   while owned is some(lock) {
+    invariant stays_with(id, owned, @locks)
+    invariant every other in 0..@locks.size {
+      if (old self).are_spells_right(other) {
+        @are_spells_right(other)
+          or (@locks[other].mutex.owner == id and leads_to(other, owned, @locks))
+      }
+    }
+
     @interrupt_all(lock)
     owned = @locks[lock].outer
   }

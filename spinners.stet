@@ -18,7 +18,38 @@ data Spell {
   end: Cycles = 0,
 }
 
+// Whether the lock's owner is running, and the forecast is brief, for each core in a spell on it.
+spec fn Simulation.are_spells_right(self, lock: Int) -> Bool {
+  0 <= lock < @locks.size and every core in @locks[lock].spinners {
+    mutex = @locks[lock].mutex
+    mutex.owner is some(owner)
+      and owner < @tasks.size
+      and @tasks[owner].is_running
+      and core < @cores.size
+      and mutex.favors(@cores[core].spell.turn)
+  }
+}
+
+spec fn Simulation.are_all_spells_right(self) -> Bool {
+  every lock in 0..@locks.size { @are_spells_right(lock) }
+}
+
+spec fn Simulation.keeps_spells_right(self, before: Simulation) -> Bool {
+  @locks.size == before.locks.size and every lock in 0..@locks.size {
+    if before.are_spells_right(lock) { @are_spells_right(lock) }
+  }
+}
+
+// Whether the mutex has told this task to spin, and would now.
+spec fn Simulation.is_told_to_spin(self, id: TaskId, lock: LockId) -> Bool {
+  lock < @locks.size
+    and @locks[lock].mutex.should_spin(@tasks, id, @now)
+    and @tasks[id].spinning_since() is not none
+}
+
 inline fn Simulation.spin(edit self, core: CoreId, id: TaskId, lock: LockId) fails Problem {
+  proved require @is_told_to_spin(id, lock)
+
   if not @records_events and @locks[lock].mutex.favors_spinning(@tasks[id].entry.turn) {
     return @start_spell(core, id, lock, @now)
   }
@@ -32,6 +63,7 @@ inline fn Simulation.spin(edit self, core: CoreId, id: TaskId, lock: LockId) fai
 fn Simulation.start_spell(edit self, core: CoreId, id: TaskId, lock: LockId, start: Cycles)
     fails Problem {
   require @cores[core].next is not :end_spell
+  proved require lock < @locks.size and @locks[lock].mutex.may_spin_unwatched(@tasks, id, start)
 
   step = @machine.spin_step
   span = min(@locks[lock].mutex.time_to_cutoff(@tasks[id], start), @cores[core].slice_end - start)
@@ -85,15 +117,26 @@ inline fn Simulation.is_in_spell(self, id: TaskId) -> Bool {
 }
 
 inline fn Simulation.interrupt_all(edit self, lock: LockId) {
+  claim @locks[lock].spinners.is_empty()
+
   while @locks[lock].spinners.last() is some(core) { @cut_spell(core) }
 }
 
 // After a release, interrupts the spinners that the new average of holds might send to sleep.
 inline fn Simulation.interrupt_doubtful(edit self, lock: LockId) {
+  claim every core in @locks[lock].spinners { @locks[lock].mutex.favors(@cores[core].spell.turn) }
+
   if @locks[lock].mutex.favors_spinning(@locks[lock].last_turn) { return }
 
   var last_turn = 0
   for place in reverse 0..@locks[lock].spinners.size {
+    invariant place <= @locks[lock].spinners.size
+    invariant every at, core in @locks[lock].spinners {
+      if at >= place {
+        @cores[core].spell.turn <= last_turn and @locks[lock].mutex.favors(@cores[core].spell.turn)
+      }
+    }
+
     core = @locks[lock].spinners[place]
     turn = @cores[core].spell.turn
     if @locks[lock].mutex.favors_spinning(turn) {
