@@ -65,6 +65,16 @@ fn Simulation.start_spell(edit self, core: CoreId, id: TaskId, lock: LockId, sta
   require @cores[core].next is not :end_spell
   proved require lock < @locks.size and @locks[lock].mutex.may_spin_unwatched(@tasks, id, start)
 
+  // The spell is a whole number of steps, and as things stand, each poll in it would say to go on.
+  claim if succeeds {
+    spell = @cores[core].spell
+    spell.start == start
+      and (spell.end - start) % @machine.spin_step == 0
+      and every at in start..=spell.end - @machine.spin_step {
+        @locks[lock].mutex.should_spin(@tasks, id, at)
+      }
+  }
+
   step = @machine.spin_step
   span = min(@locks[lock].mutex.time_to_cutoff(@tasks[id], start), @cores[core].slice_end - start)
   last_sure_poll = start + (span - 1) / step * step
@@ -81,6 +91,12 @@ fn Simulation.start_spell(edit self, core: CoreId, id: TaskId, lock: LockId, sta
   simulated.totals.spin_cycles += end - start
   @cores[core].next = :end_spell
   @step_ends.set(core, end)
+
+  spec mutex = @locks[lock].mutex
+  prove end - step < mutex.cutoff(@tasks[id], start)
+  prove every at in start..=end - step { mutex.should_spin(@tasks, id, at) } by {
+    spins_until_cutoff(mutex, @tasks, start, mutex, @tasks, at, id)
+  }
 }
 
 inline fn Simulation.leave_spinners(edit self, core: CoreId) {
@@ -97,6 +113,14 @@ inline fn Simulation.leave_spinners(edit self, core: CoreId) {
 inline fn Simulation.stop_spell(edit self, core: CoreId) -> Cycles {
   proved require core < @cores.size and @cores[core].next is :end_spell
 
+  // It's one of the spell's polls, at most a step away, and isn't one that has been made already.
+  spec spell = (old @cores)[core].spell
+  claim (spell.end - result) % @machine.spin_step == 0
+  claim result <= max(@now, spell.start) + @machine.spin_step
+  claim if spell.end > @now and spell.end >= spell.start {
+    max(@now, spell.start) <= result <= spell.end and (result > @now or not @has_passed(@now, core))
+  }
+
   Spell { lock, start, end, .. } = @cores[core].spell
   soonest = max(@now + Int(@has_passed(@now, core)), start)
   unspun = (end - soonest) / @machine.spin_step * @machine.spin_step
@@ -107,6 +131,12 @@ inline fn Simulation.stop_spell(edit self, core: CoreId) -> Cycles {
 
 fn Simulation.cut_spell(edit self, core: CoreId) {
   proved require core < @cores.size and @cores[core].next is :end_spell
+
+  // The spinner makes a real poll by its next step.
+  claim Simulation.schedule(core: core, next: :resume) called
+  claim before Simulation.schedule(_, _, at, _) {
+    at <= max(old @now, (old @cores)[core].spell.start) + old @machine.spin_step
+  }
 
   @schedule(core, @stop_spell(core), :resume)
 }
