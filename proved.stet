@@ -1,9 +1,7 @@
 // The spec's rules, for a kernel that makes any calls in any order, on any number of mutexes that
 // share one table of tasks. This file is only here to be proved, and no build includes it.
 
-import ./spinsleep {
-  Cycles, Mutex, Policy, Task, TaskId, overtakes_are_limited, starts_sound, stays_sound,
-}
+import ./spinsleep { Cycles, Mutex, Policy, Task, TaskId, overtakes_are_limited, stays_sound }
 
 pub type Kernel { mutexes: List<Mutex> = [], tasks: List<Task<Int>> = [] }
   claim every id, mutex in @mutexes { mutex.id == id and mutex.is_sound(@tasks) }
@@ -16,7 +14,6 @@ pub fn Kernel.new() -> Kernel { Kernel {} }
 pub fn Kernel.add_mutex(edit self, clusters: Size, policy: Policy) {
   id = u32(@mutexes.size)
   @mutexes.push(Mutex.new(id, clusters, policy))
-  proof starts_sound(id, clusters, policy, @tasks)
 }
 
 // A mutex's calls name it by its position.

@@ -92,10 +92,9 @@ fn Simulation.start_spell(edit self, core: CoreId, id: TaskId, lock: LockId, sta
   @cores[core].next = :end_spell
   @step_ends.set(core, end)
 
-  spec mutex = @locks[lock].mutex
-  prove end - step < mutex.cutoff(@tasks[id], start)
-  prove every at in start..=end - step { mutex.should_spin(@tasks, id, at) } by {
-    spins_until_cutoff(mutex, @tasks, start, mutex, @tasks, at, id)
+  // The last poll that's skipped comes before the cutoff, and so do all the others.
+  prove every at in start..=end - step { @locks[lock].mutex.should_spin(@tasks, id, at) } by {
+    spins_until_cutoff(@locks[lock].mutex, @tasks, start, @locks[lock].mutex, @tasks, at, id)
   }
 }
 
@@ -160,7 +159,6 @@ inline fn Simulation.interrupt_doubtful(edit self, lock: LockId) {
 
   var last_turn = 0
   for place in reverse 0..@locks[lock].spinners.size {
-    invariant place <= @locks[lock].spinners.size
     invariant every at, core in @locks[lock].spinners {
       if at >= place {
         @cores[core].spell.turn <= last_turn and @locks[lock].mutex.favors(@cores[core].spell.turn)

@@ -116,8 +116,6 @@ pub proof fn stays_sound<State: Owned>(mutex: Mutex, before: [Task<State>], afte
   }
 
   claim mutex.is_sound(after)
-
-  queue_stays_sound(mutex.queue, before, after)
 }
 
 // No waiter has been overtaken more than the limit, and `most_overtaken` is the real maximum.
