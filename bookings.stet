@@ -14,7 +14,8 @@ data Booking {
   typical_hold_before: Cycles? = none,
 }
 
-inline fn SimulatedLock.is_booked(self, frontier: Stamp) -> Bool { @booking.release >= frontier }
+// Whether the step that would have released the lock is still to come.
+spec fn SimulatedLock.is_booked(self, frontier: Stamp) -> Bool { @booking.release >= frontier }
 
 // Whether nobody holds the lock, in either way.
 spec fn Simulation.is_free(self, lock: LockId) -> Bool {

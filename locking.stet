@@ -55,7 +55,7 @@ inline fn Simulation.request(edit self, core: CoreId, id: TaskId, instruction: I
 
   lock = instruction.lock()
   @record(id, :request(lock))
-  if @locks[lock].is_booked(@frontier) { @undo_booking(lock) }
+  if @locks[lock].booking.release >= @frontier { @undo_booking(lock) }
   if @locks[lock].mutex.owner is not none { return @wait(core, id, lock) }
 
   at = @enter(core, id, lock, instruction, @now)

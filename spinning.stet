@@ -10,6 +10,10 @@ const smoothing = 8
 internal fn average_with(typical: Cycles?, hold: Cycles, sleep_cost: Cycles) -> Cycles {
   claim never panics
 
+  // The rule in NOTES.md.
+  spec counted = min(hold, 2 * sleep_cost)
+  claim result == if typical is some(before) { before + (counted - before) / 8 } else { counted }
+
   // A hold only ever moves the average toward itself.
   claim if typical is some(before) and hold >= before { result <= hold }
   claim if typical is some(before) and hold <= before { result <= before }

@@ -88,7 +88,7 @@ pub spec fn only_concerns<State: Owned>(
       and ((id is some(changed) and changed == other)
         or (task.waiting_for() == was.waiting_for()
           and task.spinning_since() == was.spinning_since()
-          and task.entry.turn == was.entry.turn))
+          and task.has_ticket_of(was)))
   }
 }
 
