@@ -47,16 +47,27 @@ inline fn Simulation.request(edit self, core: CoreId, id: TaskId, instruction: I
     fails Problem {
   proved require @frontier > 0
 
+  lock = instruction.lock()
+  @record(id, :request(lock))
+  if @locks[lock].booking.release >= @frontier { @undo_booking(lock) }
+  if @locks[lock].mutex.owner is not none { return @wait(core, id, lock) }
+  @enter_free(core, id, lock, instruction)
+}
+
+inline fn Simulation.enter_free(
+  edit self,
+  core: CoreId,
+  id: TaskId,
+  lock: LockId,
+  instruction: Instruction,
+) fails Problem {
+  proved require @is_free(lock)
+
   // A task that enters is on record as holding the lock before any other can ask for it.
   claim after Simulation.enter(_, _, task, entered, _, _) returned _ {
     Simulation.book(id: task, lock: entered) returned true
       or Simulation.take_free(id: task, lock: entered) called
   }
-
-  lock = instruction.lock()
-  @record(id, :request(lock))
-  if @locks[lock].booking.release >= @frontier { @undo_booking(lock) }
-  if @locks[lock].mutex.owner is not none { return @wait(core, id, lock) }
 
   at = @enter(core, id, lock, instruction, @now)
   if @book(core, id, lock, at, instruction.work()) { return }

@@ -99,7 +99,10 @@ type Simulation {
         and @cores[core].spell.turn <= lock.last_turn
     }
   }
+  // `switch_out` relies on this to find every spinner that has to stop.
   claim lists_owned_locks(@tasks, @locks)
+  // So all that the mutex claims of order and overtakes holds in a simulation too.
+  claim every id, lock in @locks { lock.mutex.id == id and lock.mutex.is_sound(@tasks) }
   claim every method {
     if succeeds { @keeps_spells_right(old self) }
   }
@@ -124,12 +127,24 @@ fn Simulation.new(workload: Workload, records_events: Bool) -> Simulation fails 
   var tasks = List<Task<Thread>>()
   tasks.reserve_exact(workload.scripts.size)
   for id, program in take program.compile(workload) {
+    invariant every task in tasks { task.waiting_for() is none and task.state.innermost is none }
+
     core = CoreId(workload.scripts[id].core)
     tasks.push(Task.new(Thread { core, program }, machine.cluster_of(core)))
   }
 
   var locks = List<SimulatedLock>()
-  for id, lock in workload.locks { locks.push(SimulatedLock.new(LockId(id), lock, machine)) }
+  for id, lock in workload.locks {
+    invariant locks.size == id
+    invariant every position, made in locks {
+      made.mutex.id == position
+        and made.mutex.owner is none
+        and made.spinners.is_empty()
+        and made.mutex.is_sound(tasks)
+    }
+
+    locks.push(SimulatedLock.new(LockId(id), lock, machine))
+  }
 
   Simulation {
     machine,
