@@ -92,8 +92,10 @@ fn Simulation.start_spell(edit self, core: CoreId, id: TaskId, lock: LockId, sta
   @cores[core].next = :end_spell
   @step_ends.set(core, end)
 
-  // The last poll that's skipped comes before the cutoff, and so do all the others.
+  // This is why the polls can be skipped.
   prove every at in start..=end - step { @locks[lock].mutex.should_spin(@tasks, id, at) } by {
+    // Each poll that's skipped comes before the cutoff. The lemma also covers what may change
+    // first.
     spins_until_cutoff(@locks[lock].mutex, @tasks, start, @locks[lock].mutex, @tasks, at, id)
   }
 }

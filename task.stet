@@ -186,9 +186,7 @@ internal inline fn Chain.remove<State: Owned>(
   claim every i, task in tasks { task.is_relinked((old tasks)[i], lane) }
   claim if was_sound {
     every other, task in tasks {
-      if not has_position((old @order), other) {
-        task.links(lane) == (old tasks)[other].links(lane)
-      }
+      if not has_position(old @order, other) { task.links(lane) == (old tasks)[other].links(lane) }
     }
   }
 
