@@ -68,7 +68,10 @@ fn Simulation.start_spell(edit self, core: CoreId, id: TaskId, lock: LockId, sta
   // The spell is a whole number of steps, and as things stand, each poll in it would say to go on.
   claim if succeeds {
     spell = @cores[core].spell
-    spell.start == start
+    @cores[core].next is :end_spell
+      and spell.lock == lock
+      and spell.turn == @tasks[id].entry.turn
+      and spell.start == start
       and (spell.end - start) % @machine.spin_step == 0
       and every at in start..=spell.end - @machine.spin_step {
         @locks[lock].mutex.should_spin(@tasks, id, at)

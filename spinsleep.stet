@@ -78,7 +78,8 @@ pub fn Mutex.lock<State: Owned>(
   claim @entered_at == if result == :enter { now } else { old @entered_at }
   claim @typical_hold == old @typical_hold
 
-  // A task that has to wait goes to the back.
+  // A task that has to wait goes to the back, and nobody moves up.
+  claim @queue.advances == old @queue.advances
   claim @order() == (old self).order() + if result == :enter { [] } else { [id] }
   claim @overtaken() == (old self).overtaken() + if result == :enter { [] } else { [0] }
   claim if result != :enter { @expected_ahead(tasks[id]) == old @waiter_count() }
