@@ -151,3 +151,30 @@ test "a deadlock is reported, unless a timeout breaks it" {
   wary = on(1, [:hold("b", [:work(100), :hold_within("a", 5000, [])])])
   expect with_locks([forward, wary]).locks[0].timeouts == 1
 }
+
+// Tasks 0 and 1 each hold a lock and ask for the other's. They spin whenever the owner is running.
+fn crossed(time_slice: Cycles, take second_request: Step, take bystander: Script) -> Workload {
+  Workload {
+    machine: Machine { ..machine, time_slice },
+    locks: ["a", "b"].map(name => Lock { name, sleep_cost: Int.max_value() }),
+    scripts: [
+      on(0, [:hold("a", [:work(100), :hold("b", [])])]),
+      on(1, [:hold("b", [:work(100), second_request])]),
+      bystander,
+    ],
+  }
+}
+
+test "a deadlock is reported even if its tasks would spin for ever" {
+  (time_slice, core) = (each(Int.max_value(), 10_000), each(2, 0))
+  expect run(crossed(time_slice, hold_a(0), on(core, [:work(5)]))) fails :deadlock([0, 1])
+
+  joined_later = crossed(time_slice, hold_a(0), on(core, [:work(50_000), hold_a(0)]))
+  expect run(joined_later, record_events: true) fails :deadlock([0, 1, 2])
+}
+
+test "spinners that only a timeout can free wait for it, unless it's too far off to count" {
+  report = run(crossed(10_000, :hold_within("a", 1_000_000, []), on(2, [])))
+  expect report.locks[0].spin_cycles == 1_000_000 and report.locks[0].timeouts == 1
+  expect run(crossed(10_000, :hold_within("a", Int.max_value(), []), on(2, []))) fails :too_long
+}
