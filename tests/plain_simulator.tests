@@ -223,7 +223,22 @@ fn Plain.request(edit self, id: Int, request: Request) fails Problem {
     @set_timer(id, timeout)
   }
 
-  @act(id, request.lock, action)
+  @act(id, request.lock, if @waits_for_itself(id) { :sleep } else { action })
+}
+
+// The task that has to go on before this one can, if there is one.
+fn Plain.blocker_of(self, id: Int) -> Int? {
+  if @threads[id].timer is some(at) and at < @horizon { return none }
+  @mutexes.first_where(mutex => mutex.waiters().has(id))?.owner
+}
+
+fn Plain.waits_for_itself(self, id: Int) -> Bool {
+  var blockers = List<Int>()
+  while @blocker_of(blockers.last() else id) is some(blocker) and not blockers.has(blocker) {
+    blockers.push(blocker)
+  }
+
+  blockers.has(id)
 }
 
 fn Plain.act(edit self, id: Int, lock: Int, action: Action) fails Problem {

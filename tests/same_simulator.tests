@@ -81,8 +81,6 @@ fn random_workload(edit rng: random.Rng, unit: Int) -> Workload {
     may_deadlock: rng.chance(0.4),
   }
 
-  // Tasks that are deadlocked would otherwise spin for as long as they're allowed to.
-  if locks.any(lock => lock.sleep_cost == Int.max_value()) { generator.may_deadlock = false }
   has_own_core = rng.chance(0.4)
   scripts = List.filled_by(
     if has_own_core { machine.cores() } else { rng.between(1, 12) },
