@@ -29,4 +29,5 @@ The simulator:
 - A woken task waits its turn for its core, and doesn't preempt.
 - A lock pays for both switches of a waiter that sleeps. It doesn't pay for those of a preempted owner or spinner.
 - Only a lock's protected lines cost anything to move. Its first owner gets them for nothing.
+- A task whose request completes a deadlock sleeps, whatever the mutex says. The other tasks run on, and the failure names all that are left waiting.
 - A waiter leaves the queue on the cycle of its deadline, and a release on that same cycle is too late. With a timeout of 0, it neither spins nor sleeps.

@@ -20,6 +20,8 @@ internal fn Agenda.new(slots: Size) -> Agenda {
 // A tie goes to the lower slot.
 internal fn Agenda.earliest(self) -> Alarm { @nodes[1] }
 
+internal fn Agenda.time_of(self, slot: u32) -> Cycles { @nodes[@nodes.size / 2 + slot].at }
+
 internal fn Agenda.set(edit self, slot: u32, at: Cycles) {
   // The winner is carried up, so that no level has to wait to read what the last one stored.
   var node = @nodes.size / 2 + slot, winner = Alarm { at, slot }

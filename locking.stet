@@ -99,7 +99,36 @@ fn Simulation.wait(edit self, core: CoreId, id: TaskId, lock: LockId) fails Prob
     @set_timer(id, timeout)
   }
 
-  @act(core, id, lock, action)
+  // Deadlocked tasks would spin on each other for as long as the mutex let them, which may be for
+  // ever. Once one of them is off its core, the rest follow, and the run can end.
+  @act(core, id, lock, if action is :spin and @waits_for_itself(id) { :sleep } else { action })
+}
+
+// Whether the task is in a ring of waits that no timeout will break.
+fn Simulation.waits_for_itself(self, id: TaskId) -> Bool {
+  // This saves a walk along the whole chain of waits, each time that a task joins its end.
+  if not @is_waited_for(id) { return false }
+
+  // A walk that outlasts the locks is going round a ring of other tasks.
+  var blocker = id
+  for _ in @locks {
+    lock = @tasks[blocker].waiting_for() else return false
+    if @timers.time_of(blocker) < @horizon { return false }
+    blocker = @locks[lock].mutex.owner else panic("a mutex that has a waiter has an owner")
+    if blocker == id { return true }
+  }
+
+  false
+}
+
+inline fn Simulation.is_waited_for(self, id: TaskId) -> Bool {
+  var owned = @tasks[id].state.innermost
+  while owned is some(lock) {
+    if @locks[lock].mutex.waiter_count() > 0 { return true }
+    owned = @locks[lock].outer
+  }
+
+  false
 }
 
 // Does what the mutex said to.
