@@ -32,6 +32,20 @@ test "a waiter sleeps at once if holds have been long" {
   expect mutex.lock(edit tasks, 1, 1000) == :sleep
 }
 
+test "once every recent hold is the same, a waiter spins just if that's shorter than a sleep" {
+  (sleep_cost, first, later) = each((3000, 100, 3006), (3000, 9000, 2993), (3, 0, 5000), (7, 7, 0))
+  var tasks = running_tasks([0, 0])
+  var mutex = Mutex.new(0, 1, Policy { ..policy, sleep_cost }), now = 0
+  for hold in [first] + List.filled(200, later) {
+    _ = mutex.lock(edit tasks, 0, now)
+    now += hold
+    _ = mutex.unlock(edit tasks, 0, now)
+  }
+
+  _ = mutex.lock(edit tasks, 0, now)
+  expect mutex.lock(edit tasks, 1, now) == if later < sleep_cost { :spin } else { :sleep }
+}
+
 test "a spinner stops when the owner loses its core" {
   var tasks = running_tasks([0, 0])
   var mutex = held_again(edit tasks, 100)
