@@ -18,13 +18,11 @@ internal fn average_with(typical: Cycles?, hold: Cycles, sleep_cost: Cycles) -> 
   claim if typical is some(before) and hold >= before { result <= hold }
   claim if typical is some(before) and hold <= before { result <= before }
 
-  // And it does move: the first hold sets it, long ones raise it and brief ones lower it.
+  // And it never sticks: the first hold sets it, any longer one raises it and any briefer one
+  // lowers it. So enough holds on one side of a sleep's cost always bring it to that side.
   claim if typical is none and hold <= sleep_cost { result == hold }
-  claim if typical is some(before) and before + smoothing <= min(hold, 2 * sleep_cost) {
-    result > before
-  }
-
-  claim if typical is some(before) and hold + smoothing <= before { result < before }
+  claim if typical is some(before) and before < min(hold, 2 * sleep_cost) { result > before }
+  claim if typical is some(before) and hold < before { result < before }
 
   // One very long hold, as when an owner is preempted, can't put brief holds out of mind.
   claim if typical is some(before) and before <= sleep_cost / 2 and sleep_cost > 0 {
