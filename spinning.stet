@@ -12,7 +12,10 @@ internal fn average_with(typical: Cycles?, hold: Cycles, sleep_cost: Cycles) -> 
 
   // The rule in NOTES.md.
   spec counted = min(hold, 2 * sleep_cost)
-  claim result == if typical is some(before) { before + (counted - before) / 8 } else { counted }
+  claim if typical is none { result == counted }
+  claim if typical is some(before) {
+    result == before + (counted - before).sign() * max((counted - before).abs() / 8, 1)
+  }
 
   // A hold only ever moves the average toward itself.
   claim if typical is some(before) and hold >= before { result <= hold }
@@ -24,8 +27,9 @@ internal fn average_with(typical: Cycles?, hold: Cycles, sleep_cost: Cycles) -> 
   claim if typical is some(before) and before < min(hold, 2 * sleep_cost) { result > before }
   claim if typical is some(before) and hold < before { result < before }
 
-  // One very long hold, as when an owner is preempted, can't put brief holds out of mind.
-  claim if typical is some(before) and before <= sleep_cost / 2 and sleep_cost > 0 {
+  // One very long hold, as when an owner is preempted, can't put brief holds out of mind, unless a
+  // sleep is so short that one cycle makes the difference.
+  claim if typical is some(before) and before <= sleep_cost / 2 and sleep_cost > 2 {
     result < sleep_cost
   }
 
@@ -33,7 +37,8 @@ internal fn average_with(typical: Cycles?, hold: Cycles, sleep_cost: Cycles) -> 
   // away, and one that it then takes. So that's the most that a hold counts for.
   sample = if hold / 2 < sleep_cost { hold } else { 2 * sleep_cost }
   before = typical else return sample
-  before + (sample - before) / smoothing
+  gap = sample - before
+  before + if -smoothing < gap < smoothing { gap.sign() } else { gap / smoothing }
 }
 
 // What a waiter knows when it decides.

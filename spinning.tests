@@ -2,6 +2,9 @@ test average_with {
   none, 100, 1000       => 100
   100, 900, 1000        => 200
   900, 100, 1000        => 800
+  100, 101, 1000        => 101
+  100, 100, 1000        => 100
+  100, 93, 1000         => 99
   none, 1_000_000, 1000 => 2000
   400, 1_000_000, 1000  => 600
   none, 50, 0           => 0

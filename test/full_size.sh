@@ -1,6 +1,7 @@
 #!/bin/sh
-# Runs the benchmark's loads at their full size. The checksums are of what the package printed
-# before it was tuned, when it simulated every step of every task.
+# Runs the benchmark's loads at their full size. The checksums are of what the package prints as it
+# was before it was tuned (be0c77e), when it simulated every step of every task, given today's
+# `average_with`.
 set -e
 stet build bench/main.stet -o tmp/full_size
 
@@ -13,6 +14,6 @@ check() {
   fi
 }
 
-check small "3400127485 6948"
-check large "2659058432 6951"
-check kernel "1673856153 143"
+check small "2318082314 6948"
+check large "2761937830 6951"
+check kernel "3959782923 143"

@@ -258,7 +258,11 @@ fn Auditor.charge_switch(edit self, id: Int) {
 fn recent_average(holds: [Int], sleep_cost: Int) -> Int {
   samples = holds.map(hold => min(hold, 2 * sleep_cost))
   var average = samples.first() else 0
-  for sample in samples { average += (sample - average) / 8 }
+  for sample in samples {
+    step = max((sample - average).abs() / 8, 1)
+    if sample > average { average += step } else if sample < average { average -= step }
+  }
+
   average
 }
 

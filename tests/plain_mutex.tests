@@ -72,7 +72,8 @@ pub fn PlainMutex.unlock(edit self, tasks: [PlainTask], task: Int, now: Int) -> 
   hold = now - (@entered_at.take() else panic("the owner has entered"))
   sample = Int(min(i128(hold), 2 * i128(@policy.sleep_cost)))
   before = @typical_hold else sample
-  @typical_hold = before + (sample - before) / 8
+  step = max((sample - before).abs() / 8, 1)
+  @typical_hold = sample.clamp(before - step, before.saturating_add(step))
   @owner = none
   if @queue.is_empty() { return none }
 
