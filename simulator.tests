@@ -56,6 +56,11 @@ test "a run that's too long to count is refused" {
   expect run(Workload { machine: unsliced, locks: [], scripts }) fails :too_long
 }
 
+test "work that's too long to count is refused at once, and not a time slice at a time" {
+  scripts: List<Script> = [on(0, [:work(Int.max_value())])]
+  expect run(Workload { machine, locks: [], scripts }) fails :too_long
+}
+
 // Lock a protects two cache lines, and b protects one.
 fn with_locks(take scripts: List<Script>) -> Report {
   locks: List<Lock> = [Lock { name: "a", lines: 2, max_overtakes: 2 }, Lock { name: "b" }]
