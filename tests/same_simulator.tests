@@ -126,3 +126,20 @@ test "the random workloads end in every way" {
   expect outcomes.count(outcome => outcome is :failed(:too_long)) >= 20
   expect outcomes.any(outcome => outcome is :failed(:deadlock(_)))
 }
+
+// The plain simulator would take every time slice, so this has the answer written out.
+test "any workload is refused promptly if one more task has a step that can't be counted" (
+  seed: u64,
+) {
+  var rng = random.new(seed)
+  var workload = random_workload(edit rng, 1)
+  cores = workload.machine.cores()
+  cycles = rng.between(Int.max_value() / cores, Int.max_value())
+  var step = if rng.chance(0.7) { Step.work(cycles) } else { :pause(cycles) }
+  if rng.chance(0.5) { step = :repeat(2, [:work(1), step]) }
+  if rng.chance(0.5) { step = :hold("its own", [step]) }
+
+  workload.locks.push(Lock { name: "its own" })
+  workload.scripts.push(Script { core: rng.below(cores), steps: [:work(rng.below(500)), step] })
+  expect simulator.run(workload, record_events: rng.chance(0.5)) fails :too_long
+}
