@@ -426,9 +426,12 @@ inline fn Simulation.work(edit self, core: CoreId, id: TaskId, start: Cycles, cy
     left = @tasks[id].state.program.run_local()
   }
 
+  // Work that has begun is always finished, so this needn't wait for its last time slice.
+  if left >= @horizon - at { fail :too_long }
+
   // A move of data may have overrun the slice already.
   done = max(slice_end - at, 0)
-  at = @end_of(at, done)
+  at += done
   @tasks[id].state.work_left = left - done
   @report.work_cycles += at - start
   @schedule(core, at, :resume)
