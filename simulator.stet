@@ -345,6 +345,9 @@ fn Simulation.switch_in(edit self, core: CoreId, id: TaskId) fails Problem {
 }
 
 fn Simulation.switch_out(edit self, core: CoreId, id: TaskId) fails Problem {
+  // All that's claimed of spinners goes by this mark.
+  claim id < @tasks.size and not @tasks[id].is_running
+
   @record(id, :switch_out)
   @switches += 1
   @tasks[id].is_running = false
