@@ -1,12 +1,15 @@
 # Notes
 
 ## Open questions
-- May a running task take a lock that's on its way to a sleeper? SPEC.md only speaks of handoffs, so here it may not. That has a price when tasks outnumber cores and share a busy lock: the heir is often off its core, and an acquisition costs one to three sleeps. Allowing it would help most where `max_overtakes` is large.
+- May a running task take a lock that's on its way to a sleeper? SPEC.md only speaks of handoffs, so here it may not. That has a price when tasks outnumber cores and share a busy lock: the heir is often off its core, and an acquisition costs one to three sleeps. On the default machine, eight tasks that each work for 1,000 cycles and hold for 100 take seven times as long once a ninth joins them. Allowing it would help most where `max_overtakes` is large.
+- Should a waiter's forecast allow for being overtaken? Here it doesn't: it goes down at every handoff, even to a task behind the waiter. So a far waiter spins for two sleeps, sleeps, is woken at the next release and spins again. With a limit of 1,000, one spun for 360,000 cycles and slept 60 times in one wait. And eight busy tasks with holds of 500 cycles take 68% longer with the default limit than with 0. It could instead expect the overtakes that it has left, and sleep through them.
+- Should a timeout from the middle of the queue shorten the forecasts of those behind it? Here it doesn't, since they can't be found in constant time. After many, the first waiter may sleep while later ones spin.
+- Must a spinner stop if the owner left its core, but is back by the spinner's next step? Here it spins on, since it only looks at whether the owner is running now. In the simulator that takes a `switch_cost` no greater than `spin_step`. Read strictly, SPEC.md would have it sleep.
 - Do tasks move between cores? In the simulator each stays on the core that it's given. The mutex lets them move, and files a waiter under the cluster where it began to wait.
 
 ## Rules that must always hold
 1. Two tasks never hold the same lock at once.
-2. A spinner stops by its next step once the owner is taken off its core.
+2. A spinner stops by its next step once the owner is taken off its core, unless the owner is back by then.
 3. A waiter spins only if recent hold times make that cheaper than a sleep.
 4. No waiter is overtaken more than the configured number of times.
 5. A waiter that times out leaves the order of the others exactly as it was.
