@@ -69,10 +69,13 @@ fn requests_of_section(lock: Str, timeout: Int?, inside: [Step]) -> List<Request
 
 data Waiter {
   task: Int,
+  cluster: Int,
   deadline: Int?,
   overtaken: Int = 0,
   // The waiters that it found in the queue, less the times that the queue has moved up since.
   ahead: Int,
+  // The same, among the waiters in its cluster.
+  ahead_in_cluster: Int,
   spinning_since: Int? = none,
 }
 
@@ -244,7 +247,13 @@ fn Auditor.request(edit self, id: Int, lock: Int, now: Int) {
     audited.owner = id
   } else {
     deadline = request.timeout.map(timeout => now + timeout)
-    audited.waiters.push(Waiter { task: id, deadline, ahead: audited.waiters.size })
+    audited.waiters.push(Waiter {
+      task: id,
+      cluster: task.cluster,
+      deadline,
+      ahead: audited.waiters.size,
+      ahead_in_cluster: audited.waiters_in(task.cluster),
+    })
   }
 }
 
@@ -274,6 +283,36 @@ fn AuditedLock.move_up(edit self) {
   for edit waiter in @waiters { waiter.ahead = max(waiter.ahead - 1, 0) }
 }
 
+fn AuditedLock.waiters_in(self, cluster: Int) -> Int {
+  @waiters.count(waiter => waiter.cluster == cluster)
+}
+
+// If it was the oldest in its cluster, the others there move up.
+fn AuditedLock.remove(edit self, place: Int) -> Waiter {
+  leaver = @waiters.remove(place)
+  if @waiters[..place].all(waiter => waiter.cluster != leaver.cluster) {
+    for edit waiter in @waiters {
+      if waiter.cluster == leaver.cluster { waiter.ahead_in_cluster -= 1 }
+    }
+  }
+
+  leaver
+}
+
+fn Auditor.is_near(self, id: Int, lock: Int) -> Bool {
+  @locks[lock].owner is some(owner) and @tasks[owner].cluster == @tasks[id].cluster
+}
+
+// The forecast that README.md describes.
+fn Auditor.holds_to_wait(self, waiter: Waiter, lock: Int) -> Int {
+  audited = @locks[lock]
+  by_arrival = min(waiter.ahead + 1, audited.waiters.size)
+  by_cluster = min(waiter.ahead_in_cluster + 1, audited.waiters_in(waiter.cluster))
+  overtakes_left = @workload.locks[lock].max_overtakes - audited.waiters[0].overtaken
+  if @is_near(waiter.task, lock) and by_cluster <= overtakes_left { return by_cluster }
+  max(by_arrival, by_cluster)
+}
+
 // Whether README.md's rule, with the two cutoffs in NOTES.md, has this waiter spin.
 fn Auditor.should_spin(self, id: Int, lock: Int, now: Int) -> Bool {
   @locks[lock].owner is some(owner) and @tasks[owner].is_running and @is_wait_brief(id, lock, now)
@@ -283,8 +322,7 @@ fn Auditor.is_wait_brief(self, id: Int, lock: Int, now: Int) -> Bool {
   sleep_cost = 2 * @workload.machine.switch_cost
   audited = @locks[lock]
   waiter = audited.waiters[audited.place_of(id)]
-  holds_to_wait = min(waiter.ahead + 1, audited.waiters.size)
-  recent_average(audited.holds, sleep_cost) * holds_to_wait < sleep_cost
+  recent_average(audited.holds, sleep_cost) * @holds_to_wait(waiter, lock) < sleep_cost
     and now - (audited.entered_at else now) < sleep_cost
     and now - (waiter.spinning_since else now) < 2 * sleep_cost
 }
@@ -324,7 +362,7 @@ fn Auditor.time_out(edit self, id: Int, lock: Int, now: Int) {
 
   edit audited = @locks[lock]
   place = audited.place_of(id)
-  expect audited.waiters.remove(place).deadline == now
+  expect audited.remove(place).deadline == now
   if place == 0 { audited.move_up() }
   audited.totals.timeouts += 1
   @wake(id, lock, now)
@@ -361,7 +399,7 @@ fn Auditor.release(edit self, id: Int, lock: Int, heir: Int?, now: Int) {
   is_worthwhile = @tasks[audited.waiters[near else 0].task].is_running
     or not @tasks[audited.waiters[0].task].is_running
   at = if may_pass and is_worthwhile { near else 0 } else { 0 }
-  expect heir == audited.waiters.remove(at).task
+  expect heir == audited.remove(at).task
   audited.move_up()
 
   is_near = heir is some(task) and @tasks[task].cluster == @tasks[id].cluster

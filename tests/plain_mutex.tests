@@ -10,6 +10,8 @@ data Waiter {
   overtaken: Int = 0,
   // How many times the queue will have moved up when this waiter expects to be first.
   turn: Int,
+  // One more than the waiters that it found in its cluster, less the times that their oldest left.
+  cluster_count: Int,
   spinning_since: Int? = none,
 }
 
@@ -29,7 +31,9 @@ pub fn PlainMutex.lock(edit self, tasks: [PlainTask], task: Int, now: Int) -> Ac
   if @owner is none {
     @owner = task
   } else {
-    @queue.push(Waiter { task, cluster: tasks[task].cluster, turn: @advances + @queue.size })
+    cluster = tasks[task].cluster
+    cluster_count = 1 + @filed_under(cluster).size
+    @queue.push(Waiter { task, cluster, turn: @advances + @queue.size, cluster_count })
   }
 
   @poll(tasks, task, now)
@@ -58,12 +62,27 @@ fn PlainMutex.place_of(self, task: Int) -> Int {
   @queue.find_where(waiter => waiter.task == task) else panic("the task is waiting")
 }
 
+fn PlainMutex.filed_under(self, cluster: Int) -> List<Waiter> {
+  @queue.filter(waiter => waiter.cluster == cluster)
+}
+
+fn PlainMutex.is_near(self, tasks: [PlainTask], waiter: Waiter) -> Bool {
+  @owner is some(owner) and tasks[owner].cluster == waiter.cluster
+}
+
+fn PlainMutex.holds_expected(self, tasks: [PlainTask], waiter: Waiter) -> Int {
+  arrival_count = (waiter.turn - @advances + 1).clamp(1, @queue.size)
+  cluster_count = waiter.cluster_count.clamp(1, @filed_under(waiter.cluster).size)
+  overtakes_left = @policy.max_overtakes - @queue[0].overtaken
+  if @is_near(tasks, waiter) and cluster_count <= overtakes_left { return cluster_count }
+  max(arrival_count, cluster_count)
+}
+
 fn PlainMutex.would_spin(self, tasks: [PlainTask], task: Int, now: Int) -> Bool {
   waiter = @queue[@place_of(task)]
-  ahead = (waiter.turn - @advances).clamp(0, @queue.size - 1)
   @owner is some(owner)
     and tasks[owner].is_running
-    and i128(@typical_hold else 0) * (ahead + 1) < @policy.sleep_cost
+    and i128(@typical_hold else 0) * @holds_expected(tasks, waiter) < @policy.sleep_cost
     and now - (@entered_at else now) < @policy.sleep_cost
     and now - (waiter.spinning_since else now) < 2 * i128(@policy.sleep_cost)
 }
@@ -83,11 +102,24 @@ pub fn PlainMutex.unlock(edit self, tasks: [PlainTask], task: Int, now: Int) -> 
   place = if may_pass and is_worthwhile { near } else { 0 }
   for edit passed in @queue[..place] { passed.overtaken += 1 }
 
-  heir = @queue.remove(place).task
-  @sleepers.retain(sleeper => sleeper != heir)
+  heir = @queue[place].task
+  @remove(heir)
   @advances += 1
   @owner = heir
   heir
+}
+
+fn PlainMutex.remove(edit self, task: Int) {
+  place = @place_of(task)
+  cluster = @queue[place].cluster
+  if @filed_under(cluster)[0].task == task {
+    for edit waiter in @queue {
+      if waiter.cluster == cluster { waiter.cluster_count -= 1 }
+    }
+  }
+
+  @queue.remove(place)
+  @sleepers.retain(sleeper => sleeper != task)
 }
 
 pub fn PlainMutex.next_to_wake(edit self, tasks: [PlainTask], now: Int) -> Int? {
@@ -97,10 +129,8 @@ pub fn PlainMutex.next_to_wake(edit self, tasks: [PlainTask], now: Int) -> Int? 
 
 pub fn PlainMutex.time_out(edit self, task: Int) -> Bool {
   if @owner == task { return false }
-  place = @place_of(task)
-  @queue.remove(place)
-  @sleepers.retain(sleeper => sleeper != task)
-  if place == 0 { @advances += 1 }
+  if @place_of(task) == 0 { @advances += 1 }
+  @remove(task)
   true
 }
 
