@@ -20,7 +20,11 @@
 The mutex:
 - A waiter is overtaken when the lock goes to a task that asked for it later.
 - The oldest waiter in the releaser's cluster isn't preferred if it's off its core and the oldest waiter of all is running.
-- A waiter expects to wait for the present hold, and one more for each waiter that it found in the queue. That goes down by one at each handoff, and when the first waiter times out. It's never less than one, or more than the queue's length.
+- A waiter's *arrival count* is one for the present hold, and one more for each waiter that it found in the queue. That goes down by one at each handoff, and when the first waiter times out. It's never less than one, or more than the queue's length.
+- Its *cluster count* is the same, kept among the waiters filed under its cluster. It goes down by one whenever the oldest of them leaves, by a handoff or a timeout. It's never less than one, or more than their number.
+- The *overtakes left* are the limit, less the times that the oldest waiter of all has been overtaken.
+- A waiter is *near* if it's filed under the cluster that the owner's record gives now, and otherwise *far*.
+- A near waiter whose cluster count is no more than the overtakes left expects to wait for that many holds. Any other expects the larger of its two counts.
 - The first hold sets the average, and each later one moves it an eighth of the way, rounded down but by at least a cycle. A hold counts for at most two sleeps. Until one has ended, waiters assume that holds are brief.
 - A hold is timed from when its owner is told to enter. It includes moving the data and any time off the core, but not the time to wake the heir.
 - There are two cutoffs, whatever the average says. A waiter sleeps if the current hold has lasted as long as a sleep, or if it began its present spell of spinning two sleeps ago.

@@ -14,9 +14,10 @@ type SimulatedLock {
   // The lock that its owner got before this one, and still owns.
   outer: LockId? = none,
   depth: ProofOnly<Depth> = proof_only(Depth { value: 0 }),
-  // The cores that are in a spell of spinning on it, and a turn that none of theirs is later than.
+  // The cores that are in a spell of spinning on it.
   spinners: List<CoreId> = [],
-  last_turn: Size = 0,
+  // None of them will ever expect more waiters than this to go first.
+  most_ahead: Size = 0,
   totals: LockReport,
 }
 

@@ -18,6 +18,7 @@ import ./agenda { Agenda }
 import ./program { Instruction, LockId, Program }
 import ./report { Event, EventKind, LockReport, Report }
 import ./spinsleep { Action, Cycles, Mutex, Policy, Task, TaskId, spins_until_cutoff }
+import ./task { Ticket }
 import ./timeline { CoreId, Stamp, Timeline, no_step }
 import ./workload { Lock, Machine, Problem, Workload }
 
@@ -96,7 +97,7 @@ type Simulation {
         and @cores[core].next is :end_spell
         and @cores[core].spell.lock == id
         and @cores[core].spell.place == place
-        and @cores[core].spell.turn <= lock.last_turn
+        and lock.mutex.most_ever_ahead(@cores[core].spell.ticket) <= lock.most_ahead
     }
   }
   // `switch_out` relies on this to find every spinner that has to stop.

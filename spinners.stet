@@ -12,8 +12,7 @@ data Spell {
   lock: LockId = 0,
   // The core's position among the lock's spinners.
   place: Size = 0,
-  // The spinner's turn in the mutex's queue.
-  turn: Size = 0,
+  ticket: Ticket = Ticket {},
   start: Cycles = 0,
   end: Cycles = 0,
 }
@@ -26,7 +25,7 @@ spec fn Simulation.are_spells_right(self, lock: Int) -> Bool {
       and owner < @tasks.size
       and @tasks[owner].is_running
       and core < @cores.size
-      and mutex.favors(@cores[core].spell.turn)
+      and mutex.favors(@tasks, @cores[core].spell.ticket)
   }
 }
 
@@ -50,7 +49,7 @@ spec fn Simulation.is_told_to_spin(self, id: TaskId, lock: LockId) -> Bool {
 inline fn Simulation.spin(edit self, core: CoreId, id: TaskId, lock: LockId) fails Problem {
   proved require @is_told_to_spin(id, lock)
 
-  if not @records_events and @locks[lock].mutex.favors_spinning(@tasks[id].entry.turn) {
+  if not @records_events and @locks[lock].mutex.favors_spinning(@tasks, @tasks[id].ticket()) {
     return @start_spell(core, id, lock, @now)
   }
 
@@ -70,7 +69,7 @@ fn Simulation.start_spell(edit self, core: CoreId, id: TaskId, lock: LockId, sta
     spell = @cores[core].spell
     @cores[core].next is :end_spell
       and spell.lock == lock
-      and spell.turn == @tasks[id].entry.turn
+      and spell.ticket == @tasks[id].ticket()
       and spell.start == start
       and (spell.end - start) % @machine.spin_step == 0
       and every at in start..=spell.end - @machine.spin_step {
@@ -87,10 +86,10 @@ fn Simulation.start_spell(edit self, core: CoreId, id: TaskId, lock: LockId, sta
   end = if stops_short { last_sure_poll } else { @end_of(last_sure_poll, step) }
 
   edit simulated = @locks[lock]
-  turn = @tasks[id].entry.turn
-  @cores[core].spell = Spell { lock, place: simulated.spinners.size, turn, start, end }
+  ticket = @tasks[id].ticket()
+  @cores[core].spell = Spell { lock, place: simulated.spinners.size, ticket, start, end }
   simulated.spinners.push(core)
-  simulated.last_turn = max(simulated.last_turn, turn)
+  simulated.most_ahead = max(simulated.most_ahead, simulated.mutex.most_ever_ahead_of(ticket))
   simulated.totals.spin_cycles += end - start
   @cores[core].next = :end_spell
   @step_ends.set(core, end)
@@ -156,28 +155,31 @@ inline fn Simulation.interrupt_all(edit self, lock: LockId) {
   while @locks[lock].spinners.last() is some(core) { @cut_spell(core) }
 }
 
-// After a release, interrupts the spinners that the new average of holds might send to sleep.
+// After a release, interrupts the spinners that their new forecasts might send to sleep.
 inline fn Simulation.interrupt_doubtful(edit self, lock: LockId) {
-  claim every core in @locks[lock].spinners { @locks[lock].mutex.favors(@cores[core].spell.turn) }
+  claim every core in @locks[lock].spinners {
+    @locks[lock].mutex.favors(@tasks, @cores[core].spell.ticket)
+  }
 
-  if @locks[lock].mutex.favors_spinning(@locks[lock].last_turn) { return }
+  if @locks[lock].mutex.is_brief_behind(@locks[lock].most_ahead) { return }
 
-  var last_turn = 0
+  var most_ahead = 0
   for place in reverse 0..@locks[lock].spinners.size {
     invariant every at, core in @locks[lock].spinners {
       if at >= place {
-        @cores[core].spell.turn <= last_turn and @locks[lock].mutex.favors(@cores[core].spell.turn)
+        @locks[lock].mutex.most_ever_ahead(@cores[core].spell.ticket) <= most_ahead
+          and @locks[lock].mutex.favors(@tasks, @cores[core].spell.ticket)
       }
     }
 
     core = @locks[lock].spinners[place]
-    turn = @cores[core].spell.turn
-    if @locks[lock].mutex.favors_spinning(turn) {
-      last_turn = max(last_turn, turn)
+    ticket = @cores[core].spell.ticket
+    if @locks[lock].mutex.favors_spinning(@tasks, ticket) {
+      most_ahead = max(most_ahead, @locks[lock].mutex.most_ever_ahead_of(ticket))
     } else {
       @cut_spell(core)
     }
   }
 
-  @locks[lock].last_turn = last_turn
+  @locks[lock].most_ahead = most_ahead
 }

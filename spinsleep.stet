@@ -11,7 +11,7 @@ pub module
 part terms
 
 import ./spinning { Outlook }
-import ./task { Chain, all_but }
+import ./task { Chain, Ticket, all_but }
 import ./wait_queue { WaitQueue, after_handoff, queue_stays_sound }
 
 pub type Cycles = spinning.Cycles
@@ -80,15 +80,24 @@ pub fn Mutex.lock<State: Owned>(
 
   // A task that has to wait goes to the back, and nobody moves up.
   claim @queue.advances == old @queue.advances
+  claim every cluster: u32 {
+    @queue.advances_in(cluster) == (old @queue).advances_in(cluster)
+  }
+
   claim @order() == (old self).order() + if result == :enter { [] } else { [id] }
   claim @overtaken() == (old self).overtaken() + if result == :enter { [] } else { [0] }
-  claim if result != :enter { @expected_ahead(tasks[id]) == old @waiter_count() }
+  claim if result != :enter {
+    @expected_ahead(tasks[id]) == old @waiter_count()
+      and @expected_ahead_in_cluster(tasks[id]) == (old self).waiter_count_in(tasks[id].cluster)
+  }
+
   claim if result != :enter {
     tasks[id].waiting_for() == @id and tasks[id].entry.cluster == tasks[id].cluster
   }
 
   // It spins exactly when the rule says to, and otherwise sleeps.
-  claim (result == :spin) == (old self).is_wait_brief(old tasks, old @waiter_count(), now)
+  spec holds = (old self).holds_for_newcomer(old tasks, (old tasks)[id].cluster)
+  claim (result == :spin) == (old self).is_wait_brief(old tasks, holds - 1, now)
   claim tasks[id].spinning_since() == if result == :spin { now } else { none }
   claim @sleeping() == (old self).sleeping() + if result == :sleep { [id] } else { [] }
 
@@ -200,7 +209,7 @@ inline fn Mutex.would_spin<State: Owned>(
   outlook = Outlook {
     owner_is_running: tasks[owner].is_running,
     typical_hold: @typical_hold else 0,
-    waiters_ahead: @queue.ahead_of(tasks[id]),
+    waiters_ahead: @queue.ahead_of(tasks[id].ticket(), tasks[owner].cluster),
     held_for: @held_for(now),
     spun_for,
   }
@@ -241,6 +250,7 @@ pub fn Mutex.unlock<State: Owned>(
       and @overtaken() == after_handoff((old self).overtaken(), place)
       and @sleeping() == all_but((old self).sleeping(), heir)
       and @has_moved_up(1, old self, old tasks, tasks)
+      and @has_moved_up_in(tasks[heir].entry.cluster, 1, old self)
   }
 
   entered_at = @entered_at.take() else panic("a task unlocks only after it's been told to enter")
@@ -312,6 +322,11 @@ pub fn Mutex.time_out<State: Owned>(edit self, edit tasks: [Task<State>], id: Ta
       and @overtaken() == (old self).overtaken().without(place)
       and @sleeping() == all_but((old self).sleeping(), id)
       and @has_moved_up(Int(place == 0), old self, old tasks, tasks)
+      and @has_moved_up_in(
+        tasks[id].entry.cluster,
+        Int((old @queue).leads_its_cluster(old tasks, id)),
+        old self,
+      )
   }
 
   if @owner == id { return false }
@@ -356,12 +371,29 @@ internal inline fn Mutex.count_hold(edit self, hold: Cycles) {
 // Takes back a call of `count_hold`, given the average from before it.
 internal fn Mutex.uncount_hold(edit self, typical_hold: Cycles?) { @typical_hold = typical_hold }
 
-// Whether the forecast favors spinning for a waiter with this turn, and will until the next unlock,
-// whoever joins or leaves the queue. If so, it does for every earlier turn too.
-internal inline fn Mutex.favors_spinning(self, turn: Size) -> Bool {
-  claim result == @favors(turn)
+// Whether the forecast favors spinning for a waiter with this ticket, and will until the next
+// unlock, whoever joins or leaves the queue. The owner has to stay in its cluster.
+internal inline fn Mutex.favors_spinning<State: Owned>(
+  self,
+  tasks: [Task<State>],
+  ticket: Ticket,
+) -> Bool {
+  claim result == @favors(tasks, ticket)
 
-  spinning.is_worth_spinning(@typical_hold else 0, @queue.most_ahead_of(turn), @sleep_cost)
+  owner = @owner else panic("a mutex that has a waiter has an owner")
+  @is_brief_behind(@queue.most_ahead_of(ticket, tasks[owner].cluster))
+}
+
+// The most waiters that one with this ticket can expect to go first, for the rest of its wait.
+internal inline fn Mutex.most_ever_ahead_of(self, ticket: Ticket) -> Size {
+  claim result == @most_ever_ahead(ticket)
+
+  @queue.most_ever_ahead_of(ticket)
+}
+
+// Whether the average of holds favors spinning, if this many waiters go first.
+internal inline fn Mutex.is_brief_behind(self, ahead: Size) -> Bool {
+  spinning.is_worth_spinning(@typical_hold else 0, ahead, @sleep_cost)
 }
 
 // Stands for a poll that a waiter is certain to make at this later time, if it would be told to
@@ -387,7 +419,7 @@ internal inline fn Mutex.spin_from<State: Owned>(
   // An owner that's yet to enter might do so before then, which would bring the cutoff nearer.
   will_spin = tasks[id].entry.activity is :undecided
     and @entered_at is not none
-    and @favors_spinning(tasks[id].entry.turn)
+    and @favors_spinning(tasks, tasks[id].ticket())
     and @would_spin(tasks, id, at, spun_for: 0)
   if will_spin {
     tasks[id].entry.activity = :spinning

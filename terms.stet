@@ -37,6 +37,50 @@ pub spec fn Mutex.expected_ahead<State: Owned>(self, waiter: Task<State>) -> Int
   waiter.entry.turn - @queue.advances
 }
 
+// The waiters that it found filed under its cluster, less the times that their oldest has left.
+pub spec fn Mutex.expected_ahead_in_cluster<State: Owned>(self, waiter: Task<State>) -> Int {
+  waiter.entry.cluster_turn - @queue.advances_in(waiter.entry.cluster)
+}
+
+// How many waiters are filed under this cluster.
+pub spec fn Mutex.waiter_count_in(self, cluster: u32) -> Int { @queue.size_in(cluster) }
+
+pub spec fn Mutex.overtakes_left(self) -> Int { @queue.max_overtakes - @most_overtaken() }
+
+// Whether the owner's record gives this cluster now.
+pub spec fn Mutex.is_near<State: Owned>(self, tasks: [Task<State>], cluster: u32) -> Bool {
+  @owner is some(owner) and owner < tasks.size and tasks[owner].cluster == cluster
+}
+
+// The rule for the holds that a waiter expects, counting the present one.
+pub spec fn Mutex.forecast(self, arrival_count: Int, cluster_count: Int, is_near: Bool) -> Int {
+  if is_near and cluster_count <= @overtakes_left() { return cluster_count }
+  max(arrival_count, cluster_count)
+}
+
+pub spec fn Mutex.holds_for_newcomer<State: Owned>(
+  self,
+  tasks: [Task<State>],
+  cluster: u32,
+) -> Int {
+  @forecast(@waiter_count() + 1, @waiter_count_in(cluster) + 1, @is_near(tasks, cluster))
+}
+
+pub spec fn Mutex.holds_for<State: Owned>(self, tasks: [Task<State>], waiter: Task<State>) -> Int {
+  cluster = waiter.entry.cluster
+  arrival_count = max(min(@expected_ahead(waiter) + 1, @waiter_count()), 1)
+  cluster_count = max(min(@expected_ahead_in_cluster(waiter) + 1, @waiter_count_in(cluster)), 1)
+  @forecast(arrival_count, cluster_count, @is_near(tasks, cluster))
+}
+
+// Whether this cluster's waiters have moved up this far among themselves, and no others have.
+spec fn Mutex.has_moved_up_in(self, cluster: u32, places: Int, was: Mutex) -> Bool {
+  every filed: u32 {
+    moved = if filed == cluster { places } else { 0 }
+    @queue.advances_in(filed) == was.queue.advances_in(filed) + moved
+  }
+}
+
 // Whether every waiter that's left expects this many fewer to go first than it did.
 spec fn Mutex.has_moved_up<State: Owned>(
   self,
@@ -74,7 +118,7 @@ pub spec fn Mutex.should_spin<State: Owned>(
   now: Int,
 ) -> Bool {
   id < tasks.size
-    and @is_wait_brief(tasks, max(min(@expected_ahead(tasks[id]), @queue.size - 1), 0), now)
+    and @is_wait_brief(tasks, @holds_for(tasks, tasks[id]) - 1, now)
     and now - (tasks[id].spinning_since() else now) < 2 * @sleep_cost
 }
 
@@ -146,9 +190,18 @@ pub proof fn starts_sound<State: Owned>(
 
 // The rest are for the simulator's shortcuts.
 
-// Whether the forecast is brief for a waiter with this turn, however long the queue grows.
-internal spec fn Mutex.favors(self, turn: Int) -> Bool {
-  (@typical_hold else 0) * (max(turn - @queue.advances, 0) + 1) < @sleep_cost
+// Whether the forecast is brief for a waiter with this ticket, however long the queue grows.
+internal spec fn Mutex.favors<State: Owned>(self, tasks: [Task<State>], ticket: Ticket) -> Bool {
+  arrival_count = max(ticket.turn - @queue.advances, 0) + 1
+  cluster_count = max(ticket.cluster_turn - @queue.advances_in(ticket.cluster), 0) + 1
+  holds = @forecast(arrival_count, cluster_count, @is_near(tasks, ticket.cluster))
+  (@typical_hold else 0) * holds < @sleep_cost
+}
+
+// No forecast for this ticket will ever have more waiters go first.
+internal spec fn Mutex.most_ever_ahead(self, ticket: Ticket) -> Int {
+  in_cluster = ticket.cluster_turn - @queue.advances_in(ticket.cluster)
+  max(max(ticket.turn - @queue.advances, in_cluster), 0)
 }
 
 // The first time at which a cutoff could stop a waiter that's spinning now.
@@ -165,7 +218,7 @@ internal spec fn Mutex.may_spin_unwatched<State: Owned>(
 ) -> Bool {
   @should_spin(tasks, id, now)
     and tasks[id].spinning_since() is not none
-    and @favors(tasks[id].entry.turn)
+    and @favors(tasks, tasks[id].ticket())
 }
 
 // Such a waiter needn't poll before its cutoff. It would be told to go on, even if others have come
@@ -180,10 +233,10 @@ internal proof fn spins_until_cutoff<State: Owned>(
   id: TaskId,
 ) {
   require mutex.may_spin_unwatched(tasks, id, start), at < mutex.cutoff(tasks[id], start)
-  require later.policy() == mutex.policy(), later.favors(tasks[id].entry.turn)
+  require later.policy() == mutex.policy(), later.favors(later_tasks, tasks[id].ticket())
   require later.owner is some(owner) and owner < later_tasks.size and later_tasks[owner].is_running
   require (later.entered_at else at) >= min(mutex.entered_at else start, start)
-  require id < later_tasks.size, later_tasks[id].entry.turn == tasks[id].entry.turn
+  require id < later_tasks.size, later_tasks[id].ticket() == tasks[id].ticket()
   require later_tasks[id].spinning_since() == tasks[id].spinning_since()
 
   claim later.should_spin(later_tasks, id, at)

@@ -9,7 +9,7 @@
 
 part proofs/wait_queue
 
-import ./task { Chain, Task, TaskId, all_but, has_position, is_distinct }
+import ./task { Chain, Task, TaskId, Ticket, all_but, has_position, is_distinct }
 
 internal type WaitQueue {
   internal readonly max_overtakes: u32,
@@ -20,13 +20,41 @@ internal type WaitQueue {
   // Other timeouts don't count, since they bring the waiters in front no nearer to the lock.
   internal readonly advances: Size = 0,
   by_arrival: Chain = Chain.new(),
-  by_cluster: List<Chain>,
+  by_cluster: List<ClusterQueue>,
   tally: ProofOnly<Tally> = proof_only(Tally { overtaken: [] }),
 }
   claim @overtakes <= @max_overtakes
 
+// The waiters that are filed under one cluster.
+data ClusterQueue {
+  chain: Chain = Chain.new(),
+  size: Size = 0,
+  // How many times the oldest of them has left, by a handoff or a timeout.
+  advances: Size = 0,
+}
+
 // The waiters, in the order that they joined.
 internal spec fn WaitQueue.order(self) -> [TaskId] { @by_arrival.order }
+
+internal spec fn WaitQueue.size_in(self, cluster: u32) -> Int {
+  if cluster < @by_cluster.size { @by_cluster[cluster].size } else { 0 }
+}
+
+internal spec fn WaitQueue.advances_in(self, cluster: u32) -> Int {
+  if cluster < @by_cluster.size { @by_cluster[cluster].advances } else { 0 }
+}
+
+// Whether no waiter that's filed under this one's cluster joined before it.
+internal spec fn WaitQueue.leads_its_cluster<State: Owned>(
+  self,
+  tasks: [Task<State>],
+  id: TaskId,
+) -> Bool {
+  require @is_sound(tasks), @order().has(id)
+
+  @order().find_where(other => tasks[other].entry.cluster == tasks[id].entry.cluster)
+    == @order().find(id)
+}
 
 // How many times each of them has really been overtaken.
 internal spec fn WaitQueue.overtaken(self) -> [Int] { @tally.overtaken }
@@ -55,7 +83,7 @@ internal spec fn WaitQueue.rightful_heir<State: Owned>(
 }
 
 internal fn WaitQueue.new(clusters: Size, max_overtakes: u32) -> WaitQueue {
-  WaitQueue { max_overtakes, by_cluster: List.filled(clusters, Chain.new()) }
+  WaitQueue { max_overtakes, by_cluster: List.filled(clusters, ClusterQueue {}) }
 }
 
 internal fn WaitQueue.clusters(self) -> Size { @by_cluster.size }
@@ -67,6 +95,9 @@ internal fn WaitQueue.push<State: Owned>(edit self, edit tasks: [Task<State>], i
   claim @overtaken() == (old self).overtaken() + [0]
   claim tasks[id].entry.turn == @advances + old @size
     and tasks[id].entry.cluster == tasks[id].cluster
+    and tasks[id].entry.cluster_turn
+      == @advances_in(tasks[id].cluster) + (old self).size_in(tasks[id].cluster)
+  claim every cluster: u32 { @advances_in(cluster) == (old self).advances_in(cluster) }
   claim every other, task in tasks { other == id or task.has_ticket_of((old tasks)[other]) }
   claim only_queue_fields_differ(old tasks, tasks)
   claim if was_sound { only_entries_of(@order(), old tasks, tasks) }
@@ -76,14 +107,17 @@ internal fn WaitQueue.push<State: Owned>(edit self, edit tasks: [Task<State>], i
   tasks[id].entry.cluster = cluster
   tasks[id].entry.passes = 0
   tasks[id].entry.turn = @advances + @size
-  @by_cluster[cluster].push(edit tasks, :cluster, id)
+  edit neighbors = @by_cluster[cluster]
+  tasks[id].entry.cluster_turn = neighbors.advances + neighbors.size
+  neighbors.chain.push(edit tasks, :cluster, id)
+  neighbors.size += 1
   @by_arrival.push(edit tasks, :arrival, id)
   @size += 1
   @tally = proof_only(Tally { overtaken: @overtaken() + [0] })
 
   prove if was_sound { @by_arrival.is_linked(tasks, :arrival) }
   prove if was_sound {
-    every chain in @by_cluster { chain.is_linked(tasks, :cluster) }
+    every filed in @by_cluster { filed.chain.is_linked(tasks, :cluster) }
   }
 
   proof if was_sound {
@@ -98,6 +132,13 @@ internal fn WaitQueue.remove<State: Owned>(edit self, edit tasks: [Task<State>],
   claim @order() == all_but((old self).order(), id)
   claim if was_sound {
     @advances == old @advances + Int((old self).order()[0] == id)
+  }
+
+  claim if was_sound {
+    every cluster: u32 {
+      moves_up = cluster == tasks[id].entry.cluster and (old self).leads_its_cluster(old tasks, id)
+      @advances_in(cluster) == (old self).advances_in(cluster) + Int(moves_up)
+    }
   }
 
   claim every other, task in tasks { task.has_ticket_of((old tasks)[other]) }
@@ -121,12 +162,15 @@ internal fn WaitQueue.remove<State: Owned>(edit self, edit tasks: [Task<State>],
     is_first == (place == 0) and (is_first or in_front == @order()[place - 1])
   }
 
-  @by_cluster[tasks[id].entry.cluster].remove(edit tasks, :cluster, id)
+  edit neighbors = @by_cluster[tasks[id].entry.cluster]
+  neighbors.advances += Int(neighbors.chain.starts_with(id))
+  neighbors.chain.remove(edit tasks, :cluster, id)
+  neighbors.size -= 1
   @by_arrival.remove(edit tasks, :arrival, id)
   @size -= 1
   prove if was_sound { @by_arrival.is_linked(tasks, :arrival) }
   prove if was_sound {
-    every chain in @by_cluster { chain.is_linked(tasks, :cluster) }
+    every filed in @by_cluster { filed.chain.is_linked(tasks, :cluster) }
   }
 
   prove if was_sound { @counts_overtakes(tasks) }
@@ -145,6 +189,13 @@ internal fn WaitQueue.pop<State: Owned>(
 
   claim (result is none) == (old @size == 0)
   claim if was_sound and result is not none { @advances == old @advances + 1 }
+  claim if was_sound {
+    every filed: u32 {
+      moves_up = result is some(heir) and tasks[heir].entry.cluster == filed
+      @advances_in(filed) == (old self).advances_in(filed) + Int(moves_up)
+    }
+  }
+
   claim every other, task in tasks { task.has_ticket_of((old tasks)[other]) }
   claim if was_sound and result is some(heir) {
     (old self).order().has(heir) and @order() == all_but((old self).order(), heir)
@@ -164,7 +215,7 @@ internal fn WaitQueue.pop<State: Owned>(
 
   if @size == 0 { return none }
   first = @by_arrival.first() else panic("the queue's size is the length of its chain")
-  near = @by_cluster[cluster].first_or(first)
+  near = @by_cluster[cluster].chain.first_or(first)
   prove if was_sound {
     near == @order()[@order().find_where(id => tasks[id].entry.cluster == cluster) else 0]
   }
@@ -186,16 +237,46 @@ internal fn WaitQueue.pop<State: Owned>(
   heir
 }
 
-// Estimates how many waiters will get the lock before this one. It's exact if all leave in order.
-// Otherwise it can drift either way, so it's kept to the places that the queue has.
-internal inline fn WaitQueue.ahead_of<State: Owned>(self, waiter: Task<State>) -> Size {
+// Estimates how many waiters will get the lock before this one. Its two places are exact if all
+// leave in order. Otherwise they can drift, so they're kept to the places that there are.
+internal inline fn WaitQueue.ahead_of(self, ticket: Ticket, owner_cluster: u32) -> Size {
   require @size > 0
 
-  min(@most_ahead_of(waiter.entry.turn), @size - 1)
+  place = min(@place_of(ticket), @size - 1)
+  cluster_place = min(@cluster_place_of(ticket), @by_cluster[ticket.cluster].size - 1)
+  @forecast(ticket, owner_cluster, place, cluster_place)
 }
 
-// The most that `ahead_of` can ever be from now on, for a waiter with this turn.
-internal inline fn WaitQueue.most_ahead_of(self, turn: Size) -> Size { max(turn - @advances, 0) }
+// The most that `ahead_of` can be until a waiter leaves, however many join.
+internal inline fn WaitQueue.most_ahead_of(self, ticket: Ticket, owner_cluster: u32) -> Size {
+  @forecast(ticket, owner_cluster, @place_of(ticket), @cluster_place_of(ticket))
+}
+
+// The most that it can ever be from now on, whoever leaves and wherever the lock goes.
+internal inline fn WaitQueue.most_ever_ahead_of(self, ticket: Ticket) -> Size {
+  max(@place_of(ticket), @cluster_place_of(ticket))
+}
+
+inline fn WaitQueue.place_of(self, ticket: Ticket) -> Size { max(ticket.turn - @advances, 0) }
+
+inline fn WaitQueue.cluster_place_of(self, ticket: Ticket) -> Size {
+  max(ticket.cluster_turn - @by_cluster[ticket.cluster].advances, 0)
+}
+
+inline fn WaitQueue.forecast(
+  self,
+  ticket: Ticket,
+  owner_cluster: u32,
+  place: Size,
+  cluster_place: Size,
+) -> Size {
+  overtakes_left = @max_overtakes - @overtakes
+  is_near = ticket.cluster == owner_cluster
+
+  // The lock can stay in the owner's cluster for long enough to reach this waiter.
+  if is_near & (cluster_place < overtakes_left) { return cluster_place }
+  max(place, cluster_place)
+}
 
 // The waiters, in the order that they joined.
 internal fn WaitQueue.list<State: Owned>(self, tasks: [Task<State>]) -> List<TaskId> {

@@ -49,16 +49,18 @@ spec fn WaitQueue.counts_overtakes<State: Owned>(self, tasks: [Task<State>]) -> 
 
 // Each cluster's chain has the waiters that joined from there, in the same order as the queue.
 spec fn WaitQueue.files_by_cluster<State: Owned>(self, tasks: [Task<State>]) -> Bool {
-  (every chain in @by_cluster { chain.is_linked(tasks, :cluster) })
+  (every filed in @by_cluster {
+    filed.chain.is_linked(tasks, :cluster) and filed.size == filed.chain.order.size
+  })
     and (every id in @order() {
       id < tasks.size
         and tasks[id].entry.cluster < @by_cluster.size
-        and @by_cluster[tasks[id].entry.cluster].order.has(id)
+        and @by_cluster[tasks[id].entry.cluster].chain.order.has(id)
     })
-    and (every cluster, chain in @by_cluster {
-      every id in chain.order { @order().has(id) and tasks[id].entry.cluster == cluster }
+    and (every cluster, filed in @by_cluster {
+      every id in filed.chain.order { @order().has(id) and tasks[id].entry.cluster == cluster }
     })
-    and every chain in @by_cluster { keeps_order(chain.order, @order()) }
+    and every filed in @by_cluster { keeps_order(filed.chain.order, @order()) }
 }
 
 // Whether any two tasks that are in both lists come in the same order in each.
@@ -118,23 +120,24 @@ internal proof fn queue_stays_sound<State: Owned>(
   claim queue.is_sound(after)
 }
 
-proof fn leaving_keeps_orders(chains: [Chain], all_ids: [TaskId], id: TaskId) {
-  require every chain in chains { keeps_order(chain.order, all_ids) }
+proof fn leaving_keeps_orders(clusters: [ClusterQueue], all_ids: [TaskId], id: TaskId) {
+  require every filed in clusters { keeps_order(filed.chain.order, all_ids) }
 
-  claim every chain in chains {
-    keeps_order(chain.order, all_but(all_ids, id))
-      and keeps_order(all_but(chain.order, id), all_but(all_ids, id))
+  claim every filed in clusters {
+    keeps_order(filed.chain.order, all_but(all_ids, id))
+      and keeps_order(all_but(filed.chain.order, id), all_but(all_ids, id))
   }
 }
 
-proof fn joining_keeps_orders(chains: [Chain], all_ids: [TaskId], id: TaskId) {
-  require every chain in chains {
-    keeps_order(chain.order, all_ids) and not chain.order.has(id)
+proof fn joining_keeps_orders(clusters: [ClusterQueue], all_ids: [TaskId], id: TaskId) {
+  require every filed in clusters {
+    keeps_order(filed.chain.order, all_ids) and not filed.chain.order.has(id)
   }
 
   require not all_ids.has(id)
 
-  claim every chain in chains {
-    keeps_order(chain.order, all_ids + [id]) and keeps_order(chain.order + [id], all_ids + [id])
+  claim every filed in clusters {
+    keeps_order(filed.chain.order, all_ids + [id])
+      and keeps_order(filed.chain.order + [id], all_ids + [id])
   }
 }
