@@ -227,12 +227,21 @@ fn Auditor.wake_after_release(edit self, releaser: Int, lock: Int, heir: Int, no
   heir_runs = @tasks[heir].is_running or (is_idle and @locks[lock].sleepers.has(heir))
   @wake(heir, lock, now)
 
-  while heir_runs
-      and @locks[lock].sleepers.first() is some(sleeper)
-      and @is_wait_brief(sleeper, lock, now) {
+  while heir_runs and @sleeper_to_wake(lock, now) is some(sleeper) {
     @wake(sleeper, lock, now)
     @early_wakes += 1
   }
+}
+
+fn Auditor.sleeper_to_wake(self, lock: Int, now: Int) -> Int? {
+  sleepers = @locks[lock].sleepers
+  if sleepers.first_where(sleeper => @is_near(sleeper, lock)) is some(near)
+      and @is_wait_brief(near, lock, now) {
+    return near
+  }
+
+  longest = try sleepers.first()
+  if @is_wait_brief(longest, lock, now) { longest } else { none }
 }
 
 fn Auditor.request(edit self, id: Int, lock: Int, now: Int) {

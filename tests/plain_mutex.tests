@@ -123,8 +123,11 @@ fn PlainMutex.remove(edit self, task: Int) {
 }
 
 pub fn PlainMutex.next_to_wake(edit self, tasks: [PlainTask], now: Int) -> Int? {
-  task = try @sleepers.first()
-  if @would_spin(tasks, task, now) { @sleepers.remove(0) } else { none }
+  near = @sleepers.filter(sleeper => @is_near(tasks, @queue[@place_of(sleeper)]))
+  candidates = near.first_items(1) + @sleepers.first_items(1)
+  task = try candidates.first_where(sleeper => @would_spin(tasks, sleeper, now))
+  @sleepers.retain(sleeper => sleeper != task)
+  task
 }
 
 pub fn PlainMutex.time_out(edit self, task: Int) -> Bool {
