@@ -10,8 +10,9 @@ pub module
 
 part terms
 
+import ./sleepers { Sleepers }
 import ./spinning { Outlook }
-import ./task { Chain, Ticket, all_but }
+import ./task { Ticket, all_but }
 import ./wait_queue { WaitQueue, after_handoff, queue_stays_sound }
 
 pub type Cycles = spinning.Cycles
@@ -44,8 +45,7 @@ pub type Mutex {
   // Whether `entered_at` may be in the future, which only the simulator can arrange.
   is_told_early: Bool = false,
   queue: WaitQueue,
-  // The waiters that are asleep, in the order that they were told to sleep.
-  sleepers: Chain = Chain.new(),
+  sleepers: Sleepers,
 }
   // Nobody waits for a lock that's free.
   claim @owner is not none or @queue.size == 0
@@ -57,7 +57,12 @@ pub fn Mutex.new(id: u32, clusters: Size, policy: Policy) -> Mutex {
   claim result.id == id and result.policy() == policy
   claim result.owner is none and result.typical_hold is none
 
-  Mutex { id, sleep_cost: policy.sleep_cost, queue: WaitQueue.new(clusters, policy.max_overtakes) }
+  Mutex {
+    id,
+    sleep_cost: policy.sleep_cost,
+    queue: WaitQueue.new(clusters, policy.max_overtakes),
+    sleepers: Sleepers.new(clusters),
+  }
 }
 
 // Takes the lock if it's free, and otherwise puts the task in the queue.
@@ -180,13 +185,13 @@ inline fn Mutex.decide<State: Owned>(
   activity = tasks[id].entry.activity
   since = if activity is :spinning { tasks[id].entry.spinning_since } else { now }
   if @would_spin(tasks, id, now, spun_for: now - since) {
-    if activity is :asleep { @sleepers.remove(edit tasks, :sleepers, id) }
+    if activity is :asleep { @sleepers.remove(edit tasks, id) }
     tasks[id].entry.activity = :spinning
     tasks[id].entry.spinning_since = since
     return :spin
   }
 
-  if activity is not :asleep { @sleepers.push(edit tasks, :sleepers, id) }
+  if activity is not :asleep { @sleepers.push(edit tasks, id) }
   tasks[id].entry.activity = :asleep
   :sleep
 }
@@ -194,7 +199,7 @@ inline fn Mutex.decide<State: Owned>(
 // Clears the entry of a task that has left the queue.
 inline fn Mutex.end_wait<State: Owned>(edit self, edit tasks: [Task<State>], id: TaskId) {
   if replace(edit tasks[id].entry.activity, :not_waiting) is :asleep {
-    @sleepers.remove(edit tasks, :sleepers, id)
+    @sleepers.remove(edit tasks, id)
   }
 }
 
@@ -205,7 +210,7 @@ inline fn Mutex.would_spin<State: Owned>(
   now: Cycles,
   spun_for: Cycles,
 ) -> Bool {
-  owner = @owner else panic("a mutex that has a waiter has an owner")
+  owner = @present_owner()
   outlook = Outlook {
     owner_is_running: tasks[owner].is_running,
     typical_hold: @typical_hold else 0,
@@ -215,6 +220,10 @@ inline fn Mutex.would_spin<State: Owned>(
   }
 
   spinning.should_spin(outlook, @sleep_cost)
+}
+
+inline fn Mutex.present_owner(self) -> TaskId {
+  @owner else panic("a mutex that has a waiter has an owner")
 }
 
 inline fn Mutex.held_for(self, now: Cycles) -> Cycles {
@@ -281,24 +290,32 @@ pub fn Mutex.next_to_wake<State: Owned>(
   claim identical(self, Mutex { ..old self, sleepers: @sleepers })
   claim if result is none { identical(self, old self) and identical(tasks, old tasks) }
 
-  // It names the one that has slept longest, exactly when that one should now spin.
-  claim if was_sound {
-    longest = (old self).sleeping().first()
-    is_due = longest is some(id) and (old self).should_spin(old tasks, id, now)
-    result == if is_due { longest } else { none }
-  }
+  claim if was_sound { result == (old self).rightly_woken(old tasks, now) }
 
   // So it only names a task that's asleep in this queue, and only once for each sleep.
   claim if was_sound and result is some(id) {
-    @order().has(id) and not @sleeping().has(id) and (old self).sleeping() == [id] + @sleeping()
+    @order().has(id)
+      and (old self).sleeping().has(id)
+      and not @sleeping().has(id)
+      and @sleeping() == all_but((old self).sleeping(), id)
   }
 
-  id = try @sleepers.first()
-  if not @would_spin(tasks, id, now, spun_for: 0) { return none }
-  @sleepers.remove(edit tasks, :sleepers, id)
+  id = try @sleeper_to_wake(tasks, now)
+  @sleepers.remove(edit tasks, id)
   tasks[id].entry.activity = :undecided
   proof if was_sound { queue_stays_sound(@queue, old tasks, tasks) }
   id
+}
+
+// A near sleeper's turn may come long before that of a far one that has slept longer.
+inline fn Mutex.sleeper_to_wake<State: Owned>(self, tasks: [Task<State>], now: Cycles) -> TaskId? {
+  longest = try @sleepers.first()
+  if @sleepers.first_in(tasks[@present_owner()].cluster) is some(near)
+      and @would_spin(tasks, near, now, spun_for: 0) {
+    return near
+  }
+
+  if @would_spin(tasks, longest, now, spun_for: 0) { longest } else { none }
 }
 
 // Takes a waiter whose time has run out off the queue. Returns false if it's too late, because the
@@ -380,8 +397,7 @@ internal inline fn Mutex.favors_spinning<State: Owned>(
 ) -> Bool {
   claim result == @favors(tasks, ticket)
 
-  owner = @owner else panic("a mutex that has a waiter has an owner")
-  @is_brief_behind(@queue.most_ahead_of(ticket, tasks[owner].cluster))
+  @is_brief_behind(@queue.most_ahead_of(ticket, tasks[@present_owner()].cluster))
 }
 
 // The most waiters that one with this ticket can expect to go first, for the rest of its wait.

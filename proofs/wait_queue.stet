@@ -64,7 +64,7 @@ spec fn WaitQueue.files_by_cluster<State: Owned>(self, tasks: [Task<State>]) -> 
 }
 
 // Whether any two tasks that are in both lists come in the same order in each.
-spec fn keeps_order(some_ids: [TaskId], all_ids: [TaskId]) -> Bool {
+internal spec fn keeps_order(some_ids: [TaskId], all_ids: [TaskId]) -> Bool {
   opaque
   every i, a in some_ids {
     every j, b in some_ids {
@@ -88,6 +88,7 @@ internal spec fn only_queue_fields_differ<State: Owned>(
       and task.entry.activity == before[id].entry.activity
       and task.entry.spinning_since == before[id].entry.spinning_since
       and task.links(:sleepers) == before[id].links(:sleepers)
+      and task.links(:cluster_sleepers) == before[id].links(:cluster_sleepers)
   }
 }
 
