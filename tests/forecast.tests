@@ -1,4 +1,5 @@
 // The forecast allows for overtakes, so that the waiters that spin are those whose turn is close.
+import ../report { Report }
 import ../simulator
 import ../spinsleep { Action, Cycles, Mutex, Policy, Task, TaskId }
 import ../workload { Lock, Machine, Script, Step, Workload }
@@ -104,4 +105,64 @@ test "favoring the cluster costs eight busy tasks little" {
   in_order = simulator.run(busy(Machine {}, Lock { name: "a", max_overtakes: 0 }, 300, 100, 500))
   expect favored.elapsed == 1_484_700 and favored.locks[0].sleeps == 1185
   expect in_order.elapsed == 1_366_440
+}
+
+// The times at which things happen to a far waiter.
+data Wait { sleeps: List<Int> = [], wakes: List<Int> = [], inherits: Int = 0 }
+
+// Task 1 waits, while tasks 0 and 2 pass the lock back and forth in the other cluster.
+fn far_wait(max_overtakes: u32) -> Wait {
+  var kernel = Kernel.new([0, 1, 0], max_overtakes), wait = Wait {}
+  expect kernel.lock(1, 1000) == :spin
+  var owner: TaskId = 0, now = 1000
+  loop {
+    other = 2 - owner
+    expect kernel.lock(other, now) == :spin
+    now += 1000
+    heir = kernel.mutex.unlock(edit kernel.tasks, owner, now)
+    if heir == 1 { return Wait { ..wait, inherits: now } }
+    expect heir == other and kernel.poll(other, now) == :enter
+    owner = other
+
+    if kernel.wake_early(now) == [1] { wait.wakes.push(now) }
+    if kernel.tasks[1].is_running and kernel.poll(1, now) == :sleep { wait.sleeps.push(now) }
+  }
+}
+
+// Once it has spun for two sleeps, it sleeps through all but the last of its overtakes.
+test far_wait {
+  16 => Wait { sleeps: [7000], wakes: [16_000], inherits: 18_000 }
+  8  => Wait { sleeps: [7000], wakes: [8000], inherits: 10_000 }
+}
+
+test "no far waiter burns its core, however often it may be overtaken" {
+  workload = busy(Machine {}, Lock { name: "a", max_overtakes: 1000 }, 300, 100, 300)
+  report = simulator.run(workload, record_events: true)
+
+  // These count within each task's present wait.
+  var spun = List.filled(8, 0), slept = List.filled(8, 0), most_spun = 0, most_slept = 0
+  for event in report.events {
+    match event.kind {
+      :request(_) => {
+        spun[event.task] = 0
+        slept[event.task] = 0
+      }
+      :spin(_) => spun[event.task] += workload.machine.spin_step
+      :sleep(_) => slept[event.task] += 1
+      else => {}
+    }
+
+    most_spun = max(most_spun, spun[event.task])
+    most_slept = max(most_slept, slept[event.task])
+  }
+
+  expect (most_spun, most_slept) == (7660, 1)
+  expect report.elapsed == 814_370 and report.locks[0].sleeps == 12
+  expect simulator.run(workload) == Report { ..report, events: [] }
+}
+
+test "a lock that 64 cores want stays busy" {
+  machine = Machine { clusters: 8, cores_per_cluster: 8 }
+  expect simulator.run(busy(machine, Lock { name: "a", lines: 2 }, 50, 5000, 100)).elapsed
+    == 615_960
 }
