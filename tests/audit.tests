@@ -4,6 +4,7 @@ import random
 import ../report { Event, LockReport, Report }
 import ../simulator
 import ../workload { Lock, Machine, Script, Step, Workload }
+import ./contended
 
 // Sections only nest in the order of their locks, so there's no deadlock.
 fn random_steps(edit rng: random.Rng, first_lock: Int, locks: Int) -> List<Step> {
@@ -77,6 +78,7 @@ data Waiter {
   // The same, among the waiters in its cluster.
   ahead_in_cluster: Int,
   spinning_since: Int? = none,
+  has_spun_out: Bool = false,
 }
 
 data AuditedLock {
@@ -317,9 +319,13 @@ fn Auditor.holds_to_wait(self, waiter: Waiter, lock: Int) -> Int {
   audited = @locks[lock]
   by_arrival = min(waiter.ahead + 1, audited.waiters.size)
   by_cluster = min(waiter.ahead_in_cluster + 1, audited.waiters_in(waiter.cluster))
-  overtakes_left = @workload.locks[lock].max_overtakes - audited.waiters[0].overtaken
-  if @is_near(waiter.task, lock) and by_cluster <= overtakes_left { return by_cluster }
-  max(by_arrival, by_cluster)
+  is_near = @is_near(waiter.task, lock)
+  if is_near and by_cluster <= @overtakes_left(lock) { return by_cluster }
+  max(by_arrival, by_cluster) + Int(waiter.has_spun_out and not is_near) * @overtakes_left(lock)
+}
+
+fn Auditor.overtakes_left(self, lock: Int) -> Int {
+  @workload.locks[lock].max_overtakes - @locks[lock].waiters[0].overtaken
 }
 
 // Whether README.md's rule, with the two cutoffs in NOTES.md, has this waiter spin.
@@ -344,11 +350,14 @@ fn Auditor.spin(edit self, id: Int, lock: Int, now: Int) {
   expect @locks[lock].owner is some(owner) and owner != id and @tasks[owner].is_running
   expect recent_average(@locks[lock].holds, sleep_cost) < sleep_cost
   expect @tasks[id].spun < 2 * sleep_cost
+  place = @locks[lock].place_of(id)
+  if @locks[lock].waiters[place].has_spun_out and not @is_near(id, lock) {
+    expect recent_average(@locks[lock].holds, sleep_cost) * @overtakes_left(lock) < sleep_cost
+  }
 
   @tasks[id].spun += @workload.machine.spin_step
   @tasks[id].next_poll = now + @workload.machine.spin_step
   @locks[lock].totals.spin_cycles += @workload.machine.spin_step
-  place = @locks[lock].place_of(id)
   edit waiter = @locks[lock].waiters[place]
   waiter.spinning_since = waiter.spinning_since else now
 }
@@ -360,7 +369,9 @@ fn Auditor.sleep(edit self, id: Int, lock: Int, now: Int) {
   @tasks[id].slept_for = lock
   edit audited = @locks[lock]
   place = audited.place_of(id)
-  audited.waiters[place].spinning_since = none
+  edit waiter = audited.waiters[place]
+  spell = now - (waiter.spinning_since.take() else now)
+  if spell >= 4 * @workload.machine.switch_cost { waiter.has_spun_out = true }
   audited.sleepers.push(id)
   audited.totals.sleeps += 1
 }
@@ -441,6 +452,12 @@ fn audit(workload: Workload) -> Audit {
 test "a random workload keeps every rule" (seed: u64) {
   var rng = random.new(seed)
   workload = random_workload(edit rng)
+  expect simulator.run(workload) == Report { ..audit(workload).report, events: [] }
+}
+
+test "so does one in which far waiters are overtaken for long enough to spin out" (seed: u64) {
+  var rng = random.new(seed)
+  workload = contended.random_workload(edit rng)
   expect simulator.run(workload) == Report { ..audit(workload).report, events: [] }
 }
 

@@ -13,6 +13,7 @@ data Waiter {
   // One more than the waiters that it found in its cluster, less the times that their oldest left.
   cluster_count: Int,
   spinning_since: Int? = none,
+  has_spun_out: Bool = false,
 }
 
 pub type PlainMutex {
@@ -53,7 +54,11 @@ pub fn PlainMutex.poll(edit self, tasks: [PlainTask], task: Int, now: Int) -> Ac
     return :spin
   }
 
-  @queue[place].spinning_since = none
+  if @queue[place].spinning_since.take() is some(since)
+      and now - since >= 2 * i128(@policy.sleep_cost) {
+    @queue[place].has_spun_out = true
+  }
+
   @sleepers.push_unique(task)
   :sleep
 }
@@ -74,8 +79,10 @@ fn PlainMutex.holds_expected(self, tasks: [PlainTask], waiter: Waiter) -> Int {
   arrival_count = (waiter.turn - @advances + 1).clamp(1, @queue.size)
   cluster_count = waiter.cluster_count.clamp(1, @filed_under(waiter.cluster).size)
   overtakes_left = @policy.max_overtakes - @queue[0].overtaken
-  if @is_near(tasks, waiter) and cluster_count <= overtakes_left { return cluster_count }
-  max(arrival_count, cluster_count)
+  is_near = @is_near(tasks, waiter)
+  if is_near and cluster_count <= overtakes_left { return cluster_count }
+  larger = max(arrival_count, cluster_count)
+  if not is_near and waiter.has_spun_out { larger + overtakes_left } else { larger }
 }
 
 fn PlainMutex.would_spin(self, tasks: [PlainTask], task: Int, now: Int) -> Bool {

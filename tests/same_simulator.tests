@@ -4,6 +4,7 @@ import ../bench/workloads
 import ../report { Report }
 import ../simulator
 import ../workload { Lock, Machine, Problem, Script, Step, Workload }
+import ./contended
 import ./plain_simulator
 
 type Outcome = finished(Report) | failed(Problem)
@@ -97,6 +98,12 @@ test "a random workload gives the plain simulator's report" (seed: u64) {
   set_time_limit(120s)
   var rng = random.new(seed)
   for _ in 0..10 { _ = compare(random_workload(edit rng, 1)) }
+}
+
+test "so does one in which far waiters spin out, and those in front of them time out" (seed: u64) {
+  set_time_limit(120s)
+  var rng = random.new(seed)
+  _ = compare(contended.random_workload(edit rng))
 }
 
 fn compare_with_large_times(seed: u64) {
