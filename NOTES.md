@@ -10,11 +10,13 @@
 ## Rules that must always hold
 1. Two tasks never hold the same lock at once.
 2. A spinner stops by its next step once the owner is taken off its core, unless the owner is back by then.
-3. A waiter spins only if recent hold times make that cheaper than a sleep.
+3. Nobody spins unless the owner is running, and the holds that it expects add up to less than a sleep.
 4. No waiter is overtaken more than the configured number of times.
 5. A waiter that times out leaves the order of the others exactly as it was.
 6. Nobody is left waiting for a lock that is free, or asleep with a lock that was handed to it.
 7. Every cycle of every core is counted once, and against the lock that caused it.
+8. A far waiter that has spun out isn't woken early while the overtakes left would alone take as long as a sleep.
+9. A simulation gives the same report with and without events.
 
 ## Other rules
 The mutex:
@@ -24,7 +26,8 @@ The mutex:
 - Its *cluster count* is the same, kept among the waiters filed under its cluster. It goes down by one whenever the oldest of them leaves, by a handoff or a timeout. It's never less than one, or more than their number.
 - The *overtakes left* are the limit, less the times that the oldest waiter of all has been overtaken.
 - A waiter is *near* if it's filed under the cluster that the owner's record gives now, and otherwise *far*.
-- A near waiter whose cluster count is no more than the overtakes left expects to wait for that many holds. Any other expects the larger of its two counts.
+- A waiter has *spun out* once it's told to sleep when its spell of spinning has lasted two sleeps or more. That lasts until its wait ends.
+- A near waiter whose cluster count is no more than the overtakes left expects as many holds as its cluster count. Any other expects the larger of its two counts, and a far one that has spun out adds the overtakes left.
 - The first hold sets the average, and each later one moves it an eighth of the way, rounded down but by at least a cycle. A hold counts for at most two sleeps. Until one has ended, waiters assume that holds are brief.
 - A hold is timed from when its owner is told to enter. It includes moving the data and any time off the core, but not the time to wake the heir.
 - There are two cutoffs, whatever the average says. A waiter sleeps if the current hold has lasted as long as a sleep, or if it began its present spell of spinning two sleeps ago.

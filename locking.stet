@@ -244,6 +244,9 @@ fn Simulation.time_out(edit self, id: TaskId, lock: LockId) {
     panic("a handoff cancels its heir's timer")
   }
 
+  // The waiter that's now first may have more overtakes left, which those that have spun out
+  // expect.
+  @interrupt_doubtful(lock)
   @record(id, :time_out(lock))
   @locks[lock].totals.timeouts += 1
   edit thread = @tasks[id].state

@@ -3,7 +3,7 @@
 // A spinner's poll changes nothing so long as it's told to go on. So its core is given one long
 // step, a spell, which ends at the first poll that a cutoff or the end of its time slice could
 // affect. Only three other things can change the answer, and each cuts the spell short at the next
-// poll that's due: the spinner times out, the owner leaves its core, or the lock is released. It's
+// poll that's due: a waiter times out, the owner leaves its core, or the lock is released. It's
 // always safe to cut a spell short, since the poll that ends it is a real one.
 
 part of simulator
@@ -155,7 +155,7 @@ inline fn Simulation.interrupt_all(edit self, lock: LockId) {
   while @locks[lock].spinners.last() is some(core) { @cut_spell(core) }
 }
 
-// After a release, interrupts the spinners that their new forecasts might send to sleep.
+// After a release or a timeout, interrupts the spinners whose new forecasts might stop them.
 inline fn Simulation.interrupt_doubtful(edit self, lock: LockId) {
   claim every core in @locks[lock].spinners {
     @locks[lock].mutex.favors(@tasks, @cores[core].spell.ticket)

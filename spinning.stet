@@ -72,13 +72,16 @@ internal fn should_spin(outlook: Outlook, sleep_cost: Cycles) -> Bool {
     or outlook.held_for >= sleep_cost
     or outlook.spun_for >= 2 * sleep_cost
 
-  // A forecast just under one sleep often runs a little over, as when an heir is being switched in.
-  // A waiter that gave up then would be off its core just as its turn came, and stall all the rest.
-  has_patience = outlook.spun_for / 2 < sleep_cost
   outlook.owner_is_running
     and is_worth_spinning(outlook.typical_hold, outlook.waiters_ahead, sleep_cost)
     and outlook.held_for < sleep_cost
-    and has_patience
+    and has_patience(outlook.spun_for, sleep_cost)
+}
+
+// A forecast just under one sleep often runs a little over, as when an heir is being switched in.
+// A waiter that gave up then would be off its core just as its turn came, and stall all the rest.
+internal inline fn has_patience(spun_for: Cycles, sleep_cost: Cycles) -> Bool {
+  spun_for / 2 < sleep_cost
 }
 
 internal inline fn is_worth_spinning(

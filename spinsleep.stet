@@ -97,7 +97,9 @@ pub fn Mutex.lock<State: Owned>(
   }
 
   claim if result != :enter {
-    tasks[id].waiting_for() == @id and tasks[id].entry.cluster == tasks[id].cluster
+    tasks[id].waiting_for() == @id
+      and tasks[id].entry.cluster == tasks[id].cluster
+      and not tasks[id].has_spun_out()
   }
 
   // It spins exactly when the rule says to, and otherwise sleeps.
@@ -136,7 +138,7 @@ pub fn Mutex.poll<State: Owned>(
 
   claim never allocates
   claim if was_sound { @is_still_sound(old tasks, tasks) }
-  claim only_concerns(id, old tasks, tasks) and tasks[id].has_ticket_of((old tasks)[id])
+  claim only_concerns(id, old tasks, tasks)
   claim identical(@queue, old @queue) and @typical_hold == old @typical_hold
   claim @owner == old @owner
   claim (result == :enter) == (@owner == id)
@@ -150,6 +152,14 @@ pub fn Mutex.poll<State: Owned>(
   claim if @owner != id {
     since = (old tasks)[id].spinning_since() else now
     tasks[id].spinning_since() == if result == :spin { since } else { none }
+  }
+
+  // It has spun out once it's told to sleep after a spell of two sleeps. Its places don't change.
+  claim {
+    was = (old tasks)[id]
+    spins_out =
+      result == :sleep and was.spinning_since() is some(since) and now - since >= 2 * @sleep_cost
+    tasks[id].ticket() == Ticket { ..was.ticket(), has_spun_out: was.has_spun_out() or spins_out }
   }
 
   claim if was_sound {
@@ -189,6 +199,10 @@ inline fn Mutex.decide<State: Owned>(
     tasks[id].entry.activity = :spinning
     tasks[id].entry.spinning_since = since
     return :spin
+  }
+
+  if activity is :spinning and not spinning.has_patience(now - since, @sleep_cost) {
+    tasks[id].entry.has_spun_out = true
   }
 
   if activity is not :asleep { @sleepers.push(edit tasks, id) }
@@ -388,8 +402,8 @@ internal inline fn Mutex.count_hold(edit self, hold: Cycles) {
 // Takes back a call of `count_hold`, given the average from before it.
 internal fn Mutex.uncount_hold(edit self, typical_hold: Cycles?) { @typical_hold = typical_hold }
 
-// Whether the forecast favors spinning for a waiter with this ticket, and will until the next
-// unlock, whoever joins or leaves the queue. The owner has to stay in its cluster.
+// Whether the forecast favors spinning for a waiter with this ticket, and will until another
+// leaves the queue, however many join it. The owner has to stay in its cluster.
 internal inline fn Mutex.favors_spinning<State: Owned>(
   self,
   tasks: [Task<State>],

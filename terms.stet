@@ -53,9 +53,16 @@ pub spec fn Mutex.is_near<State: Owned>(self, tasks: [Task<State>], cluster: u32
 }
 
 // The rule for the holds that a waiter expects, counting the present one.
-pub spec fn Mutex.forecast(self, arrival_count: Int, cluster_count: Int, is_near: Bool) -> Int {
+pub spec fn Mutex.forecast(
+  self,
+  arrival_count: Int,
+  cluster_count: Int,
+  is_near: Bool,
+  has_spun_out: Bool,
+) -> Int {
   if is_near and cluster_count <= @overtakes_left() { return cluster_count }
-  max(arrival_count, cluster_count)
+  larger = max(arrival_count, cluster_count)
+  if not is_near and has_spun_out { larger + @overtakes_left() } else { larger }
 }
 
 pub spec fn Mutex.holds_for_newcomer<State: Owned>(
@@ -63,14 +70,15 @@ pub spec fn Mutex.holds_for_newcomer<State: Owned>(
   tasks: [Task<State>],
   cluster: u32,
 ) -> Int {
-  @forecast(@waiter_count() + 1, @waiter_count_in(cluster) + 1, @is_near(tasks, cluster))
+  is_near = @is_near(tasks, cluster)
+  @forecast(@waiter_count() + 1, @waiter_count_in(cluster) + 1, is_near, has_spun_out: false)
 }
 
 pub spec fn Mutex.holds_for<State: Owned>(self, tasks: [Task<State>], waiter: Task<State>) -> Int {
   cluster = waiter.entry.cluster
   arrival_count = max(min(@expected_ahead(waiter) + 1, @waiter_count()), 1)
   cluster_count = max(min(@expected_ahead_in_cluster(waiter) + 1, @waiter_count_in(cluster)), 1)
-  @forecast(arrival_count, cluster_count, @is_near(tasks, cluster))
+  @forecast(arrival_count, cluster_count, @is_near(tasks, cluster), waiter.has_spun_out())
 }
 
 // Whether this cluster's waiters have moved up this far among themselves, and no others have.
@@ -206,14 +214,16 @@ pub proof fn starts_sound<State: Owned>(
 internal spec fn Mutex.favors<State: Owned>(self, tasks: [Task<State>], ticket: Ticket) -> Bool {
   arrival_count = max(ticket.turn - @queue.advances, 0) + 1
   cluster_count = max(ticket.cluster_turn - @queue.advances_in(ticket.cluster), 0) + 1
-  holds = @forecast(arrival_count, cluster_count, @is_near(tasks, ticket.cluster))
+  is_near = @is_near(tasks, ticket.cluster)
+  holds = @forecast(arrival_count, cluster_count, is_near, ticket.has_spun_out)
   (@typical_hold else 0) * holds < @sleep_cost
 }
 
 // No forecast for this ticket will ever have more waiters go first.
 internal spec fn Mutex.most_ever_ahead(self, ticket: Ticket) -> Int {
   in_cluster = ticket.cluster_turn - @queue.advances_in(ticket.cluster)
-  max(max(ticket.turn - @queue.advances, in_cluster), 0)
+  overtakes = if ticket.has_spun_out { @queue.max_overtakes } else { 0 }
+  max(max(ticket.turn - @queue.advances, in_cluster), 0) + overtakes
 }
 
 // The first time at which a cutoff could stop a waiter that's spinning now.

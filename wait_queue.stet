@@ -97,6 +97,7 @@ internal fn WaitQueue.push<State: Owned>(edit self, edit tasks: [Task<State>], i
     and tasks[id].entry.cluster == tasks[id].cluster
     and tasks[id].entry.cluster_turn
       == @advances_in(tasks[id].cluster) + (old self).size_in(tasks[id].cluster)
+    and not tasks[id].has_spun_out()
   claim every cluster: u32 { @advances_in(cluster) == (old self).advances_in(cluster) }
   claim every other, task in tasks { other == id or task.has_ticket_of((old tasks)[other]) }
   claim only_queue_fields_differ(old tasks, tasks)
@@ -106,6 +107,7 @@ internal fn WaitQueue.push<State: Owned>(edit self, edit tasks: [Task<State>], i
   cluster = tasks[id].cluster
   tasks[id].entry.cluster = cluster
   tasks[id].entry.passes = 0
+  tasks[id].entry.has_spun_out = false
   tasks[id].entry.turn = @advances + @size
   edit neighbors = @by_cluster[cluster]
   tasks[id].entry.cluster_turn = neighbors.advances + neighbors.size
@@ -254,7 +256,7 @@ internal inline fn WaitQueue.most_ahead_of(self, ticket: Ticket, owner_cluster: 
 
 // The most that it can ever be from now on, whoever leaves and wherever the lock goes.
 internal inline fn WaitQueue.most_ever_ahead_of(self, ticket: Ticket) -> Size {
-  max(@place_of(ticket), @cluster_place_of(ticket))
+  max(@place_of(ticket), @cluster_place_of(ticket)) + Int(ticket.has_spun_out) * @max_overtakes
 }
 
 inline fn WaitQueue.place_of(self, ticket: Ticket) -> Size { max(ticket.turn - @advances, 0) }
@@ -275,7 +277,9 @@ inline fn WaitQueue.forecast(
 
   // The lock can stay in the owner's cluster for long enough to reach this waiter.
   if is_near & (cluster_place < overtakes_left) { return cluster_place }
-  max(place, cluster_place)
+
+  // Most far waiters aren't overtaken for long. One that has spun out expects to be, to the limit.
+  max(place, cluster_place) + Int(ticket.has_spun_out & (not is_near)) * overtakes_left
 }
 
 // The waiters, in the order that they joined.

@@ -106,6 +106,11 @@ test "so does one in which far waiters spin out, and those in front of them time
   _ = compare(contended.random_workload(edit rng))
 }
 
+test "so does one in which a timeout gives a spinner more overtakes to expect" {
+  var rng = random.new(12991255110043866290)
+  _ = compare(contended.random_workload(edit rng))
+}
+
 fn compare_with_large_times(seed: u64) {
   var rng = random.new(seed)
   _ = compare(random_workload(edit rng, (1 << (rng.choice([13, 24, 29, 50, 52, 54]) else 0)) + 1))
