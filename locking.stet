@@ -16,8 +16,7 @@ type SimulatedLock {
   depth: ProofOnly<Depth> = proof_only(Depth { value: 0 }),
   // The cores that are in a spell of spinning on it.
   spinners: List<CoreId> = [],
-  // None of them will ever expect more waiters than this to go first.
-  most_ahead: Size = 0,
+  ceiling: Ceiling = Ceiling {},
   totals: LockReport,
 }
 
@@ -190,7 +189,10 @@ inline fn Simulation.release(edit self, core: CoreId, id: TaskId, instruction: I
     fails Problem {
   lock = instruction.lock()
   if @tasks[id].state.innermost != lock { panic("a script's sections nest") }
+  overtakes_left = @locks[lock].mutex.overtakes_left()
   next_owner = @locks[lock].mutex.unlock(edit @tasks, id, @now)
+  stays_near = @tasks[next_owner else id].cluster == @tasks[id].cluster
+  @locks[lock].raise_ceiling(overtakes_left, stays_near)
   @tasks[id].state.innermost = @locks[lock].outer
   if next_owner is some(heir) { note_owner(edit @locks, lock, edit @tasks[heir].state) }
   @record(id, :release(lock, next_owner))
@@ -240,12 +242,14 @@ fn Simulation.hand_over(edit self, id: TaskId, lock: LockId, heir: TaskId) fails
 }
 
 fn Simulation.time_out(edit self, id: TaskId, lock: LockId) {
+  overtakes_left = @locks[lock].mutex.overtakes_left()
   if not @locks[lock].mutex.time_out(edit @tasks, id) {
     panic("a handoff cancels its heir's timer")
   }
 
   // The waiter that's now first may have more overtakes left, which those that have spun out
   // expect.
+  @locks[lock].raise_ceiling(overtakes_left, stays_near: true)
   @interrupt_doubtful(lock)
   @record(id, :time_out(lock))
   @locks[lock].totals.timeouts += 1

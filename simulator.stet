@@ -97,7 +97,7 @@ type Simulation {
         and @cores[core].next is :end_spell
         and @cores[core].spell.lock == id
         and @cores[core].spell.place == place
-        and lock.mutex.most_ever_ahead(@cores[core].spell.ticket) <= lock.most_ahead
+        and lock.ceiling.covers(lock.mutex, @tasks, @cores[core].spell.ticket)
     }
   }
   // `switch_out` relies on this to find every spinner that has to stop.

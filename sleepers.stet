@@ -32,8 +32,8 @@ internal inline fn Sleepers.first(self) -> TaskId? { @by_age.first() }
 
 // The kernel may have moved an owner to a cluster that the mutex doesn't have, and nobody is filed
 // under that.
-internal inline fn Sleepers.first_in(self, cluster: u32) -> TaskId? {
-  (try @by_cluster.get(cluster)).first()
+internal inline fn Sleepers.first_in(self, cluster: u32, otherwise: TaskId) -> TaskId {
+  if @by_cluster.get(cluster) is some(chain) { chain.first_or(otherwise) } else { otherwise }
 }
 
 internal inline fn Sleepers.push<State: Owned>(edit self, edit tasks: [Task<State>], id: TaskId) {

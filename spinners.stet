@@ -17,6 +17,27 @@ data Spell {
   end: Cycles = 0,
 }
 
+// The most waiters that any of a lock's spinners expects to go first, as things stand and at worst.
+// It saves looking at each of them whenever a waiter leaves.
+data Ceiling { present: Size = 0, worst: Size = 0 }
+
+spec fn Ceiling.covers(self, mutex: Mutex, tasks: [Task<Thread>], ticket: Ticket) -> Bool {
+  mutex.most_ahead(tasks, ticket) <= @present and mutex.most_ever_ahead(ticket) <= @worst
+}
+
+inline fn Ceiling.cover(edit self, mutex: Mutex, tasks: [Task<Thread>], ticket: Ticket) {
+  @present = max(@present, mutex.most_ahead_of(tasks, ticket))
+  @worst = max(@worst, mutex.most_ever_ahead_of(ticket))
+}
+
+// A waiter has left the queue. That only lengthens a forecast if the lock has gone to another
+// cluster, or the overtakes left have risen or run out.
+inline fn SimulatedLock.raise_ceiling(edit self, had_left: u32, stays_near: Bool) {
+  left = @mutex.overtakes_left()
+  is_steady = stays_near & (min(had_left, 1) <= left) & (left <= had_left)
+  @ceiling.present = if is_steady { @ceiling.present } else { @ceiling.worst }
+}
+
 // Whether the lock's owner is running, and the forecast is brief, for each core in a spell on it.
 spec fn Simulation.are_spells_right(self, lock: Int) -> Bool {
   0 <= lock < @locks.size and every core in @locks[lock].spinners {
@@ -59,7 +80,7 @@ inline fn Simulation.spin(edit self, core: CoreId, id: TaskId, lock: LockId) fai
 }
 
 // The waiter's first poll is at `start`, which is later than now if it's still being switched in.
-fn Simulation.start_spell(edit self, core: CoreId, id: TaskId, lock: LockId, start: Cycles)
+inline fn Simulation.start_spell(edit self, core: CoreId, id: TaskId, lock: LockId, start: Cycles)
     fails Problem {
   require @cores[core].next is not :end_spell
   proved require lock < @locks.size and @locks[lock].mutex.may_spin_unwatched(@tasks, id, start)
@@ -89,7 +110,7 @@ fn Simulation.start_spell(edit self, core: CoreId, id: TaskId, lock: LockId, sta
   ticket = @tasks[id].ticket()
   @cores[core].spell = Spell { lock, place: simulated.spinners.size, ticket, start, end }
   simulated.spinners.push(core)
-  simulated.most_ahead = max(simulated.most_ahead, simulated.mutex.most_ever_ahead_of(ticket))
+  simulated.ceiling.cover(simulated.mutex, @tasks, ticket)
   simulated.totals.spin_cycles += end - start
   @cores[core].next = :end_spell
   @step_ends.set(core, end)
@@ -161,13 +182,13 @@ inline fn Simulation.interrupt_doubtful(edit self, lock: LockId) {
     @locks[lock].mutex.favors(@tasks, @cores[core].spell.ticket)
   }
 
-  if @locks[lock].mutex.is_brief_behind(@locks[lock].most_ahead) { return }
+  if @locks[lock].mutex.is_brief_behind(@locks[lock].ceiling.present) { return }
 
-  var most_ahead = 0
+  var ceiling = Ceiling {}
   for place in reverse 0..@locks[lock].spinners.size {
     invariant every at, core in @locks[lock].spinners {
       if at >= place {
-        @locks[lock].mutex.most_ever_ahead(@cores[core].spell.ticket) <= most_ahead
+        ceiling.covers(@locks[lock].mutex, @tasks, @cores[core].spell.ticket)
           and @locks[lock].mutex.favors(@tasks, @cores[core].spell.ticket)
       }
     }
@@ -175,11 +196,11 @@ inline fn Simulation.interrupt_doubtful(edit self, lock: LockId) {
     core = @locks[lock].spinners[place]
     ticket = @cores[core].spell.ticket
     if @locks[lock].mutex.favors_spinning(@tasks, ticket) {
-      most_ahead = max(most_ahead, @locks[lock].mutex.most_ever_ahead_of(ticket))
+      ceiling.cover(@locks[lock].mutex, @tasks, ticket)
     } else {
       @cut_spell(core)
     }
   }
 
-  @locks[lock].most_ahead = most_ahead
+  @locks[lock].ceiling = ceiling
 }

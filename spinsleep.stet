@@ -324,12 +324,11 @@ pub fn Mutex.next_to_wake<State: Owned>(
 // A near sleeper's turn may come long before that of a far one that has slept longer.
 inline fn Mutex.sleeper_to_wake<State: Owned>(self, tasks: [Task<State>], now: Cycles) -> TaskId? {
   longest = try @sleepers.first()
-  if @sleepers.first_in(tasks[@present_owner()].cluster) is some(near)
-      and @would_spin(tasks, near, now, spun_for: 0) {
-    return near
-  }
-
-  if @would_spin(tasks, longest, now, spun_for: 0) { longest } else { none }
+  owner = tasks[@present_owner()]
+  if not owner.is_running { return none }
+  near = @sleepers.first_in(owner.cluster, otherwise: longest)
+  if @would_spin(tasks, near, now, spun_for: 0) { return near }
+  if longest != near and @would_spin(tasks, longest, now, spun_for: 0) { longest } else { none }
 }
 
 // Takes a waiter whose time has run out off the queue. Returns false if it's too late, because the
@@ -382,6 +381,9 @@ pub fn Mutex.waiters<State: Owned>(self, tasks: [Task<State>]) -> List<TaskId> {
 // The most times that any of the present waiters has been overtaken.
 pub fn Mutex.most_overtaken(self) -> u32 { @queue.overtakes }
 
+// How many more times the oldest waiter may be overtaken.
+pub fn Mutex.overtakes_left(self) -> u32 { @queue.max_overtakes - @queue.overtakes }
+
 // These methods let the simulator skip the calls whose answers it knows.
 
 // Stands for a poll that the owner is certain to make at this time, which may be still to come.
@@ -402,8 +404,26 @@ internal inline fn Mutex.count_hold(edit self, hold: Cycles) {
 // Takes back a call of `count_hold`, given the average from before it.
 internal fn Mutex.uncount_hold(edit self, typical_hold: Cycles?) { @typical_hold = typical_hold }
 
-// Whether the forecast favors spinning for a waiter with this ticket, and will until another
-// leaves the queue, however many join it. The owner has to stay in its cluster.
+// The most waiters that one with this ticket can expect to go first, however many join the queue,
+// until one leaves it or the owner moves.
+internal inline fn Mutex.most_ahead_of<State: Owned>(
+  self,
+  tasks: [Task<State>],
+  ticket: Ticket,
+) -> Size {
+  claim result == @most_ahead(tasks, ticket)
+
+  @queue.most_ahead_of(ticket, tasks[@present_owner()].cluster)
+}
+
+// The same for as long as it has this ticket, whoever leaves and wherever the lock goes.
+internal inline fn Mutex.most_ever_ahead_of(self, ticket: Ticket) -> Size {
+  claim result == @most_ever_ahead(ticket)
+
+  @queue.most_ever_ahead_of(ticket)
+}
+
+// Whether the forecast favors spinning for a waiter with this ticket, however many join the queue.
 internal inline fn Mutex.favors_spinning<State: Owned>(
   self,
   tasks: [Task<State>],
@@ -411,14 +431,7 @@ internal inline fn Mutex.favors_spinning<State: Owned>(
 ) -> Bool {
   claim result == @favors(tasks, ticket)
 
-  @is_brief_behind(@queue.most_ahead_of(ticket, tasks[@present_owner()].cluster))
-}
-
-// The most waiters that one with this ticket can expect to go first, for the rest of its wait.
-internal inline fn Mutex.most_ever_ahead_of(self, ticket: Ticket) -> Size {
-  claim result == @most_ever_ahead(ticket)
-
-  @queue.most_ever_ahead_of(ticket)
+  @is_brief_behind(@most_ahead_of(tasks, ticket))
 }
 
 // Whether the average of holds favors spinning, if this many waiters go first.
@@ -450,7 +463,8 @@ internal inline fn Mutex.spin_from<State: Owned>(
   will_spin = tasks[id].entry.activity is :undecided
     and @entered_at is not none
     and @favors_spinning(tasks, tasks[id].ticket())
-    and @would_spin(tasks, id, at, spun_for: 0)
+    and tasks[@present_owner()].is_running
+    and @held_for(at) < @sleep_cost
   if will_spin {
     tasks[id].entry.activity = :spinning
     tasks[id].entry.spinning_since = at

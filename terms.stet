@@ -45,8 +45,6 @@ pub spec fn Mutex.expected_ahead_in_cluster<State: Owned>(self, waiter: Task<Sta
 // How many waiters are filed under this cluster.
 pub spec fn Mutex.waiter_count_in(self, cluster: u32) -> Int { @queue.size_in(cluster) }
 
-pub spec fn Mutex.overtakes_left(self) -> Int { @queue.max_overtakes - @most_overtaken() }
-
 // Whether the owner's record gives this cluster now.
 pub spec fn Mutex.is_near<State: Owned>(self, tasks: [Task<State>], cluster: u32) -> Bool {
   @owner is some(owner) and owner < tasks.size and tasks[owner].cluster == cluster
@@ -212,11 +210,15 @@ pub proof fn starts_sound<State: Owned>(
 
 // Whether the forecast is brief for a waiter with this ticket, however long the queue grows.
 internal spec fn Mutex.favors<State: Owned>(self, tasks: [Task<State>], ticket: Ticket) -> Bool {
+  (@typical_hold else 0) * (@most_ahead(tasks, ticket) + 1) < @sleep_cost
+}
+
+// The waiters that it would expect to go first, if the queue were too long to limit its counts.
+internal spec fn Mutex.most_ahead<State: Owned>(self, tasks: [Task<State>], ticket: Ticket) -> Int {
   arrival_count = max(ticket.turn - @queue.advances, 0) + 1
   cluster_count = max(ticket.cluster_turn - @queue.advances_in(ticket.cluster), 0) + 1
   is_near = @is_near(tasks, ticket.cluster)
-  holds = @forecast(arrival_count, cluster_count, is_near, ticket.has_spun_out)
-  (@typical_hold else 0) * holds < @sleep_cost
+  @forecast(arrival_count, cluster_count, is_near, ticket.has_spun_out) - 1
 }
 
 // No forecast for this ticket will ever have more waiters go first.

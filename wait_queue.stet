@@ -275,11 +275,14 @@ inline fn WaitQueue.forecast(
   overtakes_left = @max_overtakes - @overtakes
   is_near = ticket.cluster == owner_cluster
 
-  // The lock can stay in the owner's cluster for long enough to reach this waiter.
-  if is_near & (cluster_place < overtakes_left) { return cluster_place }
+  // A near waiter passes the far ones, if the limit lets the lock stay in its cluster that long.
+  passes_others = is_near & (cluster_place < overtakes_left)
 
   // Most far waiters aren't overtaken for long. One that has spun out expects to be, to the limit.
-  max(place, cluster_place) + Int(ticket.has_spun_out & (not is_near)) * overtakes_left
+  is_passed = ticket.has_spun_out & (not is_near)
+
+  // There are no branches here, since the processor couldn't predict them.
+  max(Int(not passes_others) * place, cluster_place) + Int(is_passed) * overtakes_left
 }
 
 // The waiters, in the order that they joined.
