@@ -191,7 +191,7 @@ inline fn Simulation.release(edit self, core: CoreId, id: TaskId, instruction: I
   if @tasks[id].state.innermost != lock { panic("a script's sections nest") }
   overtakes_left = @locks[lock].mutex.overtakes_left()
   next_owner = @locks[lock].mutex.unlock(edit @tasks, id, @now)
-  stays_near = @tasks[next_owner else id].cluster == @tasks[id].cluster
+  stays_near = next_owner is some(next) and @tasks[next].cluster == @tasks[id].cluster
   @locks[lock].raise_ceiling(overtakes_left, stays_near)
   @tasks[id].state.innermost = @locks[lock].outer
   if next_owner is some(heir) { note_owner(edit @locks, lock, edit @tasks[heir].state) }

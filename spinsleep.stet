@@ -10,9 +10,9 @@ pub module
 
 part terms
 
-import ./sleepers { Sleepers }
+import ./sleepers { Sleepers, firsts_slept_longest, sleepers_stay_sound }
 import ./spinning { Outlook }
-import ./task { Ticket, all_but }
+import ./task { Ticket, all_but, first_filed_under }
 import ./wait_queue { WaitQueue, after_handoff, queue_stays_sound }
 
 pub type Cycles = spinning.Cycles
@@ -123,6 +123,8 @@ pub fn Mutex.lock<State: Owned>(
   tasks[id].entry.mutex = @id
   tasks[id].entry.activity = :undecided
   proof if was_sound { queue_stays_sound(@queue, queued, tasks) }
+  proof if was_sound { sleepers_stay_sound(@sleepers, old tasks, tasks) }
+  prove if was_sound { @is_still_sound(old tasks, tasks) }
   @decide(edit tasks, id, now)
 }
 
@@ -190,31 +192,46 @@ inline fn Mutex.decide<State: Owned>(
   now: Cycles,
 ) -> Action {
   spec was_sound = (old self).is_sound(old tasks) and (old self).order().has(id)
-  claim if was_sound { @is_sound(tasks) } by { queue_stays_sound(@queue, old tasks, tasks) }
+  claim if was_sound { @is_still_sound(old tasks, tasks) } by {
+    queue_stays_sound(@queue, old tasks, tasks)
+  }
+
+  claim only_concerns(id, old tasks, tasks)
 
   activity = tasks[id].entry.activity
   since = if activity is :spinning { tasks[id].entry.spinning_since } else { now }
   if @would_spin(tasks, id, now, spun_for: now - since) {
     if activity is :asleep { @sleepers.remove(edit tasks, id) }
+    spec awake = tasks
     tasks[id].entry.activity = :spinning
     tasks[id].entry.spinning_since = since
+    proof if was_sound { sleepers_stay_sound(@sleepers, awake, tasks) }
     return :spin
   }
 
+  if activity is not :asleep { @sleepers.push(edit tasks, id) }
+  spec asleep = tasks
+  tasks[id].entry.activity = :asleep
   if activity is :spinning and not spinning.has_patience(now - since, @sleep_cost) {
     tasks[id].entry.has_spun_out = true
   }
 
-  if activity is not :asleep { @sleepers.push(edit tasks, id) }
-  tasks[id].entry.activity = :asleep
+  proof if was_sound { sleepers_stay_sound(@sleepers, asleep, tasks) }
   :sleep
 }
 
 // Clears the entry of a task that has left the queue.
 inline fn Mutex.end_wait<State: Owned>(edit self, edit tasks: [Task<State>], id: TaskId) {
-  if replace(edit tasks[id].entry.activity, :not_waiting) is :asleep {
-    @sleepers.remove(edit tasks, id)
+  spec was_sound = (old @sleepers).is_sound(old tasks)
+    and (old self).sleeping().has(id) == ((old tasks)[id].entry.activity is :asleep)
+  claim if was_sound {
+    @sleepers.is_sound(tasks) and @sleeping() == all_but((old self).sleeping(), id)
   }
+
+  if tasks[id].entry.activity is :asleep { @sleepers.remove(edit tasks, id) }
+  spec awake = tasks
+  tasks[id].entry.activity = :not_waiting
+  proof if was_sound { sleepers_stay_sound(@sleepers, awake, tasks) }
 }
 
 inline fn Mutex.would_spin<State: Owned>(
@@ -224,6 +241,9 @@ inline fn Mutex.would_spin<State: Owned>(
   now: Cycles,
   spun_for: Cycles,
 ) -> Bool {
+  claim result
+    == (@is_wait_brief(tasks, @holds_for(tasks, tasks[id]) - 1, now) and spun_for < 2 * @sleep_cost)
+
   owner = @present_owner()
   outlook = Outlook {
     owner_is_running: tasks[owner].is_running,
@@ -265,6 +285,13 @@ pub fn Mutex.unlock<State: Owned>(
   claim old @entered_at is some(entered_at)
     and @typical_hold == spinning.average_with(old @typical_hold, now - entered_at, @sleep_cost)
 
+  // Only a handoff within the releaser's cluster uses up an overtake.
+  claim if was_sound and @overtakes_left() < old @overtakes_left() {
+    @overtakes_left() == old @overtakes_left() - 1
+      and result is some(heir)
+      and tasks[heir].entry.cluster == tasks[id].cluster
+  }
+
   // The heir was a waiter, and has overtaken just those that were in front of it.
   claim if was_sound and result is some(heir) {
     (old self).order().find(heir) is some(place)
@@ -280,6 +307,7 @@ pub fn Mutex.unlock<State: Owned>(
   @count_hold(now - entered_at)
   @owner = @queue.pop(edit tasks, tasks[id].cluster)
   spec popped = tasks
+  proof if was_sound { sleepers_stay_sound(@sleepers, old tasks, tasks) }
   if @owner is some(heir) { @end_wait(edit tasks, heir) }
   proof if was_sound { queue_stays_sound(@queue, popped, tasks) }
   @owner
@@ -316,17 +344,26 @@ pub fn Mutex.next_to_wake<State: Owned>(
 
   id = try @sleeper_to_wake(tasks, now)
   @sleepers.remove(edit tasks, id)
+  spec awake = tasks
   tasks[id].entry.activity = :undecided
+  proof if was_sound { sleepers_stay_sound(@sleepers, awake, tasks) }
   proof if was_sound { queue_stays_sound(@queue, old tasks, tasks) }
   id
 }
 
 // A near sleeper's turn may come long before that of a far one that has slept longer.
 inline fn Mutex.sleeper_to_wake<State: Owned>(self, tasks: [Task<State>], now: Cycles) -> TaskId? {
+  claim if @is_sound(tasks) { result == @rightly_woken(tasks, now) }
+
+  proof if @is_sound(tasks) { firsts_slept_longest(@sleepers, tasks, 0, 0) }
   longest = try @sleepers.first()
   owner = tasks[@present_owner()]
   if not owner.is_running { return none }
   near = @sleepers.first_in(owner.cluster, otherwise: longest)
+  proof if @is_sound(tasks) {
+    firsts_slept_longest(@sleepers, tasks, owner.cluster, longest)
+  }
+
   if @would_spin(tasks, near, now, spun_for: 0) { return near }
   if longest != near and @would_spin(tasks, longest, now, spun_for: 0) { longest } else { none }
 }
@@ -342,6 +379,7 @@ pub fn Mutex.time_out<State: Owned>(edit self, edit tasks: [Task<State>], id: Ta
   claim only_concerns(id, old tasks, tasks)
   claim @owner == old @owner and @entered_at == old @entered_at
   claim @typical_hold == old @typical_hold
+  claim @overtakes_left() >= old @overtakes_left()
   claim result == (@owner != id)
   claim if not result { identical(self, old self) and identical(tasks, old tasks) }
 
@@ -354,7 +392,7 @@ pub fn Mutex.time_out<State: Owned>(edit self, edit tasks: [Task<State>], id: Ta
       and @has_moved_up(Int(place == 0), old self, old tasks, tasks)
       and @has_moved_up_in(
         tasks[id].entry.cluster,
-        Int((old @queue).leads_its_cluster(old tasks, id)),
+        Int((old @queue).oldest_in(old tasks, tasks[id].entry.cluster) == id),
         old self,
       )
   }
@@ -362,6 +400,7 @@ pub fn Mutex.time_out<State: Owned>(edit self, edit tasks: [Task<State>], id: Ta
   if @owner == id { return false }
   @queue.remove(edit tasks, id)
   spec removed = tasks
+  proof if was_sound { sleepers_stay_sound(@sleepers, old tasks, tasks) }
   @end_wait(edit tasks, id)
   proof if was_sound { queue_stays_sound(@queue, removed, tasks) }
   true
@@ -471,6 +510,7 @@ internal inline fn Mutex.spin_from<State: Owned>(
   }
 
   proof if was_sound { queue_stays_sound(@queue, old tasks, tasks) }
+  proof if was_sound { sleepers_stay_sound(@sleepers, old tasks, tasks) }
   will_spin
 }
 

@@ -130,11 +130,11 @@ pub spec fn Mutex.should_spin<State: Owned>(
 
 // The near sleeper that has slept longest, or else the one of all that has, if it should now spin.
 pub spec fn Mutex.rightly_woken<State: Owned>(self, tasks: [Task<State>], now: Int) -> TaskId? {
-  require @is_sound(tasks)
-
-  near = @sleeping().find_where(id => @is_near(tasks, tasks[id].entry.cluster))
-  if near is some(place) and @should_spin(tasks, @sleeping()[place], now) {
-    return @sleeping()[place]
+  if @owner is some(owner)
+      and owner < tasks.size
+      and first_filed_under(tasks[owner].cluster, @sleeping(), tasks) is some(near)
+      and @should_spin(tasks, near, now) {
+    return near
   }
 
   if @sleeping().first() is some(id) and @should_spin(tasks, id, now) { id } else { none }

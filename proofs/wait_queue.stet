@@ -63,20 +63,6 @@ spec fn WaitQueue.files_by_cluster<State: Owned>(self, tasks: [Task<State>]) -> 
     and every filed in @by_cluster { keeps_order(filed.chain.order, @order()) }
 }
 
-// Whether any two tasks that are in both lists come in the same order in each.
-internal spec fn keeps_order(some_ids: [TaskId], all_ids: [TaskId]) -> Bool {
-  opaque
-  every i, a in some_ids {
-    every j, b in some_ids {
-      every k, c in all_ids {
-        every l, d in all_ids {
-          if a == c and b == d and i < j { k < l }
-        }
-      }
-    }
-  }
-}
-
 // Whether the tables agree on all that's the kernel's or the mutex's to change.
 internal spec fn only_queue_fields_differ<State: Owned>(
   before: [Task<State>],
@@ -89,17 +75,6 @@ internal spec fn only_queue_fields_differ<State: Owned>(
       and task.entry.spinning_since == before[id].entry.spinning_since
       and task.links(:sleepers) == before[id].links(:sleepers)
       and task.links(:cluster_sleepers) == before[id].links(:cluster_sleepers)
-  }
-}
-
-// Whether every other task's entry is the same in both tables.
-internal spec fn only_entries_of<State: Owned>(
-  ids: [TaskId],
-  before: [Task<State>],
-  after: [Task<State>],
-) -> Bool {
-  after.size == before.size and every id, task in after {
-    if not has_position(ids, id) { task.has_entry_of(before[id]) }
   }
 }
 
@@ -119,26 +94,4 @@ internal proof fn queue_stays_sound<State: Owned>(
   }
 
   claim queue.is_sound(after)
-}
-
-proof fn leaving_keeps_orders(clusters: [ClusterQueue], all_ids: [TaskId], id: TaskId) {
-  require every filed in clusters { keeps_order(filed.chain.order, all_ids) }
-
-  claim every filed in clusters {
-    keeps_order(filed.chain.order, all_but(all_ids, id))
-      and keeps_order(all_but(filed.chain.order, id), all_but(all_ids, id))
-  }
-}
-
-proof fn joining_keeps_orders(clusters: [ClusterQueue], all_ids: [TaskId], id: TaskId) {
-  require every filed in clusters {
-    keeps_order(filed.chain.order, all_ids) and not filed.chain.order.has(id)
-  }
-
-  require not all_ids.has(id)
-
-  claim every filed in clusters {
-    keeps_order(filed.chain.order, all_ids + [id])
-      and keeps_order(filed.chain.order + [id], all_ids + [id])
-  }
 }
