@@ -12,8 +12,8 @@ part terms
 
 import ./sleepers { Sleepers, firsts_slept_longest, sleepers_stay_sound }
 import ./spinning { Outlook }
-import ./task { Ticket, all_but, first_filed_under }
-import ./wait_queue { WaitQueue, after_handoff, queue_stays_sound }
+import ./task { Ticket, all_but, first_filed_under, is_filed_under }
+import ./wait_queue { WaitQueue, after_handoff, queue_stays_sound, sizes_are_counts }
 
 pub type Cycles = spinning.Cycles
 pub type Task<State: Owned> = task.Task<State>
@@ -111,6 +111,9 @@ pub fn Mutex.lock<State: Owned>(
   // Whatever the rule says, it doesn't spin on an owner that's off its core, or through long holds.
   claim if result == :spin { @owner is some(owner) and tasks[owner].is_running }
   claim if result == :spin and @typical_hold is some(typical) { typical < @sleep_cost }
+  claim if result == :spin and @typical_hold is some(typical) {
+    typical * @holds_for(tasks, tasks[id]) < @sleep_cost
+  }
 
   if @owner is none {
     @owner = id
@@ -173,8 +176,14 @@ pub fn Mutex.poll<State: Owned>(
   // Spinners stop by their next step once the owner is taken off its core.
   claim if result == :spin { @owner is some(owner) and tasks[owner].is_running }
 
-  // And they only spin if recent holds are shorter than a sleep.
+  // And they only spin if recent holds are shorter than a sleep, as are all that they expect.
   claim if result == :spin and @typical_hold is some(typical) { typical < @sleep_cost }
+  claim if result == :spin and @typical_hold is some(typical) {
+    typical * @holds_for(tasks, tasks[id]) < @sleep_cost
+  }
+
+  // Whatever the rule says, nobody spins again just to be overtaken for as long as a sleep.
+  claim if result == :spin { not @would_spin_in_vain(tasks, id) }
 
   if @owner == id {
     @entered_at = @entered_at else now
@@ -342,6 +351,9 @@ pub fn Mutex.next_to_wake<State: Owned>(
       and @sleeping() == all_but((old self).sleeping(), id)
   }
 
+  // And it doesn't wake one just to be overtaken for as long as a sleep.
+  claim if was_sound and result is some(id) { not @would_spin_in_vain(tasks, id) }
+
   id = try @sleeper_to_wake(tasks, now)
   @sleepers.remove(edit tasks, id)
   spec awake = tasks
@@ -421,7 +433,7 @@ pub fn Mutex.waiters<State: Owned>(self, tasks: [Task<State>]) -> List<TaskId> {
 pub fn Mutex.most_overtaken(self) -> u32 { @queue.overtakes }
 
 // How many more times the oldest waiter may be overtaken.
-pub fn Mutex.overtakes_left(self) -> u32 { @queue.max_overtakes - @queue.overtakes }
+internal fn Mutex.overtakes_left(self) -> u32 { @queue.max_overtakes - @queue.overtakes }
 
 // These methods let the simulator skip the calls whose answers it knows.
 

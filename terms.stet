@@ -128,6 +128,14 @@ pub spec fn Mutex.should_spin<State: Owned>(
     and now - (tasks[id].spinning_since() else now) < 2 * @sleep_cost
 }
 
+// Whether it's far and has spun out, and the overtakes left would alone take as long as a sleep.
+pub spec fn Mutex.would_spin_in_vain<State: Owned>(self, tasks: [Task<State>], id: TaskId) -> Bool {
+  id < tasks.size
+    and tasks[id].has_spun_out()
+    and not @is_near(tasks, tasks[id].entry.cluster)
+    and (@typical_hold else 0) * (@policy().max_overtakes - @most_overtaken()) >= @sleep_cost
+}
+
 // The near sleeper that has slept longest, or else the one of all that has, if it should now spin.
 pub spec fn Mutex.rightly_woken<State: Owned>(self, tasks: [Task<State>], now: Int) -> TaskId? {
   if @owner is some(owner)
@@ -192,6 +200,16 @@ pub proof fn overtakes_are_limited<State: Owned>(mutex: Mutex, tasks: [Task<Stat
   claim mutex.most_overtaken() <= mutex.policy().max_overtakes
   claim mutex.most_overtaken() == (mutex.overtaken().first() else 0)
   claim mutex.overtaken().size == mutex.waiter_count() == mutex.order().size
+}
+
+// `waiter_count_in` is the real number of waiters that are filed under a cluster.
+pub proof fn clusters_are_counted<State: Owned>(mutex: Mutex, tasks: [Task<State>], cluster: u32) {
+  require mutex.is_sound(tasks)
+
+  claim mutex.waiter_count_in(cluster)
+    == mutex.order().count(id => is_filed_under(cluster, id, tasks))
+
+  sizes_are_counts(mutex.queue, tasks, cluster)
 }
 
 // A new mutex is sound if no task is waiting for its id.

@@ -11,7 +11,8 @@ part proofs/wait_queue
 
 import ./task {
   Chain, Task, TaskId, Ticket, all_but, first_filed_under, first_is_oldest, is_distinct,
-  joining_keeps_order, keeps_order, leaving_keeps_order, only_entries_of,
+  is_filed_under, has_all_filed_under, joining_keeps_order, keeps_order, leaving_keeps_order,
+  only_entries_of,
 }
 
 internal type WaitQueue {

@@ -44,6 +44,24 @@ internal proof fn first_is_oldest<State: Owned>(
   claim some_ids.first() == first_filed_under(cluster, all_ids, tasks)
 }
 
+internal proof fn has_all_filed_under<State: Owned>(
+  cluster: u32,
+  some_ids: [TaskId],
+  all_ids: [TaskId],
+  tasks: [Task<State>],
+) {
+  require is_distinct(some_ids), is_distinct(all_ids)
+  require every id: TaskId {
+    some_ids.has(id) == (all_ids.has(id) and is_filed_under(cluster, id, tasks))
+  }
+
+  claim some_ids.size == all_ids.count(id => is_filed_under(cluster, id, tasks))
+
+  if all_ids.last() is some(last) {
+    has_all_filed_under(cluster, all_but(some_ids, last), all_ids[..all_ids.size - 1], tasks)
+  }
+}
+
 // Whether every other task's entry is the same in both tables.
 internal spec fn only_entries_of<State: Owned>(
   ids: [TaskId],

@@ -95,3 +95,20 @@ internal proof fn queue_stays_sound<State: Owned>(
 
   claim queue.is_sound(after)
 }
+
+internal proof fn sizes_are_counts<State: Owned>(
+  queue: WaitQueue,
+  tasks: [Task<State>],
+  cluster: u32,
+) {
+  require queue.is_sound(tasks)
+
+  claim queue.size_in(cluster) == queue.order().count(id => is_filed_under(cluster, id, tasks))
+
+  has_all_filed_under(
+    cluster,
+    if cluster < queue.by_cluster.size { queue.by_cluster[cluster].chain.order } else { [] },
+    queue.order(),
+    tasks,
+  )
+}
