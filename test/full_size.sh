@@ -1,7 +1,7 @@
 #!/bin/sh
 # Runs the benchmark's loads at their full size. The checksums are of what the package prints as it
 # was before it was tuned (be0c77e), when it simulated every step of every task, given today's
-# `average_with`.
+# `average_with`, and a forecast and an order of waking that search the queue as NOTES.md describes.
 set -e
 stet build bench/main.stet -o tmp/full_size
 
@@ -14,6 +14,6 @@ check() {
   fi
 }
 
-check small "2318082314 6948"
-check large "2761937830 6951"
-check kernel "3959782923 143"
+check small "3897437011 6883"
+check large "509641428 6951"
+check kernel "3948378360 143"

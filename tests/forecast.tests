@@ -1,8 +1,10 @@
 // The forecast allows for overtakes, so that the waiters that spin are those whose turn is close.
+import random
 import ../report { Report }
 import ../simulator
 import ../spinsleep { Action, Cycles, Mutex, Policy, Task, TaskId }
 import ../workload { Lock, Machine, Script, Step, Workload }
+import ./contended
 
 // A task is running unless it has been told to sleep and hasn't been woken.
 data Kernel { mutex: Mutex, tasks: List<Task<Int>> }
@@ -165,4 +167,23 @@ test "a lock that 64 cores want stays busy" {
   machine = Machine { clusters: 8, cores_per_cluster: 8 }
   expect simulator.run(busy(machine, Lock { name: "a", lines: 2 }, 50, 5000, 100)).elapsed
     == 615_960
+}
+
+// These totals are from before the forecast allowed for overtakes, of which one cluster has none.
+test "on a machine of one cluster, waiters go by their order of arrival" {
+  var rng = random.new(1)
+  reports = List.filled_by(300, _ => {
+    var workload = contended.random_workload(edit rng)
+    workload.machine.cores_per_cluster *= replace(edit workload.machine.clusters, 1)
+    simulator.run(workload)
+  })
+
+  locks = reports.map(report => report.locks[0])
+  totals: List<Int> = [
+    reports.sum(report => report.elapsed),
+    locks.sum(lock => lock.spin_cycles),
+    locks.sum(lock => lock.sleeps),
+    locks.sum(lock => lock.timeouts),
+  ]
+  expect totals == [403_556, 695_889, 19_607, 669]
 }
