@@ -247,8 +247,7 @@ fn Simulation.time_out(edit self, id: TaskId, lock: LockId) {
     panic("a handoff cancels its heir's timer")
   }
 
-  // The waiter that's now first may have more overtakes left, which those that have spun out
-  // expect.
+  // There may now be more overtakes left, which a far spinner expects if it has spun out.
   @locks[lock].raise_ceiling(overtakes_left, stays_near: true)
   @interrupt_doubtful(lock)
   @record(id, :time_out(lock))

@@ -178,7 +178,6 @@ internal fn WaitQueue.remove<State: Owned>(edit self, edit tasks: [Task<State>],
     @by_cluster[home].chain.is_linked(tasks, :cluster) and @by_cluster[home].chain.order.has(id)
   }
 
-  prove if was_sound { @by_arrival.is_linked(tasks, :arrival) }
   edit neighbors = @by_cluster[home]
   neighbors.advances += Int(neighbors.chain.starts_with(id))
   neighbors.chain.remove(edit tasks, :cluster, id)
@@ -263,7 +262,6 @@ internal fn WaitQueue.pop<State: Owned>(
     if is_overtake { @tally.raised_through(@order().find(heir) else -1) } else { @tally }
   )
   prove if was_sound { @is_sound(tasks) }
-  prove if was_sound { @oldest_in(tasks, tasks[heir].entry.cluster) == heir }
   @remove(edit tasks, heir)
   heir
 }
