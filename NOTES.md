@@ -1,11 +1,7 @@
 # Notes
 
 ## Open questions
-- May a running task take a lock that's on its way to a sleeper? SPEC.md only speaks of handoffs, so here it may not. That has a price when tasks outnumber cores and share a busy lock: the heir is often off its core, and an acquisition costs one to three sleeps. On the default machine, eight tasks that each work for 1,000 cycles and hold for 100 take seven times as long once a ninth joins them. Allowing it would help most where `max_overtakes` is large.
-- Should a waiter's forecast allow for being overtaken? Here it doesn't: it goes down at every handoff, even to a task behind the waiter. So a far waiter spins for two sleeps, sleeps, is woken at the next release and spins again. With a limit of 1,000, one spun for 360,000 cycles and slept 60 times in one wait. And eight busy tasks with holds of 500 cycles take 68% longer with the default limit than with 0. It could instead expect the overtakes that it has left, and sleep through them.
-- Should a timeout from the middle of the queue shorten the forecasts of those behind it? Here it doesn't, since they can't be found in constant time. After many, the first waiter may sleep while later ones spin.
-- Must a spinner stop if the owner left its core, but is back by the spinner's next step? Here it spins on, since it only looks at whether the owner is running now. In the simulator that takes a `switch_cost` no greater than `spin_step`. Read strictly, SPEC.md would have it sleep.
-- Do tasks move between cores? In the simulator each stays on the core that it's given. The mutex lets them move, and files a waiter under the cluster where it began to wait.
+None.
 
 ## Rules that must always hold
 1. Two tasks never hold the same lock at once.
@@ -22,18 +18,22 @@
 The mutex:
 - A waiter is overtaken when the lock goes to a task that asked for it later.
 - The oldest waiter in the releaser's cluster isn't preferred if it's off its core and the oldest waiter of all is running.
+- A lock that has been handed over belongs to its heir. A running task can't take it, even while the heir is asleep.
+- A task may move between cores. A waiter stays filed under the cluster where it began to wait.
 - A waiter's *arrival count* is one for the present hold, and one more for each waiter that it found in the queue. That goes down by one at each handoff, and when the first waiter times out. It's never less than one, or more than the queue's length.
 - Its *cluster count* is the same, kept among the waiters filed under its cluster. It goes down by one whenever the oldest of them leaves, by a handoff or a timeout. It's never less than one, or more than their number.
 - The *overtakes left* are the limit, less the times that the oldest waiter of all has been overtaken.
 - A waiter is *near* if it's filed under the cluster that the owner's record gives now, and otherwise *far*.
 - A waiter has *spun out* once it's told to sleep when its spell of spinning has lasted two sleeps or more. That lasts until its wait ends.
 - A near waiter whose cluster count is no more than the overtakes left expects as many holds as its cluster count. Any other expects the larger of its two counts, and a far one that has spun out adds the overtakes left.
+- A timeout from the middle of the queue shortens no forecast, beyond what's said above.
 - The first hold sets the average, and each later one moves it an eighth of the way, rounded down but by at least a cycle. A hold counts for at most two sleeps. Until one has ended, waiters assume that holds are brief.
 - A hold is timed from when its owner is told to enter. It includes moving the data and any time off the core, but not the time to wake the heir.
 - There are two cutoffs, whatever the average says. A waiter sleeps if the current hold has lasted as long as a sleep, or if it began its present spell of spinning two sleeps ago.
 - After a release, sleepers are woken early, one at a time. The next is the near one that has slept longest, if it would now spin. Failing that, it's the one of all that has slept longest, if it would now spin, and failing that, nobody. This holds at a limit of 0 too. They keep their places in the queue.
 
 The simulator:
+- A task stays on the core that it's given.
 - A task counts as running from the start of its switch in to the start of its switch out.
 - A switch, a step of spinning and a move of data can't be interrupted, so they may overrun a time slice.
 - A woken task waits its turn for its core, and doesn't preempt.
