@@ -1,24 +1,26 @@
 # Notes
 
 ## Open questions
-None.
+1. After a takeover, counts go down "if the taker was the oldest waiter in its own cluster". Is that judged before or after the heir is back in the queue? It only matters when the two share a cluster, and the ticket's cases give the same numbers either way. It's judged after, which is the order of the ticket's sentences. So the heir is the oldest there, and the taker moves nobody up, as if it had timed out from the middle. Judging it before would leave those behind it with counts that are one lower, and nearer their real places.
 
 ## Rules that must always hold
 1. Two tasks never hold the same lock at once.
 2. A spinner stops by its next step once the owner is taken off its core, unless the owner is back by then.
 3. Nobody spins unless the owner is running, and the holds that it expects add up to less than a sleep.
-4. No waiter is overtaken more than the configured number of times.
+4. No waiter is overtaken more than the configured number of times in one wait, counting handoffs and takeovers together, however often it has been the heir.
 5. A waiter that times out leaves the order of the others exactly as it was.
 6. Nobody is left waiting for a lock that is free, or asleep with a lock that was handed to it.
 7. Every cycle of every core is counted once, and against the lock that caused it.
 8. A far waiter that has spun out isn't woken early while the overtakes left would alone take as long as a sleep.
 9. A simulation gives the same report with and without events.
+10. A task that has been told to enter, or that its timeout came too late, keeps the lock until it releases it.
+11. A takeover loses no waiter, and the others keep their order.
 
 ## Other rules
 The mutex:
 - A waiter is overtaken when the lock goes to a task that asked for it later.
 - The oldest waiter in the releaser's cluster isn't preferred if it's off its core and the oldest waiter of all is running.
-- A lock that has been handed over belongs to its heir. A running task can't take it, even while the heir is asleep.
+- A lock that has been handed over belongs to its heir, which is then the owner and not a waiter. Unless takeovers are allowed, a running task can't take it, even while the heir is asleep.
 - A task may move between cores. A waiter stays filed under the cluster where it began to wait.
 - A waiter's *arrival count* is one for the present hold, and one more for each waiter that it found in the queue. That goes down by one at each handoff, and when the first waiter times out. It's never less than one, or more than the queue's length.
 - Its *cluster count* is the same, kept among the waiters filed under its cluster. It goes down by one whenever the oldest of them leaves, by a handoff or a timeout. It's never less than one, or more than their number.
@@ -32,6 +34,16 @@ The mutex:
 - There are two cutoffs, whatever the average says. A waiter sleeps if the current hold has lasted as long as a sleep, or if it began its present spell of spinning two sleeps ago.
 - After a release, sleepers are woken early, one at a time. The next is the near one that has slept longest, if it would now spin. Failing that, it's the one of all that has slept longest, if it would now spin, and failing that, nobody. This holds at a limit of 0 too. They keep their places in the queue.
 
+A mutex that allows takeovers, which is off by default:
+- A release never prefers a waiter that's off its core. If the oldest waiter in the releaser's cluster isn't running, the heir is the oldest of all.
+- A running task that asks or polls takes the lock over, and is told to enter, exactly when the heir was the oldest waiter of all when it was handed the lock, is off its core now, has been overtaken fewer times than the limit, and hasn't been told to enter or that its timeout came too late.
+- The heir goes back to the front of the queue, and its wait goes on. It keeps its overtakes, the cluster that it's filed under, and whether it has spun out. Any spell of spinning is over, and it isn't a sleeper until it polls and is told to sleep.
+- The heir, and every waiter that asked before the taker, has been overtaken once more.
+- The heir's two counts are both one. Other arrival counts don't change, and the other cluster counts in the heir's cluster go up by one. Then, if the taker is the oldest waiter in its own cluster, the counts there go down as usual. A count that was only held down by the number of waiters may rise as the heir comes back, as it may when anyone joins.
+- The taker's hold is timed from the takeover. A takeover wakes nobody.
+- An heir that asks for another lock before it's told to enter has made a call out of turn. That goes for an heir that can't be taken over from too, and whatever the other lock allows.
+- A deadline stands until the task is told to enter. If it comes while the task is the heir, it's too late, and the lock stays that task's. If it comes after a takeover, the task times out like any waiter.
+
 The simulator:
 - A task stays on the core that it's given.
 - A task counts as running from the start of its switch in to the start of its switch out.
@@ -40,4 +52,7 @@ The simulator:
 - A lock pays for both switches of a waiter that sleeps. It doesn't pay for those of a preempted owner or spinner.
 - Only a lock's protected lines cost anything to move. Its first owner gets them for nothing.
 - A task whose request completes a deadlock sleeps, whatever the mutex says. The other tasks run on, and the failure names all that are left waiting.
-- A waiter leaves the queue on the cycle of its deadline, and a release on that same cycle is too late. With a timeout of 0, it neither spins nor sleeps.
+- A waiter leaves the queue on the cycle of its deadline, and a release on that same cycle is too late. With a timeout of 0, it neither spins nor sleeps, but it may take over.
+- A deadline comes before a takeover on the same cycle.
+- A release counts as a near or far handoff even if it's taken over, and a takeover is neither. A takeover is an event of the taker's that names the lock and the heir, just before the taker enters.
+- A lock's longest wait is the most cycles from a request until its task was told to enter or timed out. It's 0 if nobody waited.
