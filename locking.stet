@@ -90,6 +90,7 @@ fn Simulation.wait(edit self, core: CoreId, id: TaskId, lock: LockId) fails Prob
 
   action = @locks[lock].mutex.lock(edit @tasks, id, @now)
   @tasks[id].state.request = lock
+  @tasks[id].state.requested_at = @now
   if @tasks[id].state.program.timeout() is some(timeout) {
     if timeout == 0 {
       @time_out(id, lock)
@@ -156,10 +157,16 @@ inline fn note_owner(edit locks: [SimulatedLock], lock: LockId, edit owner: Thre
 fn Simulation.inherit(edit self, core: CoreId, id: TaskId, lock: LockId, at: Cycles) fails Problem {
   proved require @locks[lock].mutex.owner == id
 
-  @tasks[id].state.request = none
+  @end_wait(id, lock, at)
   @locks[lock].mutex.enter_at(at)
   instruction = @tasks[id].state.program.current()
   @work(core, id, @enter(core, id, lock, instruction, at), instruction.work())
+}
+
+inline fn Simulation.end_wait(edit self, id: TaskId, lock: LockId, at: Cycles) {
+  @tasks[id].state.request = none
+  edit totals = @locks[lock].totals
+  totals.longest_wait = max(totals.longest_wait, at - @tasks[id].state.requested_at)
 }
 
 // Starts a critical section, by fetching the lock's data. Returns the time at which that arrives.
@@ -252,7 +259,7 @@ fn Simulation.time_out(edit self, id: TaskId, lock: LockId) {
   @interrupt_doubtful(lock)
   @record(id, :time_out(lock))
   @locks[lock].totals.timeouts += 1
+  @end_wait(id, lock, @now)
   edit thread = @tasks[id].state
-  thread.request = none
   thread.work_left = thread.program.skip_section()
 }

@@ -34,11 +34,13 @@ pub data LockReport {
   timeouts: Size = 0,
   // The most times that one waiter was overtaken in one wait.
   most_overtaken: u32 = 0,
+  // The most cycles from a request until its task was told to enter or timed out.
+  longest_wait: Cycles = 0,
 }
 
 const headings = [
   "lock", "spinning", "switching", "moving", "taken", "near", "far", "sleeps", "timeouts",
-  "overtaken",
+  "overtaken", "longest wait",
 ]
 
 // A table with a row for each lock, and then a line for the whole machine.
@@ -64,6 +66,7 @@ fn LockReport.cells(self) -> List<Text> {
     @sleeps,
     @timeouts,
     @most_overtaken,
+    @longest_wait,
   ]
   [@name] + numbers.map(number => number.with_commas())
 }

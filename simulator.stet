@@ -55,6 +55,7 @@ type Thread {
   work_left: Cycles = 0,
   // The lock that it's asked for, until it enters or times out.
   request: LockId? = none,
+  requested_at: Cycles = 0,
   // Whether it's waiting to be woken.
   is_asleep: Bool = false,
   // The lock that it got most recently, of those that it still owns.

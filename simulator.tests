@@ -85,6 +85,7 @@ test "a brief hold is spun through, and moving its data costs more between clust
     move_cycles,
     near_handoffs: Int(core == 1),
     far_handoffs: Int(core == 2),
+    longest_wait: 100,
   }
 
   expect report.elapsed == 500 + 100 + move_cycles + 95
@@ -95,6 +96,7 @@ test "the first long hold is spun on for the cost of a sleep, and later ones not
   expect report.history(:sleep(0)) == [(1500, 1), (5500, 0)]
   expect report.history(:enter(0)) == [(500, 0), (6000, 1), (11_540, 0)]
   expect report.locks[0].spin_cycles == 1000 and report.locks[0].switch_cycles == 4 * 500
+  expect report.locks[0].longest_wait == 11_540 - 5500
 }
 
 test "spinners stop at their next step when the owner's time slice ends" {
@@ -132,6 +134,7 @@ test "a waiter times out on the cycle, whether it's spinning or asleep, and skip
   expect report.history(:time_out(0)) == [(500 + timeout, 1)]
   expect report.history(:finish)[0] == (finish, 1)
   expect report.work_cycles == 9000 and report.locks[0].timeouts == 1
+  expect report.locks[0].longest_wait == timeout
 }
 
 test "a handoff has to come before the deadline, but the heir may enter after it" {

@@ -98,6 +98,7 @@ data AuditedTask {
   // Its script's requests, and how many of them it has made or skipped.
   requests: List<Request>,
   position: Int = 0,
+  requested_at: Int = 0,
   is_running: Bool = false,
   is_finished: Bool = false,
   slept_for: Int? = none,
@@ -251,6 +252,7 @@ fn Auditor.request(edit self, id: Int, lock: Int, now: Int) {
   request = task.requests[task.position]
   expect request.lock == @workload.locks[lock].name
   task.position += 1
+  task.requested_at = now
   task.spun = 0
 
   edit audited = @locks[lock]
@@ -385,6 +387,7 @@ fn Auditor.time_out(edit self, id: Int, lock: Int, now: Int) {
   expect audited.remove(place).deadline == now
   if place == 0 { audited.move_up() }
   audited.totals.timeouts += 1
+  audited.totals.longest_wait = max(audited.totals.longest_wait, now - @tasks[id].requested_at)
   @wake(id, lock, now)
 }
 
@@ -393,6 +396,7 @@ fn Auditor.enter(edit self, id: Int, lock: Int, now: Int) {
   expect audited.owner == id
   audited.entered_at = now
   audited.totals.acquisitions += 1
+  audited.totals.longest_wait = max(audited.totals.longest_wait, now - @tasks[id].requested_at)
 
   if audited.data_at is some(last) and @tasks[last].core != @tasks[id].core {
     is_near = @tasks[last].cluster == @tasks[id].cluster

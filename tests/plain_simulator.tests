@@ -40,6 +40,7 @@ data Thread {
   position: Int = 0,
   work_left: Int = 0,
   request: Request? = none,
+  requested_at: Int = 0,
   is_asleep: Bool = true,
   slept_for: Int? = none,
   timer: Int? = none,
@@ -217,6 +218,7 @@ fn Plain.work(edit self, id: Int) fails Problem {
 fn Plain.request(edit self, id: Int, request: Request) fails Problem {
   @record(id, :request(u32(request.lock)))
   @threads[id].request = request
+  @threads[id].requested_at = @now
   action = @mutexes[request.lock].lock(@tasks, id, @now)
   if action != :enter and request.timeout is some(timeout) {
     if timeout == 0 { return @time_out(id, request) }
@@ -246,7 +248,7 @@ fn Plain.act(edit self, id: Int, lock: Int, action: Action) fails Problem {
   match action {
     :enter => {
       @record(id, :enter(u32(lock)))
-      @threads[id].request = none
+      @end_wait(id, lock)
       @report.locks[lock].acquisitions += 1
       core = @threads[id].core
       per_line = machine.move_cost(u32(replace(edit @data_at[lock], core) else core), u32(core))
@@ -288,6 +290,12 @@ fn Plain.time_out(edit self, id: Int, request: Request) {
   expect @mutexes[request.lock].time_out(id)
   @record(id, :time_out(u32(request.lock)))
   @report.locks[request.lock].timeouts += 1
-  @threads[id].request = none
+  @end_wait(id, request.lock)
   @threads[id].position += request.section_size
+}
+
+fn Plain.end_wait(edit self, id: Int, lock: Int) {
+  @threads[id].request = none
+  edit totals = @report.locks[lock]
+  totals.longest_wait = max(totals.longest_wait, @now - @threads[id].requested_at)
 }
