@@ -24,6 +24,8 @@ pub data Policy {
   sleep_cost: Cycles,
   // How many times a waiter may be overtaken. With 0, the lock goes round in order of arrival.
   max_overtakes: u32,
+  // Whether a running task may take the lock from an heir that's off its core.
+  allows_takeovers: Bool = false,
 }
 
 // What a task that wants the lock should do next.
@@ -60,7 +62,7 @@ pub fn Mutex.new(id: u32, clusters: Size, policy: Policy) -> Mutex {
   Mutex {
     id,
     sleep_cost: policy.sleep_cost,
-    queue: WaitQueue.new(clusters, policy.max_overtakes),
+    queue: WaitQueue.new(clusters, policy.max_overtakes, policy.allows_takeovers),
     sleepers: Sleepers.new(clusters),
   }
 }

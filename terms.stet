@@ -29,7 +29,11 @@ pub spec fn Mutex.overtaken(self) -> [Int] { @queue.overtaken() }
 pub spec fn Mutex.sleeping(self) -> [TaskId] { @sleepers.order() }
 
 pub spec fn Mutex.policy(self) -> Policy {
-  Policy { sleep_cost: @sleep_cost, max_overtakes: @queue.max_overtakes }
+  Policy {
+    sleep_cost: @sleep_cost,
+    max_overtakes: @queue.max_overtakes,
+    allows_takeovers: @queue.allows_takeovers,
+  }
 }
 
 // The waiters that this one found in the queue, less the times that the queue has moved up since.

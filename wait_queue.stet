@@ -17,6 +17,7 @@ import ./task {
 
 internal type WaitQueue {
   internal readonly max_overtakes: u32,
+  internal readonly allows_takeovers: Bool,
   // How many times the first waiter has been overtaken.
   internal readonly overtakes: u32 = 0,
   internal readonly size: Size = 0,
@@ -67,7 +68,8 @@ internal spec fn after_handoff(overtaken: [Int], place: Int) -> [Int] {
 }
 
 // The oldest waiter from this cluster, unless that would pass someone who's at the limit, or it's
-// off its core while the oldest of all is running. Otherwise it's the oldest of all.
+// off its core while the oldest of all is running or takeovers are allowed. Otherwise it's the
+// oldest of all.
 internal spec fn WaitQueue.rightful_heir<State: Owned>(
   self,
   tasks: [Task<State>],
@@ -79,11 +81,12 @@ internal spec fn WaitQueue.rightful_heir<State: Owned>(
   place = @order().find_where(id => tasks[id].entry.cluster == cluster) else return first
   near = @order()[place]
   may_pass = every times in @overtaken()[..place] { times < @max_overtakes }
-  if may_pass and (tasks[near].is_running or not tasks[first].is_running) { near } else { first }
+  is_worthwhile = tasks[near].is_running or not (tasks[first].is_running or @allows_takeovers)
+  if may_pass and is_worthwhile { near } else { first }
 }
 
-internal fn WaitQueue.new(clusters: Size, max_overtakes: u32) -> WaitQueue {
-  WaitQueue { max_overtakes, by_cluster: List.filled(clusters, ClusterQueue {}) }
+internal fn WaitQueue.new(clusters: Size, max_overtakes: u32, allows_takeovers: Bool) -> WaitQueue {
+  WaitQueue { max_overtakes, allows_takeovers, by_cluster: List.filled(clusters, ClusterQueue {}) }
 }
 
 internal fn WaitQueue.clusters(self) -> Size { @by_cluster.size }
@@ -249,8 +252,9 @@ internal fn WaitQueue.pop<State: Owned>(
     near == @order()[@order().find_where(id => tasks[id].entry.cluster == cluster) else 0]
   }
 
-  // An heir that's off its core sends every spinner to sleep, which costs far more than a move.
-  would_stall = (not tasks[near].is_running) & tasks[first].is_running
+  // An heir that's off its core sends every spinner to sleep, which costs far more than a move. The
+  // first waiter doesn't if it's running, or if a running task can take over from it.
+  would_stall = (not tasks[near].is_running) & (tasks[first].is_running | @allows_takeovers)
   is_overtake = (near != first) & (@overtakes < @max_overtakes) & (not would_stall)
   heir = if is_overtake { near } else { first }
 

@@ -1,9 +1,13 @@
 import random
 
 // Task n is in cluster clusters[n]. They all join the queue, in that order.
-fn queue_of(clusters: [u32], max_overtakes: u32) -> (WaitQueue, List<Task<Int>>) {
+fn queue_of(
+  clusters: [u32],
+  max_overtakes: u32,
+  allows_takeovers: Bool = false,
+) -> (WaitQueue, List<Task<Int>>) {
   var tasks = clusters.map(cluster => Task<Int>.new(0, cluster))
-  var queue = WaitQueue.new(3, max_overtakes)
+  var queue = WaitQueue.new(3, max_overtakes, allows_takeovers)
   for id in 0..tasks.size { queue.push(edit tasks, TaskId(id)) }
   (queue, tasks)
 }
@@ -48,6 +52,13 @@ test "a near waiter goes first, unless it's off its core and the first waiter is
   expect queue.pop(edit tasks, 0) == TaskId(heir)
 }
 
+test "if takeovers are allowed, a near waiter only goes first if it's running" {
+  var (queue, tasks) = queue_of([1, 0], 2, allows_takeovers: true)
+  tasks[0].is_running = each(false, true)
+  tasks[1].is_running = each(false, true)
+  expect queue.pop(edit tasks, 0) == if tasks[1].is_running { 1 } else { 0 }
+}
+
 // The plain version: a list that's searched from the front, with a count for each waiter.
 data PlainWaiter { id: TaskId, cluster: u32, overtaken: Int = 0 }
 
@@ -56,11 +67,12 @@ fn plain_pop(
   running: [Bool],
   cluster: u32,
   limit: Int,
+  allows_takeovers: Bool,
 ) -> TaskId? {
   if waiters.is_empty() { return none }
   near = waiters.find_where(waiter => waiter.cluster == cluster) else 0
   may_pass = waiters[..near].all(waiter => waiter.overtaken < limit)
-  is_worthwhile = running[waiters[near].id] or not running[waiters[0].id]
+  is_worthwhile = running[waiters[near].id] or (not allows_takeovers and not running[waiters[0].id])
   at = if may_pass and is_worthwhile { near } else { 0 }
   for edit passed in waiters[..at] { passed.overtaken += 1 }
   waiters.remove(at).id
@@ -68,9 +80,10 @@ fn plain_pop(
 
 type SmallLimit = u32 where it <= 5
 
-test "the queue agrees with a plain list" (seed: u64, limit: SmallLimit) {
+test "the queue agrees with a plain list" (seed: u64, limit: SmallLimit, allows_takeovers: Bool) {
   var rng = random.new(seed), model = List<PlainWaiter>()
-  var tasks = List.filled_by(10, _ => Task<Int>.new(0, 0)), queue = WaitQueue.new(3, limit)
+  var tasks = List.filled_by(10, _ => Task<Int>.new(0, 0))
+  var queue = WaitQueue.new(3, limit, allows_takeovers)
   for _ in 0..300 {
     id = TaskId(rng.below(tasks.size))
     cluster = u32(rng.below(3))
@@ -87,7 +100,8 @@ test "the queue agrees with a plain list" (seed: u64, limit: SmallLimit) {
       model.remove(at)
     } else {
       running = tasks.map(task => task.is_running)
-      expect queue.pop(edit tasks, cluster) == plain_pop(edit model, running, cluster, limit)
+      expect queue.pop(edit tasks, cluster)
+        == plain_pop(edit model, running, cluster, limit, allows_takeovers)
     }
 
     expect queue.list(tasks) == model.map(waiter => waiter.id) and queue.size == model.size

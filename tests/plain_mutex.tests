@@ -105,7 +105,8 @@ pub fn PlainMutex.unlock(edit self, tasks: [PlainTask], task: Int, now: Int) -> 
 
   near = @queue.find_where(waiter => waiter.cluster == tasks[task].cluster) else 0
   may_pass = @queue[..near].all(waiter => waiter.overtaken < @policy.max_overtakes)
-  is_worthwhile = tasks[@queue[near].task].is_running or not tasks[@queue[0].task].is_running
+  is_worthwhile = tasks[@queue[near].task].is_running
+    or (not @policy.allows_takeovers and not tasks[@queue[0].task].is_running)
   place = if may_pass and is_worthwhile { near } else { 0 }
   for edit passed in @queue[..place] { passed.overtaken += 1 }
 

@@ -10,11 +10,12 @@ const ids: List<u32> = [0, u32.max_value()]
 
 fn as_int(id: TaskId?) -> Int? { id.map(task => Int(task)) }
 
-test "mutexes answer every call as plain ones do" (seed: u64) {
+test "mutexes answer every call as plain ones do" (seed: u64, allows_takeovers: Bool) {
   var rng = random.new(seed), now = rng.choice([0, 1 << 62]) else 0
   policy = Policy {
     sleep_cost: rng.choice([0, 1, 60, 200, 200, 1000, 1 << 62, Int.max_value()]) else 0,
     max_overtakes: rng.choice([u32(0), 1, 3, u32.max_value()]) else 0,
+    allows_takeovers,
   }
 
   var tasks = List.filled_by(rng.between(1, 12), _ => Task<Int>.new(0, 0))
