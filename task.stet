@@ -210,6 +210,19 @@ internal inline fn Chain.push<State: Owned>(
   @order = proof_only(@order + [id])
 }
 
+internal inline fn Chain.push_front<State: Owned>(
+  edit self,
+  edit tasks: [Task<State>],
+  lane: Lane,
+  id: TaskId,
+) {
+  // In a ring, the place after the last is also the one before the first.
+  spec others = @order
+  @push(edit tasks, lane, id)
+  @head = id
+  @order = proof_only([id] + others)
+}
+
 internal inline fn Chain.remove<State: Owned>(
   edit self,
   edit tasks: [Task<State>],

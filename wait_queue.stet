@@ -34,7 +34,7 @@ internal type WaitQueue {
 data ClusterQueue {
   chain: Chain = Chain.new(),
   size: Size = 0,
-  // How many times the oldest of them has left, by a handoff or a timeout.
+  // How many times the oldest of them has left, less the times that it has been put back.
   advances: Size = 0,
 }
 
@@ -268,6 +268,40 @@ internal fn WaitQueue.pop<State: Owned>(
   prove if was_sound { @is_sound(tasks) }
   @remove(edit tasks, heir)
   heir
+}
+
+// Puts back a waiter that was the first when `pop` took it out, and had been overtaken this many
+// times. Its entry still has its cluster, and whether it has spun out.
+internal fn WaitQueue.put_back<State: Owned>(
+  edit self,
+  edit tasks: [Task<State>],
+  id: TaskId,
+  overtakes: u32,
+) {
+  require @overtakes <= overtakes <= @max_overtakes
+
+  tasks[id].entry.passes = overtakes - @overtakes
+  @overtakes = overtakes
+  tasks[id].entry.turn = @advances
+  edit neighbors = @by_cluster[tasks[id].entry.cluster]
+  neighbors.advances -= 1
+  tasks[id].entry.cluster_turn = neighbors.advances
+  neighbors.chain.push_front(edit tasks, :cluster, id)
+  neighbors.size += 1
+  @by_arrival.push_front(edit tasks, :arrival, id)
+  @size += 1
+  @tally = proof_only(Tally { overtaken: [Int(overtakes)] + @overtaken() })
+}
+
+// Takes out a waiter that gets the lock ahead of its turn, and so overtakes all those in front.
+internal fn WaitQueue.let_pass<State: Owned>(edit self, edit tasks: [Task<State>], id: TaskId) {
+  require @overtakes < @max_overtakes
+
+  // This moves to the waiter in front as it's removed.
+  tasks[id].entry.passes += 1
+  @overtakes += 1
+  @tally = proof_only(@tally.raised_through(@order().find(id) else -1))
+  @remove(edit tasks, id)
 }
 
 // Estimates how many waiters will get the lock before this one. Its two places are exact if all

@@ -43,6 +43,19 @@ test "a waiter's count survives when those in front of it and behind it leave" {
   expect queue.pop(edit tasks, 0) == 1
 }
 
+test "a waiter that's put back is first again, and has the overtakes that it had" {
+  var (queue, tasks) = queue_of([1, 0, 1, 1, 1], 3)
+  expect queue.pop(edit tasks, 0) == 1 and queue.pop(edit tasks, 1) == 0 and queue.overtakes == 0
+  queue.put_back(edit tasks, 0, overtakes: 1)
+  expect queue.list(tasks) == [0, 2, 3, 4] and queue.overtakes == 1
+  expect [0, 2, 3, 4].map(id => queue.ahead_of(tasks[id].ticket(), 1)) == [0, 1, 2, 3]
+
+  queue.let_pass(edit tasks, 3)
+  expect queue.list(tasks) == [0, 2, 4] and queue.overtakes == 2
+  expect queue.pop(edit tasks, 1) == 0 and queue.overtakes == 1
+  expect queue.pop(edit tasks, 1) == 2 and queue.overtakes == 0
+}
+
 test "a near waiter goes first, unless it's off its core and the first waiter is running" {
   (first_runs, near_runs, heir) =
     each((true, true, 1), (false, true, 1), (false, false, 1), (true, false, 0))
