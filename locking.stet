@@ -158,7 +158,7 @@ fn Simulation.inherit(edit self, core: CoreId, id: TaskId, lock: LockId, at: Cyc
   proved require @locks[lock].mutex.owner == id
 
   @end_wait(id, lock, at)
-  @locks[lock].mutex.enter_at(at)
+  @locks[lock].mutex.enter_at(edit @tasks, id, at)
   instruction = @tasks[id].state.program.current()
   @work(core, id, @enter(core, id, lock, instruction, at), instruction.work())
 }

@@ -26,8 +26,16 @@ pub fn Task.new(take state: State, cluster: u32) -> Task<State> { Task { state, 
 
 // The id of the mutex whose queue the task is in.
 pub fn Task.waiting_for(self) -> u32? {
-  if @entry.activity is :not_waiting { none } else { @entry.mutex }
+  if @is_queued() { @entry.mutex } else { none }
 }
+
+// The id of the mutex that has been handed to the task, if that allows takeovers and hasn't yet
+// told it to enter.
+pub fn Task.inheriting(self) -> u32? {
+  if @entry.activity is :inheriting { @entry.mutex } else { none }
+}
+
+inline fn Task.is_queued(self) -> Bool { @entry.activity is :undecided | :spinning | :asleep }
 
 // When its present spell of spinning began, if it's in one.
 pub spec fn Task.spinning_since(self) -> Cycles? {
@@ -38,11 +46,12 @@ pub spec fn Task.spinning_since(self) -> Cycles? {
 pub spec fn Task.has_spun_out(self) -> Bool { @entry.has_spun_out }
 
 internal inline fn Task.waits_for(self, mutex: u32) -> Bool {
-  @entry.activity is not :not_waiting and @entry.mutex == mutex
+  @is_queued() and @entry.mutex == mutex
 }
 
-// The fields before `activity` only mean something while the task is in a queue. Those that a poll
-// reads come last, next to the rest of the task's record, so that they tend to share a cache line.
+// The fields before `activity` only mean something while the task is in a queue, or may be put back
+// in one. Those that a poll reads come last, next to the rest of the task's record, so that they
+// tend to share a cache line.
 internal data Entry {
   links: [Links; 4] = [Links {}; 4],
   // The cluster that the task was in when it joined the queue.
@@ -73,8 +82,9 @@ internal inline fn Task.ticket(self) -> Ticket {
   Ticket { cluster, turn, cluster_turn, has_spun_out }
 }
 
-// What a waiter was last told. It's undecided when it has just arrived or been woken.
-internal type Activity = not_waiting | undecided | spinning | asleep
+// What a waiter was last told. It's undecided when it has just arrived, been woken or been put
+// back. An heir is inheriting if its mutex allows takeovers, and may then need its entry again.
+internal type Activity = not_waiting | inheriting | undecided | spinning | asleep
 
 internal data Links { previous: TaskId = 0, next: TaskId = 0 }
 

@@ -91,6 +91,8 @@ internal fn WaitQueue.new(clusters: Size, max_overtakes: u32, allows_takeovers: 
 
 internal fn WaitQueue.clusters(self) -> Size { @by_cluster.size }
 
+internal inline fn WaitQueue.first(self) -> TaskId? { @by_arrival.first() }
+
 internal fn WaitQueue.push<State: Owned>(edit self, edit tasks: [Task<State>], id: TaskId) {
   spec was_sound = (old self).is_sound(old tasks) and not (old self).order().has(id)
 

@@ -53,6 +53,31 @@ test "only an owner that has entered may unlock" {
   })
 }
 
+// Task 2 releases a mutex, whose heir is task 1. It was the oldest waiter, or else passed task 0.
+fn Kernel.hand_over(edit self, allows_takeovers: Bool, is_oldest: Bool) {
+  @mutex = Mutex.new(0, 2, Policy { sleep_cost: 1000, max_overtakes: 2, allows_takeovers })
+  @tasks = [u32(0), 1, 1].map(cluster => Task<Int>.new(0, cluster))
+  for edit task in @tasks { task.is_running = true }
+  _ = @mutex.lock(edit @tasks, 2, 0)
+  if not is_oldest { _ = @mutex.lock(edit @tasks, 0, 0) }
+  _ = @mutex.lock(edit @tasks, 1, 0)
+  _ = @mutex.unlock(edit @tasks, 2, 0)
+}
+
+test "if takeovers are allowed, an heir can't ask for another lock until it's told to enter" {
+  allows_takeovers = each(false, true)
+  is_oldest = each(false, true)
+  (is_too_late, has_entered) = (each(false, true), each(false, true))
+  is_refused = panics((edit k) => {
+    k.hand_over(allows_takeovers, is_oldest)
+    if is_too_late { _ = k.mutex.time_out(edit k.tasks, 1) }
+    if has_entered { _ = k.mutex.poll(edit k.tasks, 1, 0) }
+    _ = k.other.lock(edit k.tasks, 1, 0)
+  })
+
+  expect is_refused == (allows_takeovers and not has_entered)
+}
+
 test "the time can't go back past the start of a hold or of a spell of spinning" {
   expect panics((edit k) => { _ = k.mutex.unlock(edit k.tasks, 0, 99) })
   expect panics((edit k) => { _ = k.mutex.lock(edit k.tasks, 2, 99) })

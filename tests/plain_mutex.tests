@@ -21,6 +21,8 @@ pub type PlainMutex {
   pub readonly owner: Int? = none,
   pub readonly typical_hold: Int? = none,
   entered_at: Int? = none,
+  // The heir's wait, if it was the oldest waiter and has yet to be told that the lock is its own.
+  heir: Waiter? = none,
   queue: List<Waiter> = [],
   advances: Int = 0,
   sleepers: List<Int> = [],
@@ -41,8 +43,18 @@ pub fn PlainMutex.lock(edit self, tasks: [PlainTask], task: Int, now: Int) -> Ac
 }
 
 pub fn PlainMutex.poll(edit self, tasks: [PlainTask], task: Int, now: Int) -> Action {
+  if @policy.allows_takeovers
+      and @owner != task
+      and tasks[task].is_running
+      and @heir is some(heir)
+      and not tasks[heir.task].is_running
+      and heir.overtaken < @policy.max_overtakes {
+    @take_over(task, heir)
+  }
+
   if @owner == task {
     @entered_at = @entered_at else now
+    @heir = none
     return :enter
   }
 
@@ -61,6 +73,18 @@ pub fn PlainMutex.poll(edit self, tasks: [PlainTask], task: Int, now: Int) -> Ac
 
   @sleepers.push_unique(task)
   :sleep
+}
+
+fn PlainMutex.take_over(edit self, task: Int, heir: Waiter) {
+  for edit waiter in @queue {
+    if waiter.cluster == heir.cluster { waiter.cluster_count += 1 }
+  }
+
+  @queue.insert(0, Waiter { ..heir, turn: @advances, cluster_count: 1, spinning_since: none })
+  place = @place_of(task)
+  for edit passed in @queue[..place] { passed.overtaken += 1 }
+  @remove(task)
+  @owner = task
 }
 
 fn PlainMutex.place_of(self, task: Int) -> Int {
@@ -111,6 +135,7 @@ pub fn PlainMutex.unlock(edit self, tasks: [PlainTask], task: Int, now: Int) -> 
   for edit passed in @queue[..place] { passed.overtaken += 1 }
 
   heir = @queue[place].task
+  if place == 0 { @heir = @queue[0] }
   @remove(heir)
   @advances += 1
   @owner = heir
@@ -139,10 +164,19 @@ pub fn PlainMutex.next_to_wake(edit self, tasks: [PlainTask], now: Int) -> Int? 
 }
 
 pub fn PlainMutex.time_out(edit self, task: Int) -> Bool {
-  if @owner == task { return false }
+  if @owner == task {
+    @heir = none
+    return false
+  }
+
   if @place_of(task) == 0 { @advances += 1 }
   @remove(task)
   true
+}
+
+// Whether it would be out of turn for this task to ask for another lock.
+pub fn PlainMutex.is_inherited_by(self, task: Int) -> Bool {
+  @policy.allows_takeovers and @owner == task and @entered_at is none
 }
 
 pub fn PlainMutex.waiters(self) -> List<Int> { @queue.map(waiter => waiter.task) }

@@ -10,31 +10,40 @@ const ids: List<u32> = [0, u32.max_value()]
 
 fn as_int(id: TaskId?) -> Int? { id.map(task => Int(task)) }
 
-test "mutexes answer every call as plain ones do" (seed: u64, allows_takeovers: Bool) {
+test "mutexes answer every call as plain ones do" (seed: u64, allow_takeovers: [Bool; 2]) {
   var rng = random.new(seed), now = rng.choice([0, 1 << 62]) else 0
   policy = Policy {
     sleep_cost: rng.choice([0, 1, 60, 200, 200, 1000, 1 << 62, Int.max_value()]) else 0,
     max_overtakes: rng.choice([u32(0), 1, 3, u32.max_value()]) else 0,
-    allows_takeovers,
   }
 
   var tasks = List.filled_by(rng.between(1, 12), _ => Task<Int>.new(0, 0))
   var plain_tasks = tasks.map(_ => PlainTask { cluster: 0 })
-  var mutexes = ids.map(id => Mutex.new(id, clusters, policy))
-  var plain_mutexes = ids.map(_ => PlainMutex.new(policy))
+  policies = allow_takeovers.map(allows_takeovers => Policy { ..policy, allows_takeovers })
+  var mutexes = List.filled_by(ids.size, at => Mutex.new(ids[at], clusters, policies[at]))
+  var plain_mutexes = policies.map(PlainMutex.new)
+
+  // A takeover needs an heir that's off its core.
+  running_share = if allow_takeovers.has(true) and rng.chance(0.5) { 0.5 } else { 0.85 }
   for _ in 0..400 {
     now += rng.below(rng.between(1, 12))
     task = rng.below(tasks.size)
     id = TaskId(task)
 
     // A kernel may move or preempt a task at any time, even while it waits.
-    plain_tasks[task] = PlainTask { cluster: rng.below(clusters), is_running: rng.chance(0.85) }
+    plain_tasks[task] = PlainTask {
+      cluster: rng.below(clusters),
+      is_running: rng.chance(running_share),
+    }
+
     tasks[id].cluster = u32(plain_tasks[task].cluster)
     tasks[id].is_running = plain_tasks[task].is_running
 
     waits_at = plain_mutexes.find_where(plain => plain.waiters().has(task))
     expect tasks[id].waiting_for() == waits_at.map(at => ids[at])
-    which = waits_at else rng.below(ids.size)
+    inherits_at = plain_mutexes.find_where(plain => plain.is_inherited_by(task))
+    expect tasks[id].inheriting() == inherits_at.map(at => ids[at])
+    which = waits_at else inherits_at else rng.below(ids.size)
     edit mutex = mutexes[which]
     edit plain = plain_mutexes[which]
     if waits_at is none and plain.owner != task {
