@@ -25,6 +25,7 @@ fn SimulatedLock.new(id: LockId, lock: Lock, machine: Machine) -> SimulatedLock 
   policy = Policy {
     sleep_cost: lock.sleep_cost else two_switches,
     max_overtakes: lock.max_overtakes,
+    allows_takeovers: lock.allows_takeovers,
   }
 
   // A cost that's too large to count is past the horizon, and only a problem if it has to be paid.
@@ -88,10 +89,14 @@ inline fn Simulation.take_free(edit self, id: TaskId, lock: LockId, at: Cycles) 
 fn Simulation.wait(edit self, core: CoreId, id: TaskId, lock: LockId) fails Problem {
   proved require @locks[lock].mutex.owner is not none
 
+  owner = @locks[lock].mutex.owner
   action = @locks[lock].mutex.lock(edit @tasks, id, @now)
   @tasks[id].state.request = lock
   @tasks[id].state.requested_at = @now
-  if @tasks[id].state.program.timeout() is some(timeout) {
+  if action is :enter and owner is some(heir) {
+    note_takeover(edit @locks, edit @tasks, lock, heir, id)
+    @record(id, :take_over(lock, heir))
+  } else if @tasks[id].state.program.timeout() is some(timeout) {
     if timeout == 0 {
       @time_out(id, lock)
       return @resume_work(core, id, @now)
@@ -103,6 +108,17 @@ fn Simulation.wait(edit self, core: CoreId, id: TaskId, lock: LockId) fails Prob
   // Deadlocked tasks would spin on each other for as long as the mutex let them, which may be for
   // ever. Once one of them is off its core, the rest follow, and the run can end.
   @act(core, id, lock, if action is :spin and @waits_for_itself(id) { :sleep } else { action })
+}
+
+inline fn Simulation.poll(edit self, core: CoreId, id: TaskId, lock: LockId) fails Problem {
+  owner = @locks[lock].mutex.owner
+  action = @locks[lock].mutex.poll(edit @tasks, id, @now)
+  if action is :enter and owner is some(heir) and heir != id {
+    note_takeover(edit @locks, edit @tasks, lock, heir, id)
+    @record(id, :take_over(lock, heir))
+  }
+
+  @act(core, id, lock, action)
 }
 
 // Whether the task is in a ring of waits that no timeout will break.
@@ -153,10 +169,30 @@ inline fn note_owner(edit locks: [SimulatedLock], lock: LockId, edit owner: Thre
   locks[lock].outer = replace(edit owner.innermost, lock)
 }
 
-// Has an heir enter at its next poll. Nothing can stop it once it's running, so that may be later.
+// The heir was off its core, so no core is in a spell on the lock, and there's none to interrupt.
+fn note_takeover(
+  edit locks: [SimulatedLock],
+  edit tasks: [Task<Thread>],
+  lock: LockId,
+  heir: TaskId,
+  taker: TaskId,
+) {
+  if tasks[heir].state.innermost != lock { panic("an heir gets no other lock before it enters") }
+  tasks[heir].state.innermost = locks[lock].outer
+  note_owner(edit locks, lock, edit tasks[taker].state)
+
+  most_overtaken = locks[lock].mutex.most_overtaken()
+  edit totals = locks[lock].totals
+  totals.takeovers += 1
+  totals.most_overtaken = max(totals.most_overtaken, most_overtaken)
+}
+
+// Has a new owner enter at its next poll. Nothing can stop it once it's running, so that may be
+// later.
 fn Simulation.inherit(edit self, core: CoreId, id: TaskId, lock: LockId, at: Cycles) fails Problem {
   proved require @locks[lock].mutex.owner == id
 
+  if @tasks[id].state.program.timeout() is not none { @cancel_timer(id) }
   @end_wait(id, lock, at)
   @locks[lock].mutex.enter_at(edit @tasks, id, at)
   instruction = @tasks[id].state.program.current()
@@ -225,7 +261,6 @@ fn Simulation.hand_over(edit self, id: TaskId, lock: LockId, heir: TaskId) fails
   totals.far_handoffs += Int(not is_near)
   totals.most_overtaken = max(totals.most_overtaken, most_overtaken)
 
-  if @tasks[heir].state.program.timeout() is not none { @cancel_timer(heir) }
   core = @tasks[heir].state.core
   if @is_in_spell(heir) {
     at = @stop_spell(core)
@@ -248,11 +283,10 @@ fn Simulation.hand_over(edit self, id: TaskId, lock: LockId, heir: TaskId) fails
   }
 }
 
+// If the task is the heir, its deadline only stops anyone from taking over.
 fn Simulation.time_out(edit self, id: TaskId, lock: LockId) {
   overtakes_left = @locks[lock].mutex.overtakes_left()
-  if not @locks[lock].mutex.time_out(edit @tasks, id) {
-    panic("a handoff cancels its heir's timer")
-  }
+  if not @locks[lock].mutex.time_out(edit @tasks, id) { return }
 
   // There may now be more overtakes left, which a far spinner expects if it has spun out.
   @locks[lock].raise_ceiling(overtakes_left, stays_near: true)

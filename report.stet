@@ -27,20 +27,22 @@ pub data LockReport {
   switch_cycles: Cycles = 0,
   move_cycles: Cycles = 0,
   acquisitions: Size = 0,
-  // The releases that went to a waiter in the same cluster, and to one in another.
+  // The releases that went to a waiter in the same cluster, and to one in another, even if the lock
+  // was then taken over.
   near_handoffs: Size = 0,
   far_handoffs: Size = 0,
   sleeps: Size = 0,
   timeouts: Size = 0,
   // The most times that one waiter was overtaken in one wait.
   most_overtaken: u32 = 0,
+  takeovers: Size = 0,
   // The most cycles from a request until its task was told to enter or timed out.
   longest_wait: Cycles = 0,
 }
 
 const headings = [
   "lock", "spinning", "switching", "moving", "taken", "near", "far", "sleeps", "timeouts",
-  "overtaken", "longest wait",
+  "overtaken", "takeovers", "longest wait",
 ]
 
 // A table with a row for each lock, and then a line for the whole machine.
@@ -66,6 +68,7 @@ fn LockReport.cells(self) -> List<Text> {
     @sleeps,
     @timeouts,
     @most_overtaken,
+    @takeovers,
     @longest_wait,
   ]
   [@name] + numbers.map(number => number.with_commas())
@@ -83,6 +86,8 @@ pub type EventKind =
   | spin(u32)
   | sleep(u32)
   | time_out(u32)
+  // With the heir that the task takes the lock from. It enters next.
+  | take_over(u32, TaskId)
   | enter(u32)
   // With the waiter that the lock was handed to, if there was one.
   | release(u32, TaskId?)

@@ -10,6 +10,7 @@ test "each number is printed under its own heading" {
     sleeps: 7,
     timeouts: 8,
     most_overtaken: 9,
+    takeovers: 14,
     longest_wait: 15_000,
   }
 
@@ -22,8 +23,8 @@ test "each number is printed under its own heading" {
   }
 
   expect "{report}" == """
-    lock        spinning  switching  moving  taken  near  far  sleeps  timeouts  overtaken  longest wait
-    inode  1,000,000,000          2       3      4     5    6       7         8          9        15,000
+    lock        spinning  switching  moving  taken  near  far  sleeps  timeouts  overtaken  takeovers  longest wait
+    inode  1,000,000,000          2       3      4     5    6       7         8          9         14        15,000
     1,000 cycles elapsed. Over all cores, 11 went on work, 12 on scheduling and 13 idle.
     """
 }

@@ -281,7 +281,7 @@ fn Simulation.resume(edit self, core: CoreId) fails Problem {
   }
 
   lock = @tasks[id].state.request else return @resume_work(core, id, @now)
-  @act(core, id, lock, @locks[lock].mutex.poll(edit @tasks, id, @now))
+  @poll(core, id, lock)
 }
 
 fn Simulation.start_slice(edit self, core: CoreId, at: Cycles) {

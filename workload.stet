@@ -37,6 +37,8 @@ pub data Lock {
   // What the mutex takes a sleep to cost, if not the machine's two switches. To see what the choice
   // gains, compare it with 0, which never spins.
   sleep_cost: Cycles? = none,
+  // Whether a running task may take the lock from an heir that's off its core.
+  allows_takeovers: Bool = false,
 }
 
 pub type Step =
@@ -45,7 +47,7 @@ pub type Step =
   | pause(Cycles)
   // Takes the lock with this name, runs the steps, and releases it.
   | hold(Text, List<Step>)
-  // The same, but the steps are skipped if the lock hasn't been handed over within this time.
+  // The same, but the steps are skipped if the task is still a waiter once this time has passed.
   | hold_within(Text, Cycles, List<Step>)
   | repeat(Size, List<Step>)
 

@@ -8,7 +8,7 @@ stet build bench/main.stet -o tmp/full_size
 
 check() {
   tmp/full_size "$1" > "tmp/full_size.$1"
-  if [ "$(sed -E '/^lock /s/.{14}$//' "tmp/full_size.$1" | cksum)" != "$2" ]; then
+  if [ "$(sed -E '/^lock /s/.{25}$//' "tmp/full_size.$1" | cksum)" != "$2" ]; then
     echo "the answers to the $1 load have changed:"
     cat "tmp/full_size.$1"
     exit 1

@@ -169,6 +169,7 @@ fn Auditor.observe(edit self, event: Event) {
     :spin(lock) => @spin(id, lock, event.at)
     :sleep(lock) => @sleep(id, lock, event.at)
     :time_out(lock) => @time_out(id, lock, event.at)
+    :take_over(_, _) => panic("these workloads allow no takeovers")
     :enter(lock) => @enter(id, lock, event.at)
     :release(lock, heir) => {
       @release(id, lock, heir.map(task => Int(task)), event.at)

@@ -75,7 +75,11 @@ pub fn run(workload: Workload) -> Report fails Problem {
     mutexes: workload.locks.map(lock => {
       two_switches = machine.switch_cost.checked_mul(2) else fail Problem.too_long
       sleep_cost = lock.sleep_cost else two_switches
-      PlainMutex.new(Policy { sleep_cost, max_overtakes: lock.max_overtakes })
+      PlainMutex.new(Policy {
+        sleep_cost,
+        max_overtakes: lock.max_overtakes,
+        allows_takeovers: lock.allows_takeovers,
+      })
     }),
     data_at: List<Int?>.filled(workload.locks.size, none),
     report: Report { locks: workload.locks.map(lock => LockReport { name: lock.name }) },
@@ -182,7 +186,10 @@ fn Plain.switch(edit self, id: Int, kind: EventKind) fails Problem {
 fn Plain.step_task(edit self, id: Int) fails Problem {
   if @threads[id].work_left > 0 { return @work(id) }
   if @threads[id].request is some(request) {
-    return @act(id, request.lock, @mutexes[request.lock].poll(@tasks, id, @now))
+    owner = @mutexes[request.lock].owner
+    action = @mutexes[request.lock].poll(@tasks, id, @now)
+    @note_any_takeover(id, request.lock, owner)
+    return @act(id, request.lock, action)
   }
 
   line = @threads[id].lines.get(@threads[id].position) else {
@@ -219,13 +226,25 @@ fn Plain.request(edit self, id: Int, request: Request) fails Problem {
   @record(id, :request(u32(request.lock)))
   @threads[id].request = request
   @threads[id].requested_at = @now
+  owner = @mutexes[request.lock].owner
   action = @mutexes[request.lock].lock(@tasks, id, @now)
+  @note_any_takeover(id, request.lock, owner)
   if action != :enter and request.timeout is some(timeout) {
     if timeout == 0 { return @time_out(id, request) }
     @set_timer(id, timeout)
   }
 
   @act(id, request.lock, if @waits_for_itself(id) { :sleep } else { action })
+}
+
+// The task has asked or polled, and this was the owner before it did.
+fn Plain.note_any_takeover(edit self, id: Int, lock: Int, owner: Int?) {
+  heir = owner else return
+  if @mutexes[lock].owner == heir { return }
+  @record(id, :take_over(u32(lock), u32(heir)))
+  edit totals = @report.locks[lock]
+  totals.takeovers += 1
+  totals.most_overtaken = max(totals.most_overtaken, u32(@mutexes[lock].most_overtaken()))
 }
 
 // The task that has to go on before this one can, if there is one.
@@ -248,6 +267,7 @@ fn Plain.act(edit self, id: Int, lock: Int, action: Action) fails Problem {
   match action {
     :enter => {
       @record(id, :enter(u32(lock)))
+      @threads[id].timer = none
       @end_wait(id, lock)
       @report.locks[lock].acquisitions += 1
       core = @threads[id].core
@@ -281,13 +301,17 @@ fn Plain.release(edit self, id: Int, lock: Int) fails Problem {
   if is_near { totals.near_handoffs += 1 } else { totals.far_handoffs += 1 }
   totals.most_overtaken = max(totals.most_overtaken, u32(@mutexes[lock].most_overtaken()))
 
-  @threads[heir].timer = none
+  if not @workload.locks[lock].allows_takeovers { @threads[heir].timer = none }
   @wake(heir)
   while @mutexes[lock].next_to_wake(@tasks, @now) is some(sleeper) { @wake(sleeper) }
 }
 
 fn Plain.time_out(edit self, id: Int, request: Request) {
-  expect @mutexes[request.lock].time_out(id)
+  if not @mutexes[request.lock].time_out(id) {
+    expect @workload.locks[request.lock].allows_takeovers
+    return
+  }
+
   @record(id, :time_out(u32(request.lock)))
   @report.locks[request.lock].timeouts += 1
   @end_wait(id, request.lock)

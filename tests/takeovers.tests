@@ -1,5 +1,8 @@
 // A running task may take over from an heir that's off its core.
+import ../report { Event, EventKind, Report }
+import ../simulator
 import ../spinsleep { Action, Cycles, Mutex, Policy, Task, TaskId }
+import ../workload { Lock, Machine, Script, Step, Workload }
 
 // A task that's told to sleep stays off its core until a test says otherwise.
 data Kernel { mutex: Mutex, tasks: List<Task<Int>> }
@@ -138,4 +141,78 @@ test "an heir that's put back isn't a sleeper until it's told to sleep" {
   expect kernel.poll(1, 2000) == :sleep
   kernel.tasks[3].is_running = true
   expect kernel.mutex.next_to_wake(edit kernel.tasks, 2000) == 1
+}
+
+// Task 1 sleeps on the lock, and task 2 has its core by the time that it's the heir. Task 3 asks at
+// 13,500, and holds for a long time.
+fn stalled_heir(
+  allows_takeovers: Bool,
+  take heirs_hold: Step = :hold("a", [:work(100)]),
+  take takers_hold: Step = :hold("a", [:work(30_000)]),
+) -> Report {
+  workload = Workload {
+    machine: Machine { clusters: 1, cores_per_cluster: 3 },
+    locks: [Lock { name: "a", allows_takeovers }],
+    scripts: [
+      Script { core: 0, steps: [:hold("a", [:work(10_000)])] },
+      Script { core: 1, steps: [:work(5000), heirs_hold] },
+      Script { core: 1, steps: [:work(20_000)] },
+      Script { core: 2, steps: [:work(12_000), takers_hold] },
+    ],
+  }
+
+  report = simulator.run(workload, record_events: true)
+  expect simulator.run(workload) == Report { ..report, events: [] }
+  report
+}
+
+test "a takeover shortens a run, and lengthens the heir's wait" {
+  off = stalled_heir(false)
+  expect (off.elapsed, off.locks[0].takeovers, off.locks[0].longest_wait) == (62_660, 0, 24_500)
+
+  on = stalled_heir(true)
+  lock = on.locks[0]
+  expect (on.elapsed, lock.takeovers, lock.longest_wait) == (45_160, 1, 38_530)
+  expect (lock.acquisitions, lock.near_handoffs, lock.far_handoffs, lock.sleeps) == (3, 2, 0, 2)
+  expect on.events.filter(event => event.at == 13_500)
+    == [EventKind.request(0), :take_over(0, 1), :enter(0)].map(kind => Event {
+      at: 13_500,
+      task: 3,
+      kind,
+    })
+}
+
+test "the heir's deadline comes before a takeover on the same cycle, and stands after one" {
+  first = stalled_heir(true, :hold_within("a", 7000, [:work(100)]))
+  expect (first.elapsed, first.locks[0].takeovers, first.locks[0].timeouts) == (62_660, 0, 0)
+
+  later = stalled_heir(true, :hold_within("a", 7001, [:work(100)]))
+  expect (later.elapsed, later.locks[0].takeovers, later.locks[0].timeouts) == (43_530, 1, 1)
+  expect later.locks[0].longest_wait == 7001
+}
+
+test "a task with a timeout of 0 may take over" {
+  expect stalled_heir(true, takers_hold: :hold_within("a", 0, [:work(30_000)]))
+    == stalled_heir(true)
+}
+
+// The tasks are dealt out over the default machine's eight cores.
+fn crowded(tasks: Size, allows_takeovers: Bool) -> Report {
+  steps: List<Step> = [:repeat(300, [:work(2000), :hold("a", [:work(100)])])]
+  scripts = List.filled_by(tasks, id => Script { core: id % 8, steps })
+  simulator.run(Workload { locks: [Lock { name: "a", allows_takeovers }], scripts })
+}
+
+test "takeovers speed up a crowded machine, and leave alone one with a core for each task" {
+  (tasks, off, on, takeovers) = each(
+    (32, 11_046_580, 6_073_340, 491),
+    (16, 3_200_040, 2_044_150, 2724),
+    (8, 677_440, 677_440, 0),
+  )
+  (without, report) = (crowded(tasks, false), crowded(tasks, true))
+  expect (without.elapsed, without.locks[0].takeovers) == (off, 0)
+  expect (report.elapsed, report.locks[0].takeovers) == (on, takeovers)
+  if tasks == 32 {
+    expect (without.locks[0].longest_wait, report.locks[0].longest_wait) == (50_650, 34_670)
+  }
 }
