@@ -84,6 +84,8 @@ data Waiter {
 data AuditedLock {
   totals: LockReport,
   owner: Int? = none,
+  // The owner's wait, if it was the oldest waiter and has yet to enter.
+  heir: Waiter? = none,
   waiters: List<Waiter> = [],
   // The waiters that haven't been woken, in the order that they went to sleep.
   sleepers: List<Int> = [],
@@ -102,7 +104,7 @@ data AuditedTask {
   is_running: Bool = false,
   is_finished: Bool = false,
   slept_for: Int? = none,
-  // The cycles that it has spun since it last asked for a lock or slept.
+  // The cycles that it has spun since it last asked for a lock, slept or was taken over from.
   spun: Int = 0,
   // When its step of spinning ends, if it's in one.
   next_poll: Int? = none,
@@ -126,6 +128,7 @@ data Auditor {
   tasks: List<AuditedTask>,
   cores: List<AuditedCore>,
   early_wakes: Int = 0,
+  polled_takeovers: Int = 0,
 }
 
 fn Auditor.new(take workload: Workload) -> Auditor {
@@ -151,7 +154,7 @@ fn Auditor.observe(edit self, event: Event) {
   id = Int(event.task)
   expect @tasks[id].is_running or event.kind is :switch_in | :time_out(_)
   if @tasks[id].next_poll.take() is some(at) { expect event.at == at or event.kind is :time_out(_) }
-  if event.kind is not :time_out(_) | :switch_in { @expect_nobody_overdue(event.at) }
+  if event.kind is not :time_out(_) | :switch_in { @expect_nobody_overdue(event) }
   @expect_no_wake_ignored(event.at)
   match event.kind {
     :switch_in => @switch_in(id)
@@ -169,7 +172,7 @@ fn Auditor.observe(edit self, event: Event) {
     :spin(lock) => @spin(id, lock, event.at)
     :sleep(lock) => @sleep(id, lock, event.at)
     :time_out(lock) => @time_out(id, lock, event.at)
-    :take_over(_, _) => panic("these workloads allow no takeovers")
+    :take_over(lock, heir) => @take_over(id, lock, heir, event.at)
     :enter(lock) => @enter(id, lock, event.at)
     :release(lock, heir) => {
       @release(id, lock, heir.map(task => Int(task)), event.at)
@@ -179,9 +182,15 @@ fn Auditor.observe(edit self, event: Event) {
 }
 
 // A cycle's timeouts come before all else on it, apart from switching in the tasks that they wake.
-fn Auditor.expect_nobody_overdue(self, now: Int) {
+// But a task with a timeout of 0 may take over as it asks.
+fn Auditor.expect_nobody_overdue(self, event: Event) {
+  takes_over_at_once =
+    event.kind is :take_over(_, _) and @tasks[event.task].requested_at == event.at
   for audited in @locks {
-    expect audited.waiters.all(waiter => now < (waiter.deadline else Int.max_value()))
+    expect audited.waiters.all(
+      waiter => event.at < (waiter.deadline else Int.max_value())
+        or (takes_over_at_once and waiter.task == event.task)
+    )
   }
 }
 
@@ -346,7 +355,7 @@ fn Auditor.is_wait_brief(self, id: Int, lock: Int, now: Int) -> Bool {
 }
 
 fn Auditor.spin(edit self, id: Int, lock: Int, now: Int) {
-  expect @should_spin(id, lock, now)
+  expect @should_spin(id, lock, now) and not @can_be_taken_over(lock, now)
 
   // Whatever the rule says, these would be a waste of the core.
   sleep_cost = 2 * @workload.machine.switch_cost
@@ -366,7 +375,7 @@ fn Auditor.spin(edit self, id: Int, lock: Int, now: Int) {
 }
 
 fn Auditor.sleep(edit self, id: Int, lock: Int, now: Int) {
-  expect not @should_spin(id, lock, now)
+  expect not @should_spin(id, lock, now) and not @can_be_taken_over(lock, now)
 
   @tasks[id].spun = 0
   @tasks[id].slept_for = lock
@@ -380,6 +389,8 @@ fn Auditor.sleep(edit self, id: Int, lock: Int, now: Int) {
 }
 
 fn Auditor.time_out(edit self, id: Int, lock: Int, now: Int) {
+  if @tasks[id].requested_at == now { expect not @can_be_taken_over(lock, now) }
+
   edit task = @tasks[id]
   task.position += task.requests[task.position - 1].nested
 
@@ -392,9 +403,48 @@ fn Auditor.time_out(edit self, id: Int, lock: Int, now: Int) {
   @wake(id, lock, now)
 }
 
+// No event marks a deadline that comes too late, so this goes by the time.
+fn Auditor.can_be_taken_over(self, lock: Int, now: Int) -> Bool {
+  @workload.locks[lock].allows_takeovers
+    and @locks[lock].heir is some(heir)
+    and not @tasks[heir.task].is_running
+    and heir.overtaken < @workload.locks[lock].max_overtakes
+    and now < (heir.deadline else Int.max_value())
+}
+
+fn Auditor.take_over(edit self, id: Int, lock: Int, named: Int, now: Int) {
+  expect @can_be_taken_over(lock, now)
+  edit audited = @locks[lock]
+  heir = audited.heir.take() else panic("a lock that can be taken over has an heir")
+  expect heir.task == named and audited.owner == named and audited.entered_at is none
+  @tasks[named].spun = 0
+  @polled_takeovers += Int(@tasks[id].requested_at < now)
+
+  for edit waiter in audited.waiters {
+    if waiter.cluster == heir.cluster { waiter.ahead_in_cluster += 1 }
+  }
+
+  audited.waiters.insert(0, Waiter { ..heir, ahead: 0, ahead_in_cluster: 0, spinning_since: none })
+  place = audited.place_of(id)
+  _ = audited.remove(place)
+  audited.pass(place, @workload.locks[lock].max_overtakes)
+  audited.owner = id
+  audited.totals.takeovers += 1
+}
+
+// The lock has gone to a task that asked after this many of the waiters.
+fn AuditedLock.pass(edit self, count: Int, limit: Int) {
+  for edit passed in @waiters[..count] {
+    passed.overtaken += 1
+    expect passed.overtaken <= limit
+    @totals.most_overtaken = max(@totals.most_overtaken, u32(passed.overtaken))
+  }
+}
+
 fn Auditor.enter(edit self, id: Int, lock: Int, now: Int) {
   edit audited = @locks[lock]
   expect audited.owner == id
+  audited.heir = none
   audited.entered_at = now
   audited.totals.acquisitions += 1
   audited.totals.longest_wait = max(audited.totals.longest_wait, now - @tasks[id].requested_at)
@@ -422,27 +472,29 @@ fn Auditor.release(edit self, id: Int, lock: Int, heir: Int?, now: Int) {
   near = audited.waiters.find_where(waiter => @tasks[waiter.task].cluster == @tasks[id].cluster)
   may_pass = audited.waiters[..near else 0].all(waiter => waiter.overtaken < limit)
   is_worthwhile = @tasks[audited.waiters[near else 0].task].is_running
-    or not @tasks[audited.waiters[0].task].is_running
+    or not (@workload.locks[lock].allows_takeovers or @tasks[audited.waiters[0].task].is_running)
   at = if may_pass and is_worthwhile { near else 0 } else { 0 }
+  if at == 0 { audited.heir = audited.waiters[0] }
   expect heir == audited.remove(at).task
   audited.move_up()
 
   is_near = heir is some(task) and @tasks[task].cluster == @tasks[id].cluster
   if is_near { audited.totals.near_handoffs += 1 } else { audited.totals.far_handoffs += 1 }
-  for edit passed in audited.waiters[..at] {
-    passed.overtaken += 1
-    expect passed.overtaken <= limit
-    audited.totals.most_overtaken = max(audited.totals.most_overtaken, u32(passed.overtaken))
-  }
+  audited.pass(at, limit)
 }
 
-data Audit { report: Report, early_wakes: Int }
+data Audit { report: Report, early_wakes: Int, polled_takeovers: Int }
 
 fn audit(workload: Workload) -> Audit {
   report = simulator.run(workload, record_events: true)
   var auditor = Auditor.new(workload)
   expect report.events.map(event => event.at).is_sorted()
-  for event in report.events { auditor.observe(event) }
+  for at, event in report.events {
+    auditor.observe(event)
+    if event.kind is :take_over(lock, _) {
+      expect report.events[at + 1] == Event { ..event, kind: :enter(lock) }
+    }
+  }
 
   expect auditor.tasks.all(task => task.is_finished)
   expect auditor.locks.all(lock => lock.owner is none)
@@ -451,7 +503,7 @@ fn audit(workload: Workload) -> Audit {
   locking = report.locks.sum(lock => lock.spin_cycles + lock.switch_cycles + lock.move_cycles)
   other = report.work_cycles + report.idle_cycles + report.scheduling_cycles
   expect locking + other == report.elapsed * workload.machine.cores()
-  Audit { report, early_wakes: auditor.early_wakes }
+  Audit { report, early_wakes: auditor.early_wakes, polled_takeovers: auditor.polled_takeovers }
 }
 
 test "a random workload keeps every rule" (seed: u64) {
@@ -464,6 +516,32 @@ test "so does one in which far waiters are overtaken for long enough to spin out
   var rng = random.new(seed)
   workload = contended.random_workload(edit rng)
   expect simulator.run(workload) == Report { ..audit(workload).report, events: [] }
+}
+
+test "so does one that allows takeovers" (seed: u64) {
+  set_time_limit(120s)
+  var rng = random.new(seed)
+  usual = random_workload(edit rng)
+  for workload in [
+    contended.with_takeovers(usual, edit rng),
+    contended.crowded_workload(edit rng),
+  ] {
+    expect simulator.run(workload) == Report { ..audit(workload).report, events: [] }
+  }
+}
+
+test "the crowded workloads have takeovers by waiters, up to the limit and beside timeouts" {
+  set_time_limit(120s)
+  var rng = random.new(1)
+  workloads = List.filled_by(30, _ => contended.crowded_workload(edit rng))
+  audits = workloads.map(audit)
+  locks = audits.map(audited => audited.report.locks[0])
+
+  expect audits.count(audited => audited.polled_takeovers > 0) >= 20
+  expect locks.count(lock => lock.takeovers > 0 and lock.timeouts > 0) >= 10
+  overtakes_left =
+    List.filled_by(30, at => workloads[at].locks[0].max_overtakes - locks[at].most_overtaken)
+  expect overtakes_left.count(left => left == 0) >= 5
 }
 
 test "the random workloads reach the cases that the rules are about" {

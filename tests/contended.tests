@@ -29,3 +29,22 @@ pub fn random_workload(edit rng: random.Rng) -> Workload {
 
   Workload { machine, locks: [lock], scripts }
 }
+
+// The first lock allows them, and each other one may.
+pub fn with_takeovers(workload: Workload, edit rng: random.Rng) -> Workload {
+  var changed = copy workload
+  for id, edit lock in changed.locks { lock.allows_takeovers = id == 0 or rng.chance(0.7) }
+  changed
+}
+
+// Some cores have a second task, so an heir often has to wait for its core, and is taken over from.
+pub fn crowded_workload(edit rng: random.Rng) -> Workload {
+  var workload = random_workload(edit rng)
+  workload.machine.time_slice = 1 << rng.between(5, 10)
+  for _ in 0..rng.between(1, 3) {
+    script = copy workload.scripts[rng.below(workload.scripts.size)]
+    workload.scripts.push(script)
+  }
+
+  with_takeovers(workload, edit rng)
+}

@@ -111,21 +111,20 @@ test "so does one in which a timeout gives a spinner more overtakes to expect" {
   _ = compare(contended.random_workload(edit rng))
 }
 
-// The first lock allows them, and each other one may.
-fn with_takeovers(take workload: Workload, edit rng: random.Rng) -> Workload {
-  var changed = workload
-  for id, edit lock in changed.locks { lock.allows_takeovers = id == 0 or rng.chance(0.7) }
-  changed
-}
-
 test "so does one that allows takeovers" (seed: u64) {
   set_time_limit(120s)
   var rng = random.new(seed)
   for unit in List.filled(8, 1) + [(1 << 29) + 1, (1 << 52) + 1] {
-    _ = compare(with_takeovers(random_workload(edit rng, unit), edit rng))
+    _ = compare(contended.with_takeovers(random_workload(edit rng, unit), edit rng))
   }
 
-  _ = compare(with_takeovers(contended.random_workload(edit rng), edit rng))
+  _ = compare(contended.with_takeovers(contended.random_workload(edit rng), edit rng))
+}
+
+test "so does one that allows them on a crowded machine" (seed: u64) {
+  set_time_limit(120s)
+  var rng = random.new(seed)
+  _ = compare(contended.crowded_workload(edit rng))
 }
 
 fn compare_with_large_times(seed: u64) {
