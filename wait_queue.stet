@@ -11,8 +11,8 @@ part proofs/wait_queue
 
 import ./task {
   Chain, Task, TaskId, Ticket, all_but, first_filed_under, first_is_oldest, is_distinct,
-  is_filed_under, has_all_filed_under, joining_keeps_order, keeps_order, leaving_keeps_order,
-  only_entries_of,
+  is_filed_under, going_first_keeps_order, has_all_filed_under, joining_keeps_order, keeps_order,
+  leaving_keeps_order, only_entries_of,
 }
 
 internal type WaitQueue {
@@ -281,6 +281,31 @@ internal fn WaitQueue.put_back<State: Owned>(
   overtakes: u32,
 ) {
   require @overtakes <= overtakes <= @max_overtakes
+  spec was_sound = (old self).is_sound(old tasks) and not (old self).order().has(id)
+  spec home = (old tasks)[id].entry.cluster
+
+  claim @order() == [id] + (old self).order()
+  claim @overtaken() == [Int(overtakes)] + (old self).overtaken() and @overtakes == overtakes
+  claim @advances == old @advances
+  claim every cluster: u32 {
+    @advances_in(cluster) == (old self).advances_in(cluster) - Int(cluster == home)
+  }
+
+  claim if was_sound {
+    every cluster: u32 {
+      @oldest_in(tasks, cluster)
+        == if cluster == home { id } else { (old self).oldest_in(old tasks, cluster) }
+    }
+  }
+
+  claim tasks[id].entry.turn == @advances
+    and tasks[id].entry.cluster == home
+    and tasks[id].entry.cluster_turn == @advances_in(home)
+    and tasks[id].has_spun_out() == (old tasks)[id].has_spun_out()
+  claim every other, task in tasks { other == id or task.has_ticket_of((old tasks)[other]) }
+  claim only_queue_fields_differ(old tasks, tasks)
+  claim if was_sound { only_entries_of(@order(), old tasks, tasks) }
+  claim if was_sound { @is_sound(tasks) }
 
   tasks[id].entry.passes = overtakes - @overtakes
   @overtakes = overtakes
@@ -293,16 +318,48 @@ internal fn WaitQueue.put_back<State: Owned>(
   @by_arrival.push_front(edit tasks, :arrival, id)
   @size += 1
   @tally = proof_only(Tally { overtaken: [Int(overtakes)] + @overtaken() })
+
+  prove if was_sound { @by_arrival.is_linked(tasks, :arrival) }
+  prove if was_sound {
+    every filed in @by_cluster { filed.chain.is_linked(tasks, :cluster) }
+  }
+
+  prove if was_sound { @counts_overtakes(tasks) }
+  proof if was_sound {
+    prove every at, filed in @by_cluster { keeps_order(filed.chain.order, @order()) } by {
+      going_first_keeps_order((old @by_cluster)[at].chain.order, (old self).order(), id)
+    }
+  }
 }
 
 // Takes out a waiter that gets the lock ahead of its turn, and so overtakes all those in front.
 internal fn WaitQueue.let_pass<State: Owned>(edit self, edit tasks: [Task<State>], id: TaskId) {
   require @overtakes < @max_overtakes
+  spec was_sound = (old self).is_sound(old tasks) and (old self).order().has(id)
+
+  claim @order() == all_but((old self).order(), id)
+  claim if was_sound and (old self).order().find(id) is some(place) {
+    @overtaken() == after_handoff((old self).overtaken(), place)
+      and @advances == old @advances + Int(place == 0)
+  }
+
+  claim if was_sound {
+    every cluster: u32 {
+      moves_up = (old self).oldest_in(old tasks, cluster) == id
+      @advances_in(cluster) == (old self).advances_in(cluster) + Int(moves_up)
+    }
+  }
+
+  claim every other, task in tasks { task.has_ticket_of((old tasks)[other]) }
+  claim only_queue_fields_differ(old tasks, tasks)
+  claim if was_sound { only_entries_of((old self).order(), old tasks, tasks) }
+  claim if was_sound { @is_sound(tasks) }
 
   // This moves to the waiter in front as it's removed.
   tasks[id].entry.passes += 1
   @overtakes += 1
   @tally = proof_only(@tally.raised_through(@order().find(id) else -1))
+  prove if was_sound { @is_sound(tasks) }
   @remove(edit tasks, id)
 }
 

@@ -30,6 +30,13 @@ internal proof fn joining_keeps_order(some_ids: [TaskId], all_ids: [TaskId], id:
   claim keeps_order(some_ids + [id], all_ids + [id])
 }
 
+internal proof fn going_first_keeps_order(some_ids: [TaskId], all_ids: [TaskId], id: TaskId) {
+  require keeps_order(some_ids, all_ids), not some_ids.has(id), not all_ids.has(id)
+
+  claim keeps_order(some_ids, [id] + all_ids)
+  claim keeps_order([id] + some_ids, [id] + all_ids)
+}
+
 // The first of a cluster's chain is the first in the whole list that's filed under that cluster.
 internal proof fn first_is_oldest<State: Owned>(
   some_ids: [TaskId],

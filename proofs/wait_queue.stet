@@ -21,6 +21,8 @@ internal spec fn WaitQueue.is_sound<State: Owned>(self, tasks: [Task<State>]) ->
   claim if result {
     @size == @order().size
       and @overtaken().size == @size
+      and @first() == @order().first()
+      and @overtakes == (@overtaken().first() else 0)
       and is_distinct(@order())
       and every id in @order() { id < tasks.size }
   }
