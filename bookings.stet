@@ -23,10 +23,14 @@ spec fn Simulation.is_free(self, lock: LockId) -> Bool {
 }
 
 // Whether every lock that was held then still has that owner or booking, or an owner in its place.
+// An heir that may still be taken over from doesn't yet hold its lock.
 spec fn Simulation.keeps_holds_of(self, before: Simulation) -> Bool {
   @locks.size == before.locks.size and every id, was in before.locks {
     lock = @locks[id]
-    (was.mutex.owner is none or lock.mutex.owner == was.mutex.owner)
+    (was.mutex.owner is none or lock.mutex.owner is not none)
+      and (was.mutex.owner is none
+        or was.mutex.heir_overtaken() is not none
+        or (lock.mutex.owner == was.mutex.owner and lock.mutex.heir_overtaken() is none))
       and (not was.is_booked(before.frontier)
         or lock.booking == was.booking
         or lock.mutex.owner is not none)

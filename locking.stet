@@ -46,7 +46,7 @@ inline fn SimulatedLock.fetch_data(edit self, core: CoreId, cluster: u32) -> Cyc
 
 inline fn Simulation.request(edit self, core: CoreId, id: TaskId, instruction: Instruction)
     fails Problem {
-  proved require @frontier > 0
+  proved require @frontier > 0, @are_all_spells_right()
 
   lock = instruction.lock()
   @record(id, :request(lock))
@@ -87,16 +87,12 @@ inline fn Simulation.take_free(edit self, id: TaskId, lock: LockId, at: Cycles) 
 }
 
 fn Simulation.wait(edit self, core: CoreId, id: TaskId, lock: LockId) fails Problem {
-  proved require @locks[lock].mutex.owner is not none
+  proved require @locks[lock].mutex.owner is not none, @are_all_spells_right()
 
-  owner = @locks[lock].mutex.owner
-  action = @locks[lock].mutex.lock(edit @tasks, id, @now)
+  action = @ask(id, lock, is_poll: false)
   @tasks[id].state.request = lock
   @tasks[id].state.requested_at = @now
-  if action is :enter and owner is some(heir) {
-    note_takeover(edit @locks, edit @tasks, lock, heir, id)
-    @record(id, :take_over(lock, heir))
-  } else if @tasks[id].state.program.timeout() is some(timeout) {
+  if action is not :enter and @tasks[id].state.program.timeout() is some(timeout) {
     if timeout == 0 {
       @time_out(id, lock)
       return @resume_work(core, id, @now)
@@ -110,15 +106,30 @@ fn Simulation.wait(edit self, core: CoreId, id: TaskId, lock: LockId) fails Prob
   @act(core, id, lock, if action is :spin and @waits_for_itself(id) { :sleep } else { action })
 }
 
-inline fn Simulation.poll(edit self, core: CoreId, id: TaskId, lock: LockId) fails Problem {
+// Asks the mutex what the task should do, by a poll if it has asked before. If that's a takeover,
+// it's put on record.
+inline fn Simulation.ask(edit self, id: TaskId, lock: LockId, is_poll: Bool) -> Action {
+  proved require @are_all_spells_right(), is_poll or @locks[lock].mutex.owner is not none
+
+  claim if result is :enter { @locks[lock].mutex.owner == id }
+  claim if result is :spin { @is_told_to_spin(id, lock) }
+
   owner = @locks[lock].mutex.owner
-  action = @locks[lock].mutex.poll(edit @tasks, id, @now)
+  edit mutex = @locks[lock].mutex
+  action = if is_poll {
+    mutex.poll(edit @tasks, id, @now)
+  } else {
+    mutex.lock(edit @tasks, id, @now)
+  }
+
   if action is :enter and owner is some(heir) and heir != id {
+    prove @locks[lock].spinners.is_empty()
     note_takeover(edit @locks, edit @tasks, lock, heir, id)
+    proof takeover_keeps_lists(lock, heir, id, old @tasks, old @locks, @tasks, @locks)
     @record(id, :take_over(lock, heir))
   }
 
-  @act(core, id, lock, action)
+  action
 }
 
 // Whether the task is in a ring of waits that no timeout will break.

@@ -6,7 +6,7 @@ import ./spinsleep { Cycles, Mutex, Policy, Task, TaskId, overtakes_are_limited,
 pub type Kernel { mutexes: List<Mutex> = [], tasks: List<Task<Int>> = [] }
   claim every id, mutex in @mutexes { mutex.id == id and mutex.is_sound(@tasks) }
   claim every task in @tasks {
-    if task.waiting_for() is some(lock) { lock < @mutexes.size }
+    if task.tied_to() is some(lock) { lock < @mutexes.size }
   }
 
 pub fn Kernel.new() -> Kernel { Kernel {} }
@@ -28,9 +28,9 @@ pub type Call =
 
 pub data Scheduling { state: Int, cluster: u32, is_running: Bool }
 
-// Returns the heir, if the call hands a lock over.
+// Returns the task, if the call tells one to enter or that its timeout came too late.
 pub fn Kernel.make(edit self, call: Call) -> TaskId? {
-  var heir: TaskId? = none
+  var told: TaskId? = none
   match call {
     :add_task(cluster) => @tasks.push(Task.new(0, cluster))
     :schedule(id, scheduling) => {
@@ -38,21 +38,27 @@ pub fn Kernel.make(edit self, call: Call) -> TaskId? {
       @tasks[id].cluster = scheduling.cluster
       @tasks[id].is_running = scheduling.is_running
     }
-    :lock(lock, id, now) => { _ = @mutexes[lock].lock(edit @tasks, id, now) }
-    :poll(lock, id, now) => { _ = @mutexes[lock].poll(edit @tasks, id, now) }
-    :unlock(lock, id, now) => { heir = @mutexes[lock].unlock(edit @tasks, id, now) }
+    :lock(lock, id, now) => {
+      if @mutexes[lock].lock(edit @tasks, id, now) == :enter { told = id }
+    }
+    :poll(lock, id, now) => {
+      if @mutexes[lock].poll(edit @tasks, id, now) == :enter { told = id }
+    }
+    :unlock(lock, id, now) => { _ = @mutexes[lock].unlock(edit @tasks, id, now) }
     :next_to_wake(lock, now) => { _ = @mutexes[lock].next_to_wake(edit @tasks, now) }
-    :time_out(lock, id) => { _ = @mutexes[lock].time_out(edit @tasks, id) }
+    :time_out(lock, id) => {
+      if not @mutexes[lock].time_out(edit @tasks, id) { told = id }
+    }
   }
 
   prove every lock, mutex in @mutexes { mutex.is_sound(@tasks) } by {
     if call.mutex() != lock { stays_sound(mutex, old @tasks, @tasks) }
   }
 
-  heir
+  told
 }
 
-spec fn Call.mutex(self) -> Int? {
+fn Call.mutex(self) -> Int? {
   match self {
     :add_task(_) | :schedule(_, _) => none
     :lock(lock, _, _) | :poll(lock, _, _) | :unlock(lock, _, _) => lock
@@ -60,9 +66,9 @@ spec fn Call.mutex(self) -> Int? {
   }
 }
 
-// A task asks for a lock, and then the kernel makes these calls. For as long as the task waits,
-// this counts the handoffs to tasks that asked after it did. It only looks at the calls and their
-// answers.
+// A task asks for a lock, and then the kernel makes these calls. For as long as the task waits or
+// is the heir, this counts the times that the lock goes to a task that asked after it did, by a
+// handoff or a takeover. It only looks at the calls, and at who owns the lock.
 pub fn Kernel.count_overtakes(
   edit self,
   lock: Size,
@@ -79,25 +85,40 @@ pub fn Kernel.count_overtakes(
     invariant overtakes <= @mutexes[lock].policy().max_overtakes
     invariant stands_at(@mutexes[lock], waiter, overtakes, asked_later)
 
-    if @tasks[waiter].waiting_for() != @mutexes[lock].id { break }
+    if (@tasks[waiter].waiting_for() else @tasks[waiter].inheriting()) != @mutexes[lock].id {
+      break
+    }
+
     proof overtakes_are_limited(@mutexes[lock], @tasks)
-    heir = @make(call)
+    owner = @mutexes[lock].owner
+    _ = @make(call)
     if call is :lock(which, asker, _) and which == lock { asked_later.push(asker) }
-    if call is :unlock(which, _, _)
-        and which == lock
-        and heir is some(task)
-        and asked_later.has(task) {
+    if @mutexes[lock].owner is some(task) and owner != task and asked_later.has(task) {
       overtakes += 1
     }
 
     proof overtakes_are_limited(@mutexes[lock], @tasks)
+
+    // Taking each kind of call by itself keeps the search short.
+    prove stands_at(@mutexes[lock], waiter, overtakes, asked_later) by { cases call }
   }
 
   overtakes
 }
 
 // If the task is still waiting, the mutex has its count, and those that asked later are behind it.
+// That would also be so after a takeover.
 spec fn stands_at(mutex: Mutex, waiter: TaskId, overtakes: Int, asked_later: [TaskId]) -> Bool {
+  if mutex.heir_overtaken() is some(times) and mutex.owner is some(heir) {
+    if heir == waiter {
+      return times == overtakes
+        and not asked_later.has(waiter)
+        and every other in mutex.order() { asked_later.has(other) }
+    }
+
+    if mutex.order().has(waiter) and asked_later.has(heir) { return false }
+  }
+
   every place, id in mutex.order() {
     if id == waiter {
       mutex.overtaken().get(place) == overtakes and every other_place, other in mutex.order() {
@@ -105,6 +126,42 @@ spec fn stands_at(mutex: Mutex, waiter: TaskId, overtakes: Int, asked_later: [Ta
       }
     }
   }
+}
+
+// Whether a task that the first call tells to enter, or that its timeout came too late, is the
+// owner after each of the other calls, until it releases the lock.
+pub fn Kernel.keeps_lock(edit self, first: Call, calls: [Call]) -> Bool {
+  claim result
+
+  told = @make(first) else return true
+  lock = first.mutex() else return false
+  for call in calls {
+    invariant 0 <= lock < @mutexes.size and @mutexes[lock].owner == told
+    invariant @mutexes[lock].heir_overtaken() is none
+
+    if call is :unlock(which, id, _) and which == lock and id == told { return true }
+    _ = @make(call)
+    if @mutexes[lock].owner != told { return false }
+  }
+
+  true
+}
+
+// A task asks or polls. If that changes the owner, this says whether the waiters that a kernel then
+// sees are the heir, and all the others that it saw before, in the same order.
+pub fn Kernel.takeover_keeps_order(edit self, lock: Size, taker: TaskId, now: Cycles) -> Bool {
+  claim result
+
+  heir = @mutexes[lock].owner else return true
+  var others = @mutexes[lock].waiters(@tasks)
+  if others.find(taker) is some(place) {
+    others.remove(place)
+    _ = @make(:poll(lock, taker, now))
+  } else {
+    _ = @make(:lock(lock, taker, now))
+  }
+
+  @mutexes[lock].owner == heir or @mutexes[lock].waiters(@tasks) == [heir] + others
 }
 
 // Whether the waiters that a kernel sees after a timeout are the ones that it saw before, in the

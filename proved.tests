@@ -2,9 +2,9 @@
 // So these show that the proved functions do what their comments say.
 
 // Task 0 holds the lock. Tasks 0 and 1 share a cluster, and tasks 2 and 3 are in another.
-fn kernel(max_overtakes: u32) -> Kernel {
+fn kernel(max_overtakes: u32, allows_takeovers: Bool = false) -> Kernel {
   var kernel = Kernel.new()
-  kernel.add_mutex(2, Policy { sleep_cost: 1000, max_overtakes })
+  kernel.add_mutex(2, Policy { sleep_cost: 1000, max_overtakes, allows_takeovers })
   for cluster in [u32(0), 0, 1, 1] { _ = kernel.make(:add_task(cluster)) }
   _ = kernel.make(:lock(0, 0, 0))
   kernel
@@ -25,4 +25,36 @@ test "a timeout can be made from any place in the queue" {
   var busy = kernel(2)
   for id in 1..=3 { _ = busy.make(:lock(0, TaskId(id), 0)) }
   expect busy.timeout_keeps_order(0, TaskId(each(1..=3))) and busy.mutexes[0].waiter_count() == 2
+}
+
+// Task 0 is the only one that's running.
+fn kernel_with_takeovers(max_overtakes: u32) -> Kernel {
+  var busy = kernel(max_overtakes, allows_takeovers: true)
+  _ = busy.make(:schedule(0, Scheduling { state: 0, cluster: 0, is_running: true }))
+  busy
+}
+
+test "an heir that's off its core is taken over from exactly as often as the limit allows" {
+  limit = u32(each(0..5))
+  calls = List.filled(limit + 1, [Call.unlock(0, 0, 0), :lock(0, 0, 0)].list())
+  var busy = kernel_with_takeovers(limit)
+  expect busy.count_overtakes(0, 2, 0, calls.flatten()) == limit and busy.mutexes[0].owner == 2
+}
+
+test "an heir that has been told either thing keeps the lock from a running task" {
+  var busy = kernel_with_takeovers(2)
+  for call in [Call.lock(0, 2, 0), :unlock(0, 0, 0)] { _ = busy.make(call) }
+  first = each(Call.poll(0, 2, 0), :time_out(0, 2))
+  var other = copy busy
+  expect other.make(first) == 2
+  expect busy.keeps_lock(first, [:lock(0, 0, 0), :poll(0, 0, 0)]) and busy.mutexes[0].owner == 2
+}
+
+test "a takeover can be made by a newcomer, or from any place in the queue" {
+  var busy = kernel_with_takeovers(2)
+  for id in 1..=3 { _ = busy.make(:lock(0, TaskId(id), 0)) }
+  _ = busy.make(:unlock(0, 0, 0))
+  taker = TaskId(each(0, 2, 3))
+  _ = busy.make(:schedule(taker, Scheduling { state: 0, cluster: 0, is_running: true }))
+  expect busy.takeover_keeps_order(0, taker, 0) and busy.mutexes[0].owner == taker
 }

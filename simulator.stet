@@ -129,7 +129,7 @@ fn Simulation.new(workload: Workload, records_events: Bool) -> Simulation fails 
   var tasks = List<Task<Thread>>()
   tasks.reserve_exact(workload.scripts.size)
   for id, program in take program.compile(workload) {
-    invariant every task in tasks { task.waiting_for() is none and task.state.innermost is none }
+    invariant every task in tasks { task.tied_to() is none and task.state.innermost is none }
 
     core = CoreId(workload.scripts[id].core)
     tasks.push(Task.new(Thread { core, program }, machine.cluster_of(core)))
@@ -259,7 +259,7 @@ fn Simulation.fire_timer(edit self) fails Problem {
 // The scheduler
 
 inline fn Simulation.step_core(edit self, core: CoreId) fails Problem {
-  proved require @frontier > 0
+  proved require @frontier > 0, @are_all_spells_right()
 
   // The commonest case is tested first, which is quicker than a `match`.
   next = @cores[core].next
@@ -270,6 +270,8 @@ inline fn Simulation.step_core(edit self, core: CoreId) fails Problem {
 }
 
 fn Simulation.resume(edit self, core: CoreId) fails Problem {
+  proved require @are_all_spells_right()
+
   id = @cores[core].current
   if @now >= @cores[core].slice_end {
     if not @cores[core].ready.is_empty() {
@@ -281,7 +283,7 @@ fn Simulation.resume(edit self, core: CoreId) fails Problem {
   }
 
   lock = @tasks[id].state.request else return @resume_work(core, id, @now)
-  @poll(core, id, lock)
+  @act(core, id, lock, @ask(id, lock, is_poll: true))
 }
 
 fn Simulation.start_slice(edit self, core: CoreId, at: Cycles) {
@@ -386,7 +388,7 @@ fn Simulation.sleep(edit self, core: CoreId, id: TaskId) fails Problem {
 // The tasks
 
 inline fn Simulation.run_instruction(edit self, core: CoreId) fails Problem {
-  proved require @frontier > 0
+  proved require @frontier > 0, @are_all_spells_right()
 
   id = @cores[core].current
   instruction = @cores[core].instruction

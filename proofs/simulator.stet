@@ -43,3 +43,53 @@ spec fn leads_to(goal: Int, next: LockId?, locks: [SimulatedLock]) -> Bool {
     and 0 <= goal < locks.size
     and (lock == goal or locks[goal].depth.value < locks[lock].depth.value)
 }
+
+// Whether the lock has moved from the top of the heir's list to the top of the taker's.
+spec fn is_relisted(
+  lock: LockId,
+  heir: TaskId,
+  taker: TaskId,
+  tasks_before: [Task<Thread>],
+  locks_before: [SimulatedLock],
+  tasks: [Task<Thread>],
+  locks: [SimulatedLock],
+) -> Bool {
+  tasks.size == tasks_before.size
+    and locks.size == locks_before.size
+    and lock < locks.size
+    and heir < tasks.size
+    and taker < tasks.size
+    and heir != taker
+    and locks_before[lock].mutex.owner == heir
+    and tasks_before[heir].state.innermost == lock
+    and tasks[heir].state.innermost == locks_before[lock].outer
+    and locks[lock].mutex.owner == taker
+    and locks[lock].outer == tasks_before[taker].state.innermost
+    and locks[lock].depth.value == depth_inside(locks_before, locks[lock].outer).value
+    and tasks[taker].state.innermost == lock
+    and (every id, task in tasks {
+      id == heir or id == taker or task.state.innermost == tasks_before[id].state.innermost
+    })
+    and every id, other in locks {
+      was = locks_before[id]
+      id == lock
+        or (other.mutex.owner == was.mutex.owner
+          and other.outer == was.outer
+          and other.depth.value == was.depth.value)
+    }
+}
+
+proof fn takeover_keeps_lists(
+  lock: LockId,
+  heir: TaskId,
+  taker: TaskId,
+  tasks_before: [Task<Thread>],
+  locks_before: [SimulatedLock],
+  tasks: [Task<Thread>],
+  locks: [SimulatedLock],
+) {
+  require lists_owned_locks(tasks_before, locks_before)
+  require is_relisted(lock, heir, taker, tasks_before, locks_before, tasks, locks)
+
+  claim lists_owned_locks(tasks, locks)
+}
