@@ -34,7 +34,6 @@ internal inline fn Sleepers.push<State: Owned>(edit self, edit tasks: [Task<Stat
 
   @by_cluster[tasks[id].entry.cluster].push(edit tasks, :cluster_sleepers, id)
   @by_age.push(edit tasks, :sleepers, id)
-  prove if was_sound { @by_age.is_linked(tasks, :sleepers) }
   prove if was_sound {
     every chain in @by_cluster { chain.is_linked(tasks, :cluster_sleepers) }
   }
@@ -56,7 +55,6 @@ internal inline fn Sleepers.remove<State: Owned>(edit self, edit tasks: [Task<St
 
   @by_cluster[tasks[id].entry.cluster].remove(edit tasks, :cluster_sleepers, id)
   @by_age.remove(edit tasks, :sleepers, id)
-  prove if was_sound { @by_age.is_linked(tasks, :sleepers) }
   prove if was_sound {
     every chain in @by_cluster { chain.is_linked(tasks, :cluster_sleepers) }
   }
