@@ -81,8 +81,7 @@ spec fn Mutex.has_put_back<State: Owned>(
 }
 
 // Whether a takeover has left the others' arrival counts, and raised the cluster counts in the
-// heir's cluster. In any other they go down if the taker was the oldest there, or if nobody was
-// there.
+// heir's cluster. In any other that had waiters, they go down just if the taker was the oldest.
 spec fn Mutex.has_made_room<State: Owned>(
   self,
   taker: TaskId,
