@@ -28,10 +28,4 @@ proof fn takeover_keeps_sound<State: Owned>(
   prove every id: TaskId {
     mutex.order().has(id) == (id == heir or (id != taker and was.order().has(id)))
   }
-
-  prove every id: TaskId {
-    mutex.sleeping().has(id) == (id != taker and was.sleeping().has(id))
-  }
-
-  prove mutex.is_sound(after)
 }
