@@ -1,13 +1,13 @@
 # Notes
 
 ## Open questions
-1. After a takeover, counts go down "if the taker was the oldest waiter in its own cluster". Is that judged before or after the heir is back in the queue? It only matters when the two share a cluster, and the ticket's cases give the same numbers either way. It's judged after, which is the order of the ticket's sentences. So the heir is the oldest there, and the taker moves nobody up, as if it had timed out from the middle. Judging it before would leave those behind it with counts that are one lower, and nearer their real places.
+1. May a favorite pass a waiter that has been overtaken `max_overtakes` times? The ticket says to prefer it to the other waiters, and doesn't mention the limit. SPEC.md says that no waiter is overtaken more often than that, and that's the rule that's kept. So such a release goes to the oldest waiter, and at a limit of 0 a favorite gains nothing. None of the ticket's cases reaches the limit. Letting it pass would shorten its waits, but two tasks that named each other could then keep the rest waiting for ever.
 
 ## Rules that must always hold
 1. Two tasks never hold the same lock at once.
 2. A spinner stops by its next step once the owner is taken off its core, unless the owner is back by then.
 3. Nobody spins unless the owner is running, and the holds that it expects add up to less than a sleep.
-4. No waiter is overtaken more than the configured number of times in one wait, counting handoffs and takeovers together, however often it has been the heir.
+4. No waiter is overtaken more than the configured number of times in one wait, counting handoffs and takeovers together, however often it has been the heir, and whoever is named as a favorite.
 5. A waiter that times out leaves the order of the others exactly as it was.
 6. Nobody is left waiting for a lock that is free, or asleep with a lock that was handed to it.
 7. Every cycle of every core is counted once, and against the lock that caused it.
@@ -15,6 +15,8 @@
 9. A simulation gives the same report with and without events.
 10. A task that has been told to enter, or that its timeout came too late, keeps the lock until it releases it.
 11. A takeover loses no waiter, and the others keep their order.
+12. A release that names no waiter of its lock does exactly what one that names nobody does.
+13. When a favorite is handed the lock, no waiter is lost, and the others keep their order.
 
 ## Other rules
 The mutex:
@@ -35,14 +37,22 @@ The mutex:
 - After a release, sleepers are woken early, one at a time. The next is the near one that has slept longest, if it would now spin. Failing that, it's the one of all that has slept longest, if it would now spin, and failing that, nobody. This holds at a limit of 0 too. They keep their places in the queue.
 
 A mutex that allows takeovers, which is off by default:
-- A release never prefers a waiter that's off its core. If the oldest waiter in the releaser's cluster isn't running, the heir is the oldest of all.
-- A running task that asks or polls takes the lock over, and is told to enter, exactly when the heir was the oldest waiter of all when it was handed the lock, is off its core now, has been overtaken fewer times than the limit, and hasn't been told to enter or that its timeout came too late.
+- A release never prefers a waiter that's off its core, unless that's its favorite. If the oldest waiter in the releaser's cluster isn't running, the heir is the oldest of all.
+- A running task that asks or polls takes the lock over, and is told to enter, exactly when the heir was the oldest waiter of all when it was handed the lock, wasn't that release's favorite, is off its core now, has been overtaken fewer times than the limit, and hasn't been told to enter or that its timeout came too late.
 - The heir goes back to the front of the queue, and its wait goes on. It keeps its overtakes, the cluster that it's filed under, and whether it has spun out. Any spell of spinning is over, and it isn't a sleeper until it polls and is told to sleep.
 - The heir, and every waiter that asked before the taker, has been overtaken once more.
-- The heir's two counts are both one. Other arrival counts don't change, and the other cluster counts in the heir's cluster go up by one. Then, if the taker is the oldest waiter in its own cluster, the counts there go down as usual. A count that was only held down by the number of waiters may rise as the heir comes back, as it may when anyone joins.
+- The heir's two counts are both one. Other arrival counts don't change, and the other cluster counts in the heir's cluster go up by one. Then, if the taker is the oldest waiter in its own cluster, with the heir back, the counts there go down as usual. A count that was only held down by the number of waiters may rise as the heir comes back, as it may when anyone joins.
 - The taker's hold is timed from the takeover. A takeover wakes nobody.
 - An heir that asks for another lock before it's told to enter has made a call out of turn. That goes for an heir that can't be taken over from too, and whatever the other lock allows.
 - A deadline stands until the task is told to enter. If it comes while the task is the heir, it's too late, and the lock stays that task's. If it comes after a takeover, the task times out like any waiter.
+
+A release that names a favorite:
+- If the favorite is waiting for this lock, it's the heir, whichever cluster it's in, running or not, and with takeovers on or off. The one exception is when a waiter in front of it has been overtaken as many times as the limit. Then the heir is the oldest of all.
+- It overtakes the waiters that asked before it, as any heir does.
+- Naming a task that isn't waiting for this lock is the same as naming none. That goes for the releaser, a waiter for another lock, and a task that doesn't exist.
+- The name lasts for that one release, even if the limit held the favorite back.
+- Nobody takes over from a favorite that has been handed the lock, even if it was the oldest waiter.
+- The counts move as for any handoff. So every arrival count goes down, but the counts in the favorite's cluster only do if it was the oldest there. No forecast allows for a favorite, not even its own.
 
 The simulator:
 - A task stays on the core that it's given.
@@ -55,4 +65,5 @@ The simulator:
 - A waiter leaves the queue on the cycle of its deadline, and a release on that same cycle is too late. With a timeout of 0, it neither spins nor sleeps, but it may take over.
 - A deadline comes before a takeover on the same cycle.
 - A release counts as a near or far handoff even if it's taken over, and a takeover is neither. A takeover is an event of the taker's that names the lock and the heir, just before the taker enters.
+- A lock may have a favorite, and by default has none. Every release of that lock names it, and the handoff is near or far as usual. If the workload has no such task, the run fails with the favorite's number, even if no script takes that lock.
 - A lock's longest wait is the most cycles from a request until its task was told to enter or timed out. It's 0 if nobody waited.

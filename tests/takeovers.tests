@@ -126,7 +126,7 @@ test "the others in the heir's cluster expect it to go first again" {
   expect [1, 4, 5].map(id => kernel.poll(TaskId(id), 2000)) == [:spin, :spin, :sleep]
 }
 
-// This is the open question in NOTES.md.
+// Whether the taker is the oldest in its cluster is judged after the heir is back.
 test "a taker that was next in the heir's cluster moves nobody up" {
   var kernel = Kernel.new([1, 4, 5, 6], max_overtakes: 16)
   expect kernel.unlock(0, 2000) == 1 and kernel.poll(4, 2000) == :enter
