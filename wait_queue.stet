@@ -207,11 +207,13 @@ internal fn WaitQueue.remove<State: Owned>(edit self, edit tasks: [Task<State>],
   }
 }
 
-// Takes out the waiter that gets the lock when it's released in this cluster.
+// Takes out the waiter that gets the lock when it's released in this cluster. Any favorite has to
+// be one of the waiters.
 internal fn WaitQueue.pop<State: Owned>(
   edit self,
   edit tasks: [Task<State>],
   cluster: u32,
+  favorite: TaskId? = none,
 ) -> TaskId? {
   spec was_sound = (old self).is_sound(old tasks)
 
@@ -257,8 +259,11 @@ internal fn WaitQueue.pop<State: Owned>(
   // An heir that's off its core sends every spinner to sleep, which costs far more than a move. The
   // first waiter doesn't if it's running, or if a running task can take over from it.
   would_stall = (not tasks[near].is_running) & (tasks[first].is_running | @allows_takeovers)
-  is_overtake = (near != first) & (@overtakes < @max_overtakes) & (not would_stall)
-  heir = if is_overtake { near } else { first }
+  preferred = favorite else (if would_stall { first } else { near })
+
+  // The limit holds for a favorite too.
+  is_overtake = (preferred != first) & (@overtakes < @max_overtakes)
+  heir = if is_overtake { preferred } else { first }
 
   // This moves to the waiter in front as the heir is removed.
   tasks[heir].entry.passes += u32(Int(is_overtake))

@@ -118,7 +118,13 @@ fn PlainMutex.would_spin(self, tasks: [PlainTask], task: Int, now: Int) -> Bool 
     and now - (waiter.spinning_since else now) < 2 * i128(@policy.sleep_cost)
 }
 
-pub fn PlainMutex.unlock(edit self, tasks: [PlainTask], task: Int, now: Int) -> Int? {
+pub fn PlainMutex.unlock(
+  edit self,
+  tasks: [PlainTask],
+  task: Int,
+  now: Int,
+  favorite: Int? = none,
+) -> Int? {
   hold = now - (@entered_at.take() else panic("the owner has entered"))
   sample = Int(min(i128(hold), 2 * i128(@policy.sleep_cost)))
   before = @typical_hold else sample
@@ -131,11 +137,16 @@ pub fn PlainMutex.unlock(edit self, tasks: [PlainTask], task: Int, now: Int) -> 
   may_pass = @queue[..near].all(waiter => waiter.overtaken < @policy.max_overtakes)
   is_worthwhile = tasks[@queue[near].task].is_running
     or (not @policy.allows_takeovers and not tasks[@queue[0].task].is_running)
-  place = if may_pass and is_worthwhile { near } else { 0 }
+  var place = if may_pass and is_worthwhile { near } else { 0 }
+  if @queue.find_where(waiter => waiter.task == favorite) is some(named)
+      and @queue[..named].all(waiter => waiter.overtaken < @policy.max_overtakes) {
+    place = named
+  }
+
   for edit passed in @queue[..place] { passed.overtaken += 1 }
 
   heir = @queue[place].task
-  if place == 0 { @heir = @queue[0] }
+  if place == 0 and heir != favorite { @heir = @queue[0] }
   @remove(heir)
   @advances += 1
   @owner = heir

@@ -10,7 +10,11 @@ const ids: List<u32> = [0, u32.max_value()]
 
 fn as_int(id: TaskId?) -> Int? { id.map(task => Int(task)) }
 
-test "mutexes answer every call as plain ones do" (seed: u64, allow_takeovers: [Bool; 2]) {
+test "mutexes answer every call as plain ones do" (
+  seed: u64,
+  allow_takeovers: [Bool; 2],
+  names_favorites: Bool,
+) {
   var rng = random.new(seed), now = rng.choice([0, 1 << 62]) else 0
   policy = Policy {
     sleep_cost: rng.choice([0, 1, 60, 200, 200, 1000, 1 << 62, Int.max_value()]) else 0,
@@ -54,7 +58,11 @@ test "mutexes answer every call as plain ones do" (seed: u64, allow_takeovers: [
       expect mutex.poll(edit tasks, id, now) == plain.poll(plain_tasks, task, now)
       if plain.owner == task and rng.chance(0.8) {
         now += rng.below(20)
-        expect as_int(mutex.unlock(edit tasks, id, now)) == plain.unlock(plain_tasks, task, now)
+
+        // It may be any task, or the first that doesn't exist.
+        favorite: TaskId? = if names_favorites { TaskId(rng.between(0, tasks.size)) } else { none }
+        expect as_int(mutex.unlock(edit tasks, id, now, favorite))
+          == plain.unlock(plain_tasks, task, now, as_int(favorite))
       }
     }
 
