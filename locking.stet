@@ -4,6 +4,7 @@ part of simulator
 
 type SimulatedLock {
   mutex: Mutex,
+  favorite: TaskId?,
   // What it costs to move all of its lines to another core in the same cluster, and in another.
   near_move: Cycles,
   far_move: Cycles,
@@ -31,6 +32,7 @@ fn SimulatedLock.new(id: LockId, lock: Lock, machine: Machine) -> SimulatedLock 
   // A cost that's too large to count is past the horizon, and only a problem if it has to be paid.
   SimulatedLock {
     mutex: Mutex.new(id, machine.clusters, policy),
+    favorite: lock.favorite,
     near_move: machine.near_move.checked_mul(lock.lines) else Int.max_value(),
     far_move: machine.far_move.checked_mul(lock.lines) else Int.max_value(),
     totals: LockReport { name: lock.name },
@@ -244,9 +246,11 @@ inline fn Simulation.release(edit self, core: CoreId, id: TaskId, instruction: I
   lock = instruction.lock()
   if @tasks[id].state.innermost != lock { panic("a script's sections nest") }
   overtakes_left = @locks[lock].mutex.overtakes_left()
-  next_owner = @locks[lock].mutex.unlock(edit @tasks, id, @now)
-  stays_near = next_owner is some(next) and @tasks[next].cluster == @tasks[id].cluster
-  @locks[lock].raise_ceiling(overtakes_left, stays_near)
+  favorite = @locks[lock].favorite
+  next_owner = @locks[lock].mutex.unlock(edit @tasks, id, @now, favorite)
+  is_foreseen =
+    next_owner is some(next) and @tasks[next].cluster == @tasks[id].cluster and favorite != next
+  @locks[lock].raise_ceiling(overtakes_left, is_foreseen)
   @tasks[id].state.innermost = @locks[lock].outer
   if next_owner is some(heir) { note_owner(edit @locks, lock, edit @tasks[heir].state) }
   @record(id, :release(lock, next_owner))
@@ -300,7 +304,7 @@ fn Simulation.time_out(edit self, id: TaskId, lock: LockId) {
   if not @locks[lock].mutex.time_out(edit @tasks, id) { return }
 
   // There may now be more overtakes left, which a far spinner expects if it has spun out.
-  @locks[lock].raise_ceiling(overtakes_left, stays_near: true)
+  @locks[lock].raise_ceiling(overtakes_left, is_foreseen: true)
   @interrupt_doubtful(lock)
   @record(id, :time_out(lock))
   @locks[lock].totals.timeouts += 1

@@ -55,6 +55,7 @@ internal fn compile(workload: Workload) -> List<Program> fails Problem {
   var ids = Map<Text, LockId>()
   for id, lock in workload.locks {
     if ids.has(lock.name) { fail :duplicate_lock(lock.name) }
+    if lock.favorite is some(task) and task >= workload.scripts.size { fail :unknown_task(task) }
     ids[lock.name] = LockId(id)
   }
 

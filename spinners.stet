@@ -30,11 +30,12 @@ inline fn Ceiling.cover(edit self, mutex: Mutex, tasks: [Task<Thread>], ticket: 
   @worst = max(@worst, mutex.most_ever_ahead_of(ticket))
 }
 
-// A waiter has left the queue. That only lengthens a forecast if the lock has gone to another
-// cluster, or the overtakes left have risen or run out.
-inline fn SimulatedLock.raise_ceiling(edit self, had_left: u32, stays_near: Bool) {
+// A waiter has left the queue. That only lengthens a forecast if the overtakes left have risen or
+// run out, or the lock has gone where the near waiters didn't foresee. That's to another cluster,
+// or to a favorite, which may use up an overtake without moving them up.
+inline fn SimulatedLock.raise_ceiling(edit self, had_left: u32, is_foreseen: Bool) {
   left = @mutex.overtakes_left()
-  is_steady = stays_near & (min(had_left, 1) <= left) & (left <= had_left)
+  is_steady = is_foreseen & (min(had_left, 1) <= left) & (left <= had_left)
   @ceiling.present = if is_steady { @ceiling.present } else { @ceiling.worst }
 }
 

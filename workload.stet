@@ -39,6 +39,8 @@ pub data Lock {
   sleep_cost: Cycles? = none,
   // Whether a running task may take the lock from an heir that's off its core.
   allows_takeovers: Bool = false,
+  // The task that every release names as its favorite.
+  favorite: TaskId? = none,
 }
 
 pub type Step =
@@ -63,6 +65,8 @@ pub type Problem =
   // A script takes this lock while it already holds it.
   | already_held(Text)
   | unknown_core(Size)
+  // A lock's favorite is this task, which the workload doesn't have.
+  | unknown_task(TaskId)
   // These tasks are waiting for locks that will never be released.
   | deadlock(List<TaskId>)
   // The run's cycles, summed over all cores, don't fit in an Int.
@@ -75,6 +79,7 @@ Problem is Shown {
       :unknown_lock(name) => "no lock is named {name}"
       :already_held(name) => "a script takes {name} while it holds it"
       :unknown_core(core) => "the machine has no core {core}"
+      :unknown_task(task) => "the workload has no task {task}"
       :deadlock(tasks) => "tasks {tasks} are deadlocked"
       :too_long => "the run takes too many cycles to count"
     }

@@ -37,6 +37,16 @@ pub fn with_takeovers(workload: Workload, edit rng: random.Rng) -> Workload {
   changed
 }
 
+// The first lock has one, and each other one may.
+pub fn with_favorites(workload: Workload, edit rng: random.Rng) -> Workload {
+  var changed = copy workload
+  for id, edit lock in changed.locks {
+    if id == 0 or rng.chance(0.7) { lock.favorite = u32(rng.below(workload.scripts.size)) }
+  }
+
+  changed
+}
+
 // Some cores have a second task, so an heir often has to wait for its core, and is taken over from.
 pub fn crowded_workload(edit rng: random.Rng) -> Workload {
   var workload = random_workload(edit rng)

@@ -1,5 +1,8 @@
 // A release may name a favorite, which it prefers to the other waiters.
+import ../report { Report }
+import ../simulator
 import ../spinsleep { Action, Cycles, Mutex, Policy, Task, TaskId }
+import ../workload { Lock, Problem, Script, Step, Workload }
 
 // A task that's told to sleep stays off its core until a test says otherwise.
 data Kernel { mutex: Mutex, tasks: List<Task<Int>> }
@@ -105,4 +108,78 @@ test "tasks that name each other only keep the lock until the oldest waiter is a
 
   expect kernel.mutex.most_overtaken() == limit
   expect kernel.unlock(owner, 2000, favorite: 5 - owner) == 1
+}
+
+// It has events, and is otherwise the same as the report of a run without them.
+fn report_of(workload: Workload) -> Report {
+  report = simulator.run(workload, record_events: true)
+  expect simulator.run(workload) == Report { ..report, events: [] }
+  report
+}
+
+// When the lock was entered, and by which task.
+fn entries(report: Report) -> List<(Int, Int)> {
+  report.events
+    .filter(event => event.kind is :enter(_))
+    .map(event => (Int(event.at), Int(event.task)))
+}
+
+// While task 0 holds the lock, task 1 asks from the same cluster, and then task 2 from the other.
+fn near_and_far(favorite: TaskId?) -> Report {
+  hold = Step.hold("a", [:work(1000)])
+  report_of(Workload {
+    locks: [Lock { name: "a", favorite }],
+    scripts: [
+      Script { core: 0, steps: [hold] },
+      Script { core: 1, steps: [:work(100), hold] },
+      Script { core: 4, steps: [:work(200), hold] },
+    ],
+  })
+}
+
+test "a simulated lock goes to its favorite first, by a handoff that's near or far as usual" {
+  usual = near_and_far(none)
+  expect entries(usual) == [(1500, 0), (2500, 1), (3540, 2)] and usual.elapsed == 4690
+
+  report = near_and_far(2)
+  lock = report.locks[0]
+  expect entries(report) == [(1500, 0), (2500, 2), (3660, 1)] and report.elapsed == 4810
+  expect (lock.near_handoffs, lock.far_handoffs, lock.longest_wait) == (0, 2, 2060)
+}
+
+test "a run fails if the workload has no such task as a favorite" {
+  expect near_and_far(3) fails :unknown_task(3)
+  expect "{Problem.unknown_task(3)}" == "the workload has no task 3"
+
+  unused = Workload { locks: [Lock { name: "a", favorite: 0 }], scripts: [] }
+  expect simulator.run(unused) fails :unknown_task(0)
+}
+
+fn longest_wait_of(task: TaskId, report: Report) -> Int {
+  var requested_at = 0, longest = 0
+  for event in report.events.filter(event => event.task == task) {
+    if event.kind is :request(_) { requested_at = event.at }
+    if event.kind is :enter(_) { longest = max(longest, event.at - requested_at) }
+  }
+
+  longest
+}
+
+// Task n is on core n of the default machine.
+fn long_holds(favorite: TaskId?) -> Report {
+  steps: List<Step> = [:repeat(50, [:work(2000), :hold("a", [:work(20_000)])])]
+  report_of(Workload {
+    locks: [Lock { name: "a", allows_takeovers: true, favorite }],
+    scripts: List.filled_by(8, core => Script { core, steps }),
+  })
+}
+
+test "a favorite's waits are shorter, and the others' waits and the run are longer" {
+  usual = long_holds(none)
+  expect (usual.elapsed, longest_wait_of(5, usual), usual.locks[0].longest_wait)
+    == (8_625_850, 150_450, 150_800)
+
+  report = long_holds(5)
+  expect (report.elapsed, longest_wait_of(5, report), report.locks[0].longest_wait)
+    == (8_631_130, 21_500, 280_350)
 }

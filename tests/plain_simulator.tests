@@ -292,7 +292,8 @@ fn Plain.act(edit self, id: Int, lock: Int, action: Action) fails Problem {
 }
 
 fn Plain.release(edit self, id: Int, lock: Int) fails Problem {
-  next_owner = @mutexes[lock].unlock(@tasks, id, @now)
+  favorite = @workload.locks[lock].favorite.map(task => Int(task))
+  next_owner = @mutexes[lock].unlock(@tasks, id, @now, favorite)
   @record(id, :release(u32(lock), next_owner.map(heir => u32(heir))))
   heir = next_owner else return
 

@@ -127,6 +127,32 @@ test "so does one that allows them on a crowded machine" (seed: u64) {
   _ = compare(contended.crowded_workload(edit rng))
 }
 
+test "so does one whose locks have favorites" (seed: u64) {
+  set_time_limit(120s)
+  var rng = random.new(seed)
+  for _ in 0..4 {
+    usual = contended.with_favorites(random_workload(edit rng, 1), edit rng)
+    _ = compare(usual)
+    _ = compare(contended.with_takeovers(usual, edit rng))
+  }
+
+  _ = compare(contended.with_favorites(contended.crowded_workload(edit rng), edit rng))
+}
+
+fn compare_with_a_contended_favorite(seed: u64) {
+  var rng = random.new(seed)
+  _ = compare(contended.with_favorites(contended.random_workload(edit rng), edit rng))
+}
+
+test "so does one in which a favorite passes waiters that spin out" (seed: u64) {
+  set_time_limit(120s)
+  compare_with_a_contended_favorite(seed)
+}
+
+test "so does one in which a near favorite leaves a spinner too few overtakes to pass the rest" {
+  compare_with_a_contended_favorite(4005577681125475192)
+}
+
 fn compare_with_large_times(seed: u64) {
   var rng = random.new(seed)
   _ = compare(random_workload(edit rng, (1 << (rng.choice([13, 24, 29, 50, 52, 54]) else 0)) + 1))
