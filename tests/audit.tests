@@ -84,7 +84,7 @@ data Waiter {
 data AuditedLock {
   totals: LockReport,
   owner: Int? = none,
-  // The owner's wait, if it was the oldest waiter and has yet to enter.
+  // The owner's wait, if it was the oldest waiter, isn't the favorite and has yet to enter.
   heir: Waiter? = none,
   waiters: List<Waiter> = [],
   // The waiters that haven't been woken, in the order that they went to sleep.
@@ -129,7 +129,11 @@ data Auditor {
   cores: List<AuditedCore>,
   early_wakes: Int = 0,
   polled_takeovers: Int = 0,
+  favorites: Favorites = Favorites {},
 }
+
+// The releases at which a favorite was waiting behind others, and passed them or was held back.
+data Favorites { passed: Int = 0, held_back: Int = 0 }
 
 fn Auditor.new(take workload: Workload) -> Auditor {
   width = Int(workload.machine.cores_per_cluster)
@@ -473,8 +477,16 @@ fn Auditor.release(edit self, id: Int, lock: Int, heir: Int?, now: Int) {
   may_pass = audited.waiters[..near else 0].all(waiter => waiter.overtaken < limit)
   is_worthwhile = @tasks[audited.waiters[near else 0].task].is_running
     or not (@workload.locks[lock].allows_takeovers or @tasks[audited.waiters[0].task].is_running)
-  at = if may_pass and is_worthwhile { near else 0 } else { 0 }
-  if at == 0 { audited.heir = audited.waiters[0] }
+  var at = if may_pass and is_worthwhile { near else 0 } else { 0 }
+  favorite = @workload.locks[lock].favorite.map(task => Int(task))
+  if audited.waiters.find_where(waiter => waiter.task == favorite) is some(place) {
+    is_held_back = audited.waiters[..place].any(waiter => waiter.overtaken == limit)
+    at = if is_held_back { 0 } else { place }
+    @favorites.passed += Int(at > 0)
+    @favorites.held_back += Int(is_held_back)
+  }
+
+  if at == 0 and heir != favorite { audited.heir = audited.waiters[0] }
   expect heir == audited.remove(at).task
   audited.move_up()
 
@@ -483,7 +495,7 @@ fn Auditor.release(edit self, id: Int, lock: Int, heir: Int?, now: Int) {
   audited.pass(at, limit)
 }
 
-data Audit { report: Report, early_wakes: Int, polled_takeovers: Int }
+data Audit { report: Report, early_wakes: Int, polled_takeovers: Int, favorites: Favorites }
 
 fn audit(workload: Workload) -> Audit {
   report = simulator.run(workload, record_events: true)
@@ -503,7 +515,12 @@ fn audit(workload: Workload) -> Audit {
   locking = report.locks.sum(lock => lock.spin_cycles + lock.switch_cycles + lock.move_cycles)
   other = report.work_cycles + report.idle_cycles + report.scheduling_cycles
   expect locking + other == report.elapsed * workload.machine.cores()
-  Audit { report, early_wakes: auditor.early_wakes, polled_takeovers: auditor.polled_takeovers }
+  Audit {
+    report,
+    early_wakes: auditor.early_wakes,
+    polled_takeovers: auditor.polled_takeovers,
+    favorites: auditor.favorites,
+  }
 }
 
 test "a random workload keeps every rule" (seed: u64) {
@@ -528,6 +545,33 @@ test "so does one that allows takeovers" (seed: u64) {
   ] {
     expect simulator.run(workload) == Report { ..audit(workload).report, events: [] }
   }
+}
+
+test "so does one whose locks have favorites" (seed: u64) {
+  set_time_limit(120s)
+  var rng = random.new(seed)
+  for usual in [
+    random_workload(edit rng),
+    contended.random_workload(edit rng),
+    contended.crowded_workload(edit rng),
+  ] {
+    workload = contended.with_favorites(usual, edit rng)
+    expect simulator.run(workload) == Report { ..audit(workload).report, events: [] }
+  }
+}
+
+test "the crowded workloads' favorites pass others, and are held to the limit, beside takeovers" {
+  set_time_limit(120s)
+  var rng = random.new(1)
+  audits = List.filled_by(
+    30,
+    _ => audit(contended.with_favorites(contended.crowded_workload(edit rng), edit rng)),
+  )
+
+  expect audits.count(
+    audited => audited.favorites.passed > 0 and audited.report.locks[0].takeovers > 0
+  ) >= 20
+  expect audits.count(audited => audited.favorites.held_back > 0) >= 5
 }
 
 test "the crowded workloads have takeovers by waiters, up to the limit and beside timeouts" {
