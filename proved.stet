@@ -22,7 +22,8 @@ pub type Call =
   | schedule(TaskId, Scheduling)
   | lock(Size, TaskId, Cycles)
   | poll(Size, TaskId, Cycles)
-  | unlock(Size, TaskId, Cycles)
+  // The last is its favorite.
+  | unlock(Size, TaskId, Cycles, TaskId?)
   | next_to_wake(Size, Cycles)
   | time_out(Size, TaskId)
 
@@ -44,7 +45,9 @@ pub fn Kernel.make(edit self, call: Call) -> TaskId? {
     :poll(lock, id, now) => {
       if @mutexes[lock].poll(edit @tasks, id, now) == :enter { told = id }
     }
-    :unlock(lock, id, now) => { _ = @mutexes[lock].unlock(edit @tasks, id, now) }
+    :unlock(lock, id, now, favorite) => {
+      _ = @mutexes[lock].unlock(edit @tasks, id, now, favorite)
+    }
     :next_to_wake(lock, now) => { _ = @mutexes[lock].next_to_wake(edit @tasks, now) }
     :time_out(lock, id) => {
       if not @mutexes[lock].time_out(edit @tasks, id) { told = id }
@@ -61,7 +64,7 @@ pub fn Kernel.make(edit self, call: Call) -> TaskId? {
 fn Call.mutex(self) -> Int? {
   match self {
     :add_task(_) | :schedule(_, _) => none
-    :lock(lock, _, _) | :poll(lock, _, _) | :unlock(lock, _, _) => lock
+    :lock(lock, _, _) | :poll(lock, _, _) | :unlock(lock, _, _, _) => lock
     :next_to_wake(lock, _) | :time_out(lock, _) => lock
   }
 }
@@ -139,7 +142,7 @@ pub fn Kernel.keeps_lock(edit self, first: Call, calls: [Call]) -> Bool {
     invariant 0 <= lock < @mutexes.size and @mutexes[lock].owner == told
     invariant @mutexes[lock].heir_overtaken() is none
 
-    if call is :unlock(which, id, _) and which == lock and id == told { return true }
+    if call is :unlock(which, id, _, _) and which == lock and id == told { return true }
     _ = @make(call)
     if @mutexes[lock].owner != told { return false }
   }

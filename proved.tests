@@ -14,7 +14,7 @@ test "a far waiter is overtaken exactly as often as the limit allows" {
   limit = u32(each(0..5))
   calls = List.filled_by(8, round => {
     (owner, heir) = (TaskId(round % 2), TaskId(1 - round % 2))
-    [Call.lock(0, heir, 0), :unlock(0, owner, 0), :poll(0, heir, 0)].list()
+    [Call.lock(0, heir, 0), :unlock(0, owner, 0, none), :poll(0, heir, 0)].list()
   })
 
   var busy = kernel(limit)
@@ -36,14 +36,14 @@ fn kernel_with_takeovers(max_overtakes: u32) -> Kernel {
 
 test "an heir that's off its core is taken over from exactly as often as the limit allows" {
   limit = u32(each(0..5))
-  calls = List.filled(limit + 1, [Call.unlock(0, 0, 0), :lock(0, 0, 0)].list())
+  calls = List.filled(limit + 1, [Call.unlock(0, 0, 0, none), :lock(0, 0, 0)].list())
   var busy = kernel_with_takeovers(limit)
   expect busy.count_overtakes(0, 2, 0, calls.flatten()) == limit and busy.mutexes[0].owner == 2
 }
 
 test "an heir that has been told either thing keeps the lock from a running task" {
   var busy = kernel_with_takeovers(2)
-  for call in [Call.lock(0, 2, 0), :unlock(0, 0, 0)] { _ = busy.make(call) }
+  for call in [Call.lock(0, 2, 0), :unlock(0, 0, 0, none)] { _ = busy.make(call) }
   first = each(Call.poll(0, 2, 0), :time_out(0, 2))
   var other = copy busy
   expect other.make(first) == 2
@@ -53,7 +53,7 @@ test "an heir that has been told either thing keeps the lock from a running task
 test "a takeover can be made by a newcomer, or from any place in the queue" {
   var busy = kernel_with_takeovers(2)
   for id in 1..=3 { _ = busy.make(:lock(0, TaskId(id), 0)) }
-  _ = busy.make(:unlock(0, 0, 0))
+  _ = busy.make(:unlock(0, 0, 0, none))
   taker = TaskId(each(0, 2, 3))
   _ = busy.make(:schedule(taker, Scheduling { state: 0, cluster: 0, is_running: true }))
   expect busy.takeover_keeps_order(0, taker, 0) and busy.mutexes[0].owner == taker

@@ -413,30 +413,38 @@ pub fn Mutex.unlock<State: Owned>(
   claim old @entered_at is some(entered_at)
     and @typical_hold == spinning.average_with(old @typical_hold, now - entered_at, @sleep_cost)
 
-  // Only a handoff within the releaser's cluster uses up an overtake.
+  // Only a handoff within the releaser's cluster, or to the favorite, uses up an overtake.
   claim if was_sound and @overtakes_left() < old @overtakes_left() {
     @overtakes_left() == old @overtakes_left() - 1
       and result is some(heir)
-      and tasks[heir].entry.cluster == tasks[id].cluster
+      and (tasks[heir].entry.cluster == tasks[id].cluster or favorite == heir)
   }
 
   // The heir was a waiter, and has overtaken just those that were in front of it.
   claim if was_sound and result is some(heir) {
     (old self).order().find(heir) is some(place)
-      and heir == (old @queue).rightful_heir(old tasks, tasks[id].cluster)
+      and heir == (old @queue).rightful_heir(old tasks, tasks[id].cluster, favorite)
       and @order() == (old self).order().without(place)
       and @overtaken() == after_handoff((old self).overtaken(), place)
       and @sleeping() == all_but((old self).sleeping(), heir)
       and @has_moved_up(1, old self, old tasks, tasks)
-      and @has_moved_up_in(tasks[heir].entry.cluster, 1, old self)
   }
 
-  // It can only be taken over from if it was the oldest, and is under the limit.
+  // Its cluster moves up, unless it's a favorite that wasn't the oldest there.
+  claim if was_sound and result is some(heir) {
+    home = tasks[heir].entry.cluster
+    moves_up = favorite != heir or (old @queue).oldest_in(old tasks, home) == heir
+    @has_moved_up_in(home, Int(moves_up), old self)
+  }
+
+  // It can only be taken over from if it was the oldest, isn't the favorite, and is under the
+  // limit.
   claim if was_sound {
     times = old @most_overtaken()
     is_open = @policy().allows_takeovers
       and result is not none
       and result == (old self).order().first()
+      and result != favorite
       and times < @policy().max_overtakes
     @heir_overtaken() == if is_open { times } else { none }
   }

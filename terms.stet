@@ -32,7 +32,8 @@ pub spec fn Mutex.overtaken(self) -> [Int] { @queue.overtaken() }
 pub spec fn Mutex.sleeping(self) -> [TaskId] { @sleepers.order() }
 
 // How many times the heir has been overtaken. It's none unless takeovers are allowed, and the heir
-// was the oldest waiter, is under the limit, and hasn't been told to enter or that it's too late.
+// was the oldest waiter and not a favorite, is under the limit, and hasn't been told to enter or
+// that it's too late.
 pub spec fn Mutex.heir_overtaken(self) -> u32? { @heir_overtakes }
 
 // The rule for whether this task takes the lock over, if it asks or polls.

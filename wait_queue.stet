@@ -67,22 +67,31 @@ internal spec fn after_handoff(overtaken: [Int], place: Int) -> [Int] {
   overtaken[..place].map(times => times + 1) + overtaken[place + 1..]
 }
 
-// The oldest waiter from this cluster, unless that would pass someone who's at the limit, or it's
-// off its core while the oldest of all is running or takeovers are allowed. Otherwise it's the
-// oldest of all.
+// The favorite, if it's a waiter and would pass nobody who's at the limit. Failing that, the oldest
+// waiter from this cluster, unless that would pass someone who's at the limit, or it's off its core
+// while the oldest of all is running or takeovers are allowed. Otherwise it's the oldest of all.
 internal spec fn WaitQueue.rightful_heir<State: Owned>(
   self,
   tasks: [Task<State>],
   cluster: u32,
+  favorite: TaskId?,
 ) -> TaskId {
   require @is_sound(tasks), @order().size > 0
+
+  if favorite is some(named) and @order().find(named) is some(at) and @may_pass(at) { return named }
 
   first = @order()[0]
   place = @order().find_where(id => tasks[id].entry.cluster == cluster) else return first
   near = @order()[place]
-  may_pass = every times in @overtaken()[..place] { times < @max_overtakes }
   is_worthwhile = tasks[near].is_running or not (tasks[first].is_running or @allows_takeovers)
-  if may_pass and is_worthwhile { near } else { first }
+  if @may_pass(place) and is_worthwhile { near } else { first }
+}
+
+// Whether all those in front of this place may be overtaken once more.
+spec fn WaitQueue.may_pass(self, place: Int) -> Bool {
+  require 0 <= place <= @overtaken().size
+
+  every times in @overtaken()[..place] { times < @max_overtakes }
 }
 
 internal fn WaitQueue.new(clusters: Size, max_overtakes: u32, allows_takeovers: Bool) -> WaitQueue {
@@ -216,12 +225,15 @@ internal fn WaitQueue.pop<State: Owned>(
   favorite: TaskId? = none,
 ) -> TaskId? {
   spec was_sound = (old self).is_sound(old tasks)
+    and (if favorite is some(named) { (old self).order().has(named) })
 
   claim (result is none) == (old @size == 0)
   claim if was_sound and result is not none { @advances == old @advances + 1 }
   claim if was_sound {
     every filed: u32 {
-      moves_up = result is some(heir) and tasks[heir].entry.cluster == filed
+      moves_up = result is some(heir)
+        and tasks[heir].entry.cluster == filed
+        and (favorite != heir or (old self).oldest_in(old tasks, filed) == heir)
       @advances_in(filed) == (old self).advances_in(filed) + Int(moves_up)
     }
   }
@@ -236,13 +248,13 @@ internal fn WaitQueue.pop<State: Owned>(
   }
 
   claim if was_sound and result is some(heir) {
-    heir == (old self).rightful_heir(old tasks, cluster)
+    heir == (old self).rightful_heir(old tasks, cluster, favorite)
   }
 
   claim if was_sound and @overtakes > old @overtakes {
     @overtakes == old @overtakes + 1
       and result is some(heir)
-      and tasks[heir].entry.cluster == cluster
+      and (tasks[heir].entry.cluster == cluster or favorite == heir)
   }
 
   claim only_queue_fields_differ(old tasks, tasks)
