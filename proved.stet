@@ -29,7 +29,8 @@ pub type Call =
 
 pub data Scheduling { state: Int, cluster: u32, is_running: Bool }
 
-// Returns the task, if the call tells one to enter or that its timeout came too late.
+// Returns the task, if the call tells one to enter or that its timeout came too late, or hands the
+// lock to its favorite.
 pub fn Kernel.make(edit self, call: Call) -> TaskId? {
   var told: TaskId? = none
   match call {
@@ -46,7 +47,7 @@ pub fn Kernel.make(edit self, call: Call) -> TaskId? {
       if @mutexes[lock].poll(edit @tasks, id, now) == :enter { told = id }
     }
     :unlock(lock, id, now, favorite) => {
-      _ = @mutexes[lock].unlock(edit @tasks, id, now, favorite)
+      if @mutexes[lock].unlock(edit @tasks, id, now, favorite) == favorite { told = favorite }
     }
     :next_to_wake(lock, now) => { _ = @mutexes[lock].next_to_wake(edit @tasks, now) }
     :time_out(lock, id) => {
@@ -131,8 +132,8 @@ spec fn stands_at(mutex: Mutex, waiter: TaskId, overtakes: Int, asked_later: [Ta
   }
 }
 
-// Whether a task that the first call tells to enter, or that its timeout came too late, is the
-// owner after each of the other calls, until it releases the lock.
+// Whether a task that the first call tells to enter or that its timeout came too late, or hands the
+// lock to as its favorite, is the owner after each of the other calls, until it releases the lock.
 pub fn Kernel.keeps_lock(edit self, first: Call, calls: [Call]) -> Bool {
   claim result
 
@@ -176,6 +177,38 @@ pub fn Kernel.timeout_keeps_order(edit self, lock: Size, leaver: TaskId) -> Bool
   if expected.find(leaver) is some(place) { expected.remove(place) }
   _ = @make(:time_out(lock, leaver))
   @mutexes[lock].waiters(@tasks) == expected
+}
+
+// The owner releases the lock, and names a favorite. If that's the heir, this says whether the
+// waiters that a kernel then sees are all the others that it saw before, in the same order.
+pub fn Kernel.favorite_keeps_order(edit self, lock: Size, favorite: TaskId, now: Cycles) -> Bool {
+  claim result
+
+  owner = @mutexes[lock].owner else return true
+  var others = @mutexes[lock].waiters(@tasks)
+  if others.find(favorite) is some(place) { others.remove(place) }
+  _ = @make(:unlock(lock, owner, now, favorite))
+  @mutexes[lock].owner != favorite or @mutexes[lock].waiters(@tasks) == others
+}
+
+pub fn naming_no_waiter_is_naming_none(
+  mutex: Mutex,
+  tasks: [Task<Int>],
+  id: TaskId,
+  now: Cycles,
+  favorite: TaskId,
+) -> ProofOnly<Bool> {
+  proved require mutex.is_sound(tasks), not mutex.order().has(favorite)
+
+  claim result
+
+  var named = copy mutex, named_tasks = copy tasks
+  var unnamed = copy mutex, unnamed_tasks = copy tasks
+  heir = named.unlock(edit named_tasks, id, now, favorite)
+  usual_heir = unnamed.unlock(edit unnamed_tasks, id, now)
+  proof_only(
+    heir == usual_heir and identical(named, unnamed) and identical(named_tasks, unnamed_tasks)
+  )
 }
 
 // The rest show that the simulator's shortcuts do what the calls that they stand for would have.

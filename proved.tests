@@ -58,3 +58,30 @@ test "a takeover can be made by a newcomer, or from any place in the queue" {
   _ = busy.make(:schedule(taker, Scheduling { state: 0, cluster: 0, is_running: true }))
   expect busy.takeover_keeps_order(0, taker, 0) and busy.mutexes[0].owner == taker
 }
+
+test "a far waiter is overtaken by favorites exactly as often as the limit allows" {
+  limit = u32(each(0..5))
+  calls = List.filled_by(8, round => {
+    (owner, heir) = if round % 2 == 0 { (TaskId(0), TaskId(3)) } else { (3, 0) }
+    [Call.lock(0, heir, 0), :unlock(0, owner, 0, heir), :poll(0, heir, 0)].list()
+  })
+
+  var busy = kernel(limit)
+  expect busy.count_overtakes(0, 2, 0, calls.flatten()) == limit and busy.mutexes[0].owner == 2
+}
+
+test "a favorite can be handed the lock from any place in the queue" {
+  var busy = kernel(2)
+  for id in 1..=3 { _ = busy.make(:lock(0, TaskId(id), 0)) }
+  favorite = TaskId(each(1..=3))
+  expect busy.favorite_keeps_order(0, favorite, 0) and busy.mutexes[0].owner == favorite
+}
+
+test "a favorite that's off its core keeps the lock from a running task" {
+  var busy = kernel_with_takeovers(2)
+  _ = busy.make(:lock(0, 2, 0))
+  first = Call.unlock(0, 0, 0, 2)
+  var other = copy busy
+  expect other.make(first) == 2
+  expect busy.keeps_lock(first, [:lock(0, 0, 0), :poll(0, 0, 0)]) and busy.mutexes[0].owner == 2
+}

@@ -430,7 +430,12 @@ pub fn Mutex.unlock<State: Owned>(
       and @has_moved_up(1, old self, old tasks, tasks)
   }
 
-  // Its cluster moves up, unless it's a favorite that wasn't the oldest there.
+  // Only the limit holds back a favorite that's waiting, and the oldest then goes first.
+  claim if was_sound and favorite is some(named) and (old self).order().has(named) {
+    result == if old @overtakes_left() > 0 { named } else { (old self).order()[0] }
+  }
+
+  // The heir's cluster moves up, unless it's a favorite that wasn't the oldest there.
   claim if was_sound and result is some(heir) {
     home = tasks[heir].entry.cluster
     moves_up = favorite != heir or (old @queue).oldest_in(old tasks, home) == heir
