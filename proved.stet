@@ -103,8 +103,11 @@ pub fn Kernel.count_overtakes(
 
     proof overtakes_are_limited(@mutexes[lock], @tasks)
 
-    // Taking each kind of call by itself keeps the search short.
-    prove stands_at(@mutexes[lock], waiter, overtakes, asked_later) by { cases call }
+    // Taking each kind of call by itself, with a new owner and without, keeps the search short.
+    prove stands_at(@mutexes[lock], waiter, overtakes, asked_later) by {
+      cases call
+      cases @mutexes[lock].owner == owner
+    }
   }
 
   overtakes
