@@ -49,7 +49,7 @@ pub fn Kernel.make(edit self, call: Call) -> TaskId? {
     :unlock(lock, id, now, favorite) => {
       if @mutexes[lock].unlock(edit @tasks, id, now, favorite) == favorite { told = favorite }
     }
-    :next_to_wake(lock, now) => { _ = @mutexes[lock].next_to_wake(edit @tasks, now) }
+    :next_to_wake(lock, now) => { _ = @next_to_wake(lock, now) }
     :time_out(lock, id) => {
       if not @mutexes[lock].time_out(edit @tasks, id) { told = id }
     }
@@ -60,6 +60,15 @@ pub fn Kernel.make(edit self, call: Call) -> TaskId? {
   }
 
   told
+}
+
+fn Kernel.next_to_wake(edit self, lock: Size, now: Cycles) -> TaskId? {
+  sleeper = @mutexes[lock].next_to_wake(edit @tasks, now)
+  prove every other, mutex in @mutexes { mutex.is_sound(@tasks) } by {
+    if other != lock { stays_sound(mutex, old @tasks, @tasks) }
+  }
+
+  sleeper
 }
 
 fn Call.mutex(self) -> Int? {
@@ -192,6 +201,38 @@ pub fn Kernel.favorite_keeps_order(edit self, lock: Size, favorite: TaskId, now:
   if others.find(favorite) is some(place) { others.remove(place) }
   _ = @make(:unlock(lock, owner, now, favorite))
   @mutexes[lock].owner != favorite or @mutexes[lock].waiters(@tasks) == others
+}
+
+// The kernel makes these calls. This counts the sleepers that one lock names, until it's released.
+pub fn Kernel.count_early_wakes(edit self, lock: Size, calls: [Call]) -> Int {
+  claim result <= 2
+
+  var named = 0
+  for call in calls {
+    if call is :unlock(which, _, _, _) and which == lock { break }
+    if call is :next_to_wake(which, now) and which == lock {
+      named += Int(@next_to_wake(lock, now) is not none)
+    } else {
+      _ = @make(call)
+    }
+  }
+
+  named
+}
+
+// The owner releases the lock. Whether the same sleeper is then named if the heir has its core, and
+// if it hasn't yet. So the time that a kernel takes to wake an heir keeps nobody else asleep.
+pub fn Kernel.wakes_without_heir(edit self, lock: Size, now: Cycles, favorite: TaskId?) -> Bool {
+  claim result
+
+  owner = @mutexes[lock].owner else return true
+  _ = @make(:unlock(lock, owner, now, favorite))
+  heir = @mutexes[lock].owner else return true
+  running = Scheduling { state: 0, cluster: @tasks[heir].cluster, is_running: true }
+  var prompt = copy self
+  _ = prompt.make(:schedule(heir, running))
+  _ = @make(:schedule(heir, Scheduling { ..running, is_running: false }))
+  @next_to_wake(lock, now) == prompt.next_to_wake(lock, now)
 }
 
 pub fn naming_no_waiter_is_naming_none(

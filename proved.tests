@@ -85,3 +85,22 @@ test "a favorite that's off its core keeps the lock from a running task" {
   expect other.make(first) == 2
   expect busy.keeps_lock(first, [:lock(0, 0, 0), :poll(0, 0, 0)]) and busy.mutexes[0].owner == 2
 }
+
+// Tasks 1 to 3 asked while task 0 was off its core, so they're asleep. It's now back.
+fn kernel_with_sleepers() -> Kernel {
+  var busy = kernel(2)
+  for id in 1..=3 { _ = busy.make(:lock(0, TaskId(id), 0)) }
+  _ = busy.make(:schedule(0, Scheduling { state: 0, cluster: 0, is_running: true }))
+  busy
+}
+
+test "two of three sleepers are woken early" {
+  var busy = kernel_with_sleepers()
+  expect busy.count_early_wakes(0, List.filled(3, Call.next_to_wake(0, 0))) == 2
+}
+
+test "a sleeper is woken while the heir is off its core" {
+  var busy = kernel_with_sleepers()
+  expect busy.wakes_without_heir(0, 0, none)
+  expect busy.count_early_wakes(0, [:next_to_wake(0, 0)]) == 1
+}

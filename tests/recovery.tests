@@ -1,4 +1,5 @@
 // One long hold shouldn't slow the lock for the rest of the run.
+import random
 import ../report { Report }
 import ../simulator
 import ../workload { Lock, Machine, Script, Step, Workload }
@@ -29,4 +30,52 @@ test "a kernel whose wakes take time recovers from one long hold" {
   totals = delayed_kernel.run(Load { wake_delay: each(50, 500), rounds: 1000 })
   expect totals.elapsed < 2_200_000
   expect totals.sleeps < 50
+}
+
+// No rule suits every load, so these two take a fixed sample.
+test "a long hold adds little but its own length to a busy run on up to 64 cores" {
+  set_time_limit(120s)
+  var rng = random.new(1)
+  for _ in 0..100 {
+    clusters = 1 << rng.below(3)
+    cores = clusters * rng.between(2, 64 / clusters)
+    machine = Machine { clusters: u16(clusters), cores_per_cluster: u16(cores / clusters) }
+    hold = rng.between(50, 200)
+    work = cores * hold * rng.between(4, 30) / 10
+    round: List<Step> = [:work(work), :hold("a", [:work(hold)])]
+    scripts = List.filled_by(cores, core => Script { core, steps: [:repeat(100, round)] })
+    var workload = Workload { machine, locks: [Lock { name: "a" }], scripts }
+    usual = simulator.run(workload).elapsed
+
+    (before, stall) = (rng.between(1, 20), rng.between(3000, 50_000))
+    workload.scripts[0].steps = [
+      :repeat(before, round),
+      :hold("a", [:work(stall)]),
+      :repeat(100 - before, round),
+    ]
+    expect simulator.run(workload).elapsed - stall < usual + usual / 4
+  }
+}
+
+test "nearly every kernel whose wakes are brief stops sleeping soon after a long hold" {
+  set_time_limit(120s)
+  var rng = random.new(1), recoveries = 0
+  for _ in 0..100 {
+    (clusters, cores_per_cluster) = (rng.between(1, 4), rng.between(2, 8))
+    (cores, hold) = (clusters * cores_per_cluster, rng.between(20, 200))
+    totals = delayed_kernel.run(Load {
+      clusters,
+      cores_per_cluster,
+      wake_delay: rng.between(1, 500),
+      rounds: 50,
+      work: cores * (hold + 20) * rng.between(11, 50) / 10,
+      hold,
+      stalled_hold: rng.between(1, 10 * cores),
+      stall: rng.between(3000, 50_000),
+    })
+
+    recoveries += Int(totals.sleeps <= 5 * cores)
+  }
+
+  expect recoveries >= 95
 }
