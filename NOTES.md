@@ -17,6 +17,8 @@
 11. A takeover loses no waiter, and the others keep their order.
 12. A release that names no waiter of its lock does exactly what one that names nobody does.
 13. When a favorite is handed the lock, no waiter is lost, and the others keep their order.
+14. At most two sleepers are woken early from one release to the next.
+15. No sleeper is woken early while one in front of it, filed under the same cluster, is still a sleeper.
 
 ## Other rules
 The mutex:
@@ -34,7 +36,10 @@ The mutex:
 - The first hold sets the average, and each later one moves it an eighth of the way, rounded down but by at least a cycle. A hold counts for at most two sleeps. Until one has ended, waiters assume that holds are brief.
 - A hold is timed from when its owner is told to enter. It includes moving the data and any time off the core, but not the time to wake the heir.
 - There are two cutoffs, whatever the average says. A waiter sleeps if the current hold has lasted as long as a sleep, or if it began its present spell of spinning two sleeps ago.
-- After a release, sleepers are woken early, one at a time. The next is the near one that has slept longest, if it would now spin. Failing that, it's the one of all that has slept longest, if it would now spin, and failing that, nobody. This holds at a limit of 0 too. They keep their places in the queue.
+- A *sleeper* is a waiter that was last told to sleep, and hasn't been named for waking since.
+- After a release, sleepers are woken early, one at a time. The next is the near one that's first in the queue, if it would now spin. Failing that, it's the first sleeper of all in the queue, if it would now spin, and failing that, nobody. This holds at a limit of 0 too. They keep their places in the queue.
+- Until the owner has been told to enter, "would now spin" is judged as if it were on its core. That's for waking alone, and not for a task that asks or polls.
+- The heir isn't one of the two that may be woken early, and a takeover doesn't start the count again.
 
 A mutex that allows takeovers, which is off by default:
 - A release never prefers a waiter that's off its core, unless that's its favorite. If the oldest waiter in the releaser's cluster isn't running, the heir is the oldest of all.

@@ -209,6 +209,9 @@ pub fn Kernel.count_early_wakes(edit self, lock: Size, calls: [Call]) -> Int {
 
   var named = 0
   for call in calls {
+    invariant named <= 2
+    invariant named == 0 or (lock < @mutexes.size and named <= @mutexes[lock].woken_early())
+
     if call is :unlock(which, _, _, _) and which == lock { break }
     if call is :next_to_wake(which, now) and which == lock {
       named += Int(@next_to_wake(lock, now) is not none)
@@ -228,11 +231,14 @@ pub fn Kernel.wakes_without_heir(edit self, lock: Size, now: Cycles, favorite: T
   owner = @mutexes[lock].owner else return true
   _ = @make(:unlock(lock, owner, now, favorite))
   heir = @mutexes[lock].owner else return true
-  running = Scheduling { state: 0, cluster: @tasks[heir].cluster, is_running: true }
-  var prompt = copy self
-  _ = prompt.make(:schedule(heir, running))
-  _ = @make(:schedule(heir, Scheduling { ..running, is_running: false }))
-  @next_to_wake(lock, now) == prompt.next_to_wake(lock, now)
+  var prompt = copy @mutexes[lock], prompt_tasks = copy @tasks
+  var slow = copy @mutexes[lock], slow_tasks = copy @tasks
+  prompt_tasks[heir].is_running = true
+  slow_tasks[heir].is_running = false
+  proof stays_sound(prompt, @tasks, prompt_tasks)
+  proof stays_sound(slow, @tasks, slow_tasks)
+  prove prompt.rightly_woken(prompt_tasks, now) == slow.rightly_woken(slow_tasks, now)
+  prompt.next_to_wake(edit prompt_tasks, now) == slow.next_to_wake(edit slow_tasks, now)
 }
 
 pub fn naming_no_waiter_is_naming_none(

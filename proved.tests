@@ -102,5 +102,5 @@ test "two of three sleepers are woken early" {
 test "a sleeper is woken while the heir is off its core" {
   var busy = kernel_with_sleepers()
   expect busy.wakes_without_heir(0, 0, none)
-  expect busy.count_early_wakes(0, [:next_to_wake(0, 0)]) == 1
+  expect busy.mutexes[0].owner == 1 and busy.count_early_wakes(0, [:next_to_wake(0, 0)]) == 1
 }

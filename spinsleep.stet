@@ -10,9 +10,11 @@ pub module
 
 part terms, proofs/spinsleep
 
-import ./sleepers { Sleepers, first_in_slept_longest, sleepers_stay_sound }
+import ./sleepers { Sleepers }
 import ./spinning { Outlook }
-import ./task { Ticket, all_but, first_filed_under, is_filed_under, only_entries_of }
+import ./task {
+  Ticket, all_but, first_sleeper_of, first_sleeper_under, is_filed_under, only_entries_of,
+}
 import ./wait_queue { WaitQueue, after_handoff, queue_stays_sound, sizes_are_counts }
 
 pub type Cycles = spinning.Cycles
@@ -34,6 +36,10 @@ pub type Action =
   | spin   // It should stay on its core, and poll at its next step.
   | sleep  // It should leave its core, and poll when it's woken.
 
+// The most sleepers that are woken early from one release to the next. A release moves the queue up
+// by one, so two are enough to gain on it. Many more would spin out before their turns came.
+const max_early_wakes = 2
+
 pub type Mutex {
   pub readonly id: u32,
   pub readonly owner: TaskId? = none,
@@ -49,12 +55,14 @@ pub type Mutex {
   // How many times the heir has been overtaken, for as long as the lock may be taken over from it
   // whenever it's off its core.
   heir_overtakes: u32? = none,
+  // The sleepers that have been named since the last release.
+  early_wakes: u8 = 0,
   queue: WaitQueue,
   sleepers: Sleepers,
 }
   // Nobody waits for a lock that's free.
   claim @owner is not none or @queue.size == 0
-  claim @owner is not none or @entered_at is none
+  claim @owner is not none or (@entered_at is none and @early_wakes == 0)
   // Nobody takes over without the option, from a task that has entered, or past the limit.
   claim if @heir_overtakes is some(times) {
     @queue.allows_takeovers
@@ -63,6 +71,8 @@ pub type Mutex {
       and times < @queue.max_overtakes
   }
   claim every method { @id == old @id and @policy() == (old self).policy() }
+  // Only a release starts the count of early wakes again.
+  claim every method except [unlock, next_to_wake] { @early_wakes == old @early_wakes }
 
 // Mutexes that share a table of tasks need different ids. Clusters are numbered from 0.
 pub fn Mutex.new(id: u32, clusters: Size, policy: Policy) -> Mutex {
@@ -73,7 +83,7 @@ pub fn Mutex.new(id: u32, clusters: Size, policy: Policy) -> Mutex {
     id,
     sleep_cost: policy.sleep_cost,
     queue: WaitQueue.new(clusters, policy.max_overtakes, policy.allows_takeovers),
-    sleepers: Sleepers.new(clusters),
+    sleepers: Sleepers.new(),
   }
 }
 
@@ -151,7 +161,6 @@ pub fn Mutex.lock<State: Owned>(
   tasks[id].entry.mutex = @id
   tasks[id].entry.activity = :undecided
   proof if was_sound { queue_stays_sound(@queue, queued, tasks) }
-  proof if was_sound { sleepers_stay_sound(@sleepers, old tasks, tasks) }
   prove if was_sound { @is_still_sound(old tasks, tasks) }
   prove if was_sound {
     every cluster: u32 {
@@ -293,7 +302,6 @@ inline fn Mutex.try_take_over<State: Owned>(
     only_entries_of([heir] + (old self).order(), old tasks, tasks)
   }
 
-  proof if was_sound { sleepers_stay_sound(@sleepers, old tasks, tasks) }
   @end_wait(edit tasks, id)
   spec ended = tasks
   tasks[heir].entry.activity = :undecided
@@ -302,14 +310,13 @@ inline fn Mutex.try_take_over<State: Owned>(
   @heir_overtakes = none
   proof if was_sound {
     queue_stays_sound(@queue, ended, tasks)
-    sleepers_stay_sound(@sleepers, ended, tasks)
     takeover_keeps_sound(old self, old tasks, self, tasks, heir, id)
   }
 
   true
 }
 
-// Tells a waiter whether to spin, and keeps the list of sleepers in step with its activity.
+// Tells a waiter whether to spin, and keeps the count of sleepers in step with its activity.
 inline fn Mutex.decide<State: Owned>(
   edit self,
   edit tasks: [Task<State>],
@@ -325,35 +332,34 @@ inline fn Mutex.decide<State: Owned>(
 
   activity = tasks[id].entry.activity
   since = if activity is :spinning { tasks[id].entry.spinning_since } else { now }
-  if @would_spin(tasks, id, now, spun_for: now - since) {
-    if activity is :asleep { @sleepers.remove(edit tasks, id) }
+  owner_is_running = tasks[@present_owner()].is_running
+  if @would_spin(tasks, id, now, owner_is_running, spun_for: now - since) {
+    if activity is :asleep { @sleepers.remove(id) }
     tasks[id].entry.activity = :spinning
     tasks[id].entry.spinning_since = since
     return :spin
   }
 
-  if activity is not :asleep { @sleepers.push(edit tasks, id) }
-  spec asleep = tasks
+  if activity is not :asleep { @sleepers.push(id) }
   tasks[id].entry.activity = :asleep
   if activity is :spinning and not spinning.has_patience(now - since, @sleep_cost) {
     tasks[id].entry.has_spun_out = true
   }
 
-  proof if was_sound { sleepers_stay_sound(@sleepers, asleep, tasks) }
   :sleep
 }
 
 // Clears the entry of a task that has left the queue.
 inline fn Mutex.end_wait<State: Owned>(edit self, edit tasks: [Task<State>], id: TaskId) {
-  spec was_sound = (old @sleepers).is_sound(old tasks)
+  spec was_sound = (old @sleepers).is_sound()
     and (old self).sleeping().has(id) == ((old tasks)[id].entry.activity is :asleep)
   claim if was_sound {
-    @sleepers.is_sound(tasks) and @sleeping() == all_but((old self).sleeping(), id)
+    @sleepers.is_sound() and @sleeping() == all_but((old self).sleeping(), id)
   }
 
   claim if @queue.is_sound(old tasks) { @queue.is_sound(tasks) }
 
-  if tasks[id].entry.activity is :asleep { @sleepers.remove(edit tasks, id) }
+  if tasks[id].entry.activity is :asleep { @sleepers.remove(id) }
   tasks[id].entry.activity = :not_waiting
 }
 
@@ -362,16 +368,18 @@ inline fn Mutex.would_spin<State: Owned>(
   tasks: [Task<State>],
   id: TaskId,
   now: Cycles,
+  owner_is_running: Bool,
   spun_for: Cycles,
 ) -> Bool {
   claim result
-    == (@is_wait_brief(tasks, @holds_for(tasks, tasks[id]) - 1, now) and spun_for < 2 * @sleep_cost)
+    == (owner_is_running
+      and @are_holds_brief(@holds_for(tasks, tasks[id]), now)
+      and spun_for < 2 * @sleep_cost)
 
-  owner = @present_owner()
   outlook = Outlook {
-    owner_is_running: tasks[owner].is_running,
+    owner_is_running,
     typical_hold: @typical_hold else 0,
-    waiters_ahead: @queue.ahead_of(tasks[id].ticket(), tasks[owner].cluster),
+    waiters_ahead: @queue.ahead_of(tasks[id].ticket(), tasks[@present_owner()].cluster),
     held_for: @held_for(now),
     spun_for,
   }
@@ -408,7 +416,7 @@ pub fn Mutex.unlock<State: Owned>(
   claim never allocates
   claim if was_sound { @is_still_sound(old tasks, tasks) }
   claim only_concerns(result, old tasks, tasks)
-  claim @owner == result and @entered_at is none
+  claim @owner == result and @entered_at is none and @woken_early() == 0
   claim (result is none) == (old @waiter_count() == 0)
   claim old @entered_at is some(entered_at)
     and @typical_hold == spinning.average_with(old @typical_hold, now - entered_at, @sleep_cost)
@@ -456,18 +464,17 @@ pub fn Mutex.unlock<State: Owned>(
 
   entered_at = @entered_at.take() else panic("a task unlocks only after it's been told to enter")
   @count_hold(now - entered_at)
+  @early_wakes = 0
   oldest = @queue.first()
   overtakes = @queue.overtakes
   is_waiting = favorite is some(named) and named < tasks.size and tasks[named].waits_for(@id)
   @owner = @queue.pop(edit tasks, tasks[id].cluster, if is_waiting { favorite } else { none })
-  proof if was_sound { sleepers_stay_sound(@sleepers, old tasks, tasks) }
   if @owner is some(heir) {
     @end_wait(edit tasks, heir)
     if @queue.allows_takeovers {
       spec ended = tasks
       tasks[heir].entry.activity = :inheriting
       proof if was_sound { queue_stays_sound(@queue, ended, tasks) }
-      proof if was_sound { sleepers_stay_sound(@sleepers, ended, tasks) }
       if oldest == heir and favorite != heir and overtakes < @queue.max_overtakes {
         @heir_overtakes = overtakes
       }
@@ -487,7 +494,8 @@ pub fn Mutex.unlock<State: Owned>(
 }
 
 // Returns a sleeper that would now choose to spin, for the kernel to wake. After an unlock, wake
-// the heir, and then call this until it returns none.
+// the heir, and then call this until it returns none. It names at most two from one release to the
+// next, and may take a step for each waiter that's awake.
 //
 // Without it the lock is still correct, but one long hold can slow it for good. Each heir has to be
 // woken in turn, and meanwhile newcomers fall asleep behind it, so the queue never drains.
@@ -502,7 +510,8 @@ pub fn Mutex.next_to_wake<State: Owned>(
   claim if was_sound { @is_still_sound(old tasks, tasks) }
   claim if was_sound { only_concerns(none, old tasks, tasks) }
   claim only_concerns(result, old tasks, tasks)
-  claim identical(self, Mutex { ..old self, sleepers: @sleepers })
+  claim identical(self, Mutex { ..old self, sleepers: @sleepers, early_wakes: @early_wakes })
+  claim @woken_early() == (old self).woken_early() + Int(result is not none)
   claim if result is none { identical(self, old self) and identical(tasks, old tasks) }
 
   // It names just the one that the rule says to, or nobody if the rule does.
@@ -527,28 +536,30 @@ pub fn Mutex.next_to_wake<State: Owned>(
   claim if was_sound and result is some(id) { not @would_spin_in_vain(tasks, id) }
 
   id = try @sleeper_to_wake(tasks, now)
-  @sleepers.remove(edit tasks, id)
-  spec awake = tasks
+  @sleepers.remove(id)
+  @early_wakes += 1
   tasks[id].entry.activity = :undecided
-  proof if was_sound { sleepers_stay_sound(@sleepers, awake, tasks) }
   proof if was_sound { queue_stays_sound(@queue, old tasks, tasks) }
   id
 }
 
-// A near sleeper's turn may come long before that of a far one that has slept longer.
+// A near sleeper's turn may come long before that of a far one in front of it.
 inline fn Mutex.sleeper_to_wake<State: Owned>(self, tasks: [Task<State>], now: Cycles) -> TaskId? {
   claim if @is_sound(tasks) { result == @rightly_woken(tasks, now) }
 
-  longest = try @sleepers.first()
+  if @sleepers.count == 0 or @early_wakes >= max_early_wakes { return none }
+
+  // An heir that's on its way to its core should be there by the time that a sleeper is. If they
+  // waited for it, a kernel whose wakes take any time would never wake one early.
   owner = tasks[@present_owner()]
-  if not owner.is_running { return none }
-  near = @sleepers.first_in(owner.cluster, otherwise: longest)
-  proof if @is_sound(tasks) {
-    first_in_slept_longest(@sleepers, tasks, owner.cluster, longest)
+  owner_is_running = owner.is_running or @entered_at is none
+  if @queue.first_sleeper_in(tasks, owner.cluster) is some(near)
+      and @would_spin(tasks, near, now, owner_is_running, spun_for: 0) {
+    return near
   }
 
-  if @would_spin(tasks, near, now, spun_for: 0) { return near }
-  if longest != near and @would_spin(tasks, longest, now, spun_for: 0) { longest } else { none }
+  first = try @queue.first_sleeper(tasks)
+  if @would_spin(tasks, first, now, owner_is_running, spun_for: 0) { first } else { none }
 }
 
 // Takes a waiter whose time has run out off the queue. Returns false if it's too late, because the
@@ -590,7 +601,6 @@ pub fn Mutex.time_out<State: Owned>(edit self, edit tasks: [Task<State>], id: Ta
   }
 
   @queue.remove(edit tasks, id)
-  proof if was_sound { sleepers_stay_sound(@sleepers, old tasks, tasks) }
   @end_wait(edit tasks, id)
 
   // These keep the search short.
@@ -716,7 +726,6 @@ internal inline fn Mutex.spin_from<State: Owned>(
   }
 
   proof if was_sound { queue_stays_sound(@queue, old tasks, tasks) }
-  proof if was_sound { sleepers_stay_sound(@sleepers, old tasks, tasks) }
   will_spin
 }
 

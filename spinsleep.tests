@@ -139,7 +139,7 @@ test "sleepers are woken early when they would now spin, and each only once" {
   tasks[0].is_running = false
   for id in 1..=5 { expect mutex.lock(edit tasks, TaskId(id), 400) == :sleep }
   expect mutex.time_out(edit tasks, 1)
-  expect mutex.unlock(edit tasks, 0, 800) == 2
+  expect mutex.unlock(edit tasks, 0, 800) == 2 and mutex.poll(edit tasks, 2, 800) == :enter
 
   tasks[2].is_running = false
   expect mutex.next_to_wake(edit tasks, 800) is none

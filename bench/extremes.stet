@@ -10,14 +10,19 @@ const clusters = 16
 fn time_mutex(task_count: Size) {
   var tasks = List.filled_by(task_count, id => Task<u8>.new(0, u32(id % clusters)))
   var mutex = Mutex.new(0, clusters, Policy { sleep_cost: 3000, max_overtakes: 16 })
+
+  // Without a hold to go by, the whole queue would be told to spin, and stay awake for want of
+  // polls.
+  _ = mutex.lock(edit tasks, 0, 0)
+  _ = mutex.unlock(edit tasks, 0, 100)
   for id in 0..task_count {
     tasks[id].is_running = true
-    _ = mutex.lock(edit tasks, TaskId(id), 0)
+    _ = mutex.lock(edit tasks, TaskId(id), 100)
   }
 
   var owner: TaskId = 0, spins = 0
   start = Clock.monotonic()
-  for round in 0..rounds {
+  for round in 2..rounds + 2 {
     now = 100 * round
     heir = mutex.unlock(edit tasks, owner, now)
     while mutex.next_to_wake(edit tasks, now) is some(sleeper) {

@@ -8,6 +8,6 @@ test "the demo reports on both locks under each setting, and then on a crowded m
 
   output = stdout.out.utf8_lossy()
   expect output.count("\ncounter ") == 6 and output.count("\njournal ") == 4
-  expect output.contains("\n11,046,580 cycles elapsed")
-    and output.contains("\n6,073,340 cycles elapsed")
+  expect output.contains("\n11,431,400 cycles elapsed")
+    and output.contains("\n6,100,700 cycles elapsed")
 }

@@ -51,6 +51,20 @@ internal proof fn first_is_oldest<State: Owned>(
   claim some_ids.first() == first_filed_under(cluster, all_ids, tasks)
 }
 
+// The same goes for the first sleeper.
+internal proof fn first_sleeper_is_oldest<State: Owned>(
+  some_ids: [TaskId],
+  all_ids: [TaskId],
+  tasks: [Task<State>],
+  cluster: u32,
+) {
+  require keeps_order(some_ids, all_ids), every id in all_ids { id < tasks.size }
+  require every id in some_ids { all_ids.has(id) and tasks[id].entry.cluster == cluster }
+  require every id in all_ids { some_ids.has(id) or tasks[id].entry.cluster != cluster }
+
+  claim first_sleeper_of(some_ids, tasks) == first_sleeper_under(cluster, all_ids, tasks)
+}
+
 internal proof fn has_all_filed_under<State: Owned>(
   cluster: u32,
   some_ids: [TaskId],

@@ -75,8 +75,6 @@ internal spec fn only_queue_fields_differ<State: Owned>(
       and task.entry.mutex == before[id].entry.mutex
       and task.entry.activity == before[id].entry.activity
       and task.entry.spinning_since == before[id].entry.spinning_since
-      and task.links(:sleepers) == before[id].links(:sleepers)
-      and task.links(:cluster_sleepers) == before[id].links(:cluster_sleepers)
   }
 }
 

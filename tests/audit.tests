@@ -87,7 +87,7 @@ data AuditedLock {
   // The owner's wait, if it was the oldest waiter, isn't the favorite and has yet to enter.
   heir: Waiter? = none,
   waiters: List<Waiter> = [],
-  // The waiters that haven't been woken, in the order that they went to sleep.
+  // The waiters that were told to sleep, and haven't been woken.
   sleepers: List<Int> = [],
   entered_at: Int? = none,
   holds: List<Int> = [],
@@ -180,7 +180,7 @@ fn Auditor.observe(edit self, event: Event) {
     :enter(lock) => @enter(id, lock, event.at)
     :release(lock, heir) => {
       @release(id, lock, heir.map(task => Int(task)), event.at)
-      if heir is some(task) { @wake_after_release(id, lock, task, event.at) }
+      if heir is some(task) { @wake_after_release(lock, task, event.at) }
     }
   }
 }
@@ -236,29 +236,26 @@ fn Auditor.wake(edit self, id: Int, lock: Int, now: Int) {
 }
 
 // Wakes the heir, and then the sleepers that NOTES.md says to wake early.
-fn Auditor.wake_after_release(edit self, releaser: Int, lock: Int, heir: Int, now: Int) {
-  // An heir whose core is idle starts at once. On any one cycle, the lower core goes first.
-  core = @tasks[heir].core
-  is_idle =
-    not @cores[core].is_taken and (@cores[core].free_at, core) < (now, @tasks[releaser].core)
-  heir_runs = @tasks[heir].is_running or (is_idle and @locks[lock].sleepers.has(heir))
+fn Auditor.wake_after_release(edit self, lock: Int, heir: Int, now: Int) {
   @wake(heir, lock, now)
-
-  while heir_runs and @sleeper_to_wake(lock, now) is some(sleeper) {
+  for _ in 0..2 {
+    sleeper = @sleeper_to_wake(lock, now) else return
     @wake(sleeper, lock, now)
     @early_wakes += 1
   }
 }
 
+// The heir has yet to enter, so it doesn't matter whether it's running.
 fn Auditor.sleeper_to_wake(self, lock: Int, now: Int) -> Int? {
-  sleepers = @locks[lock].sleepers
+  audited = @locks[lock]
+  sleepers = audited.waiters.map(waiter => waiter.task).filter(task => audited.sleepers.has(task))
   if sleepers.first_where(sleeper => @is_near(sleeper, lock)) is some(near)
       and @is_wait_brief(near, lock, now) {
     return near
   }
 
-  longest = try sleepers.first()
-  if @is_wait_brief(longest, lock, now) { longest } else { none }
+  first = try sleepers.first()
+  if @is_wait_brief(first, lock, now) { first } else { none }
 }
 
 fn Auditor.request(edit self, id: Int, lock: Int, now: Int) {

@@ -71,7 +71,7 @@ test "a far waiter gets no nearer than its place in its cluster by being overtak
   expect kernel.poll(3, 2000) == :sleep
 }
 
-test "a near sleeper is woken for its turn, though a far one has slept longer" {
+test "a near sleeper is woken for its turn, though a far one is in front of it" {
   var kernel = Kernel.new(far_then_near, 16)
   _ = kernel.all_ask()
   expect kernel.mutex.unlock(edit kernel.tasks, 0, 2000) == 4
@@ -159,17 +159,17 @@ test "no far waiter burns its core, however often it may be overtaken" {
   }
 
   expect (most_spun, most_slept) == (7660, 1)
-  expect report.elapsed == 814_370 and report.locks[0].sleeps == 12
+  expect report.elapsed == 814_220 and report.locks[0].sleeps == 12
   expect simulator.run(workload) == Report { ..report, events: [] }
 }
 
 test "a lock that 64 cores want stays busy" {
   machine = Machine { clusters: 8, cores_per_cluster: 8 }
   expect simulator.run(busy(machine, Lock { name: "a", lines: 2 }, 50, 5000, 100)).elapsed
-    == 615_960
+    == 615_180
 }
 
-// These totals are from before the forecast allowed for overtakes, of which one cluster has none.
+// These totals are the plain simulator's, given a forecast that's just the arrival count.
 test "on a machine of one cluster, waiters go by their order of arrival" {
   var rng = random.new(1)
   reports = List.filled_by(300, _ => {
@@ -185,5 +185,5 @@ test "on a machine of one cluster, waiters go by their order of arrival" {
     locks.sum(lock => lock.sleeps),
     locks.sum(lock => lock.timeouts),
   ]
-  expect totals == [403_556, 695_889, 19_607, 669]
+  expect totals == [395_100, 693_898, 19_845, 578]
 }

@@ -26,6 +26,8 @@ pub type PlainMutex {
   queue: List<Waiter> = [],
   advances: Int = 0,
   sleepers: List<Int> = [],
+  // The sleepers that have been named since the last release.
+  named: Int = 0,
 }
 
 pub fn PlainMutex.new(policy: Policy) -> PlainMutex { PlainMutex { policy } }
@@ -131,6 +133,7 @@ pub fn PlainMutex.unlock(
   step = max((sample - before).abs() / 8, 1)
   @typical_hold = sample.clamp(before - step, before.saturating_add(step))
   @owner = none
+  @named = 0
   if @queue.is_empty() { return none }
 
   near = @queue.find_where(waiter => waiter.cluster == tasks[task].cluster) else 0
@@ -167,9 +170,15 @@ fn PlainMutex.remove(edit self, task: Int) {
 }
 
 pub fn PlainMutex.next_to_wake(edit self, tasks: [PlainTask], now: Int) -> Int? {
-  near = @sleepers.filter(sleeper => @is_near(tasks, @queue[@place_of(sleeper)]))
-  candidates = near.first_items(1) + @sleepers.first_items(1)
-  task = try candidates.first_where(sleeper => @would_spin(tasks, sleeper, now))
+  if @named == 2 { return none }
+  var supposed = copy tasks
+  if @owner is some(owner) and @entered_at is none { supposed[owner].is_running = true }
+
+  asleep = @queue.filter(waiter => @sleepers.has(waiter.task))
+  near = asleep.filter(waiter => @is_near(tasks, waiter))
+  candidates = (near.first_items(1) + asleep.first_items(1)).map(waiter => waiter.task)
+  task = try candidates.first_where(sleeper => @would_spin(supposed, sleeper, now))
+  @named += 1
   @sleepers.retain(sleeper => sleeper != task)
   task
 }

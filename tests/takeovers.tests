@@ -205,14 +205,14 @@ fn crowded(tasks: Size, allows_takeovers: Bool) -> Report {
 
 test "takeovers speed up a crowded machine, and leave alone one with a core for each task" {
   (tasks, off, on, takeovers) = each(
-    (32, 11_046_580, 6_073_340, 491),
-    (16, 3_200_040, 2_044_150, 2724),
+    (32, 11_431_400, 6_100_700, 492),
+    (16, 3_878_200, 2_045_720, 2724),
     (8, 677_440, 677_440, 0),
   )
   (without, report) = (crowded(tasks, false), crowded(tasks, true))
   expect (without.elapsed, without.locks[0].takeovers) == (off, 0)
   expect (report.elapsed, report.locks[0].takeovers) == (on, takeovers)
   if tasks == 32 {
-    expect (without.locks[0].longest_wait, report.locks[0].longest_wait) == (50_650, 34_670)
+    expect (without.locks[0].longest_wait, report.locks[0].longest_wait) == (58_490, 38_870)
   }
 }
