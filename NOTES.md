@@ -1,7 +1,7 @@
 # Notes
 
 ## Open questions
-1. May a favorite pass a waiter that has been overtaken `max_overtakes` times? The ticket says to prefer it to the other waiters, and doesn't mention the limit. SPEC.md says that no waiter is overtaken more often than that, and that's the rule that's kept. So such a release goes to the oldest waiter, and at a limit of 0 a favorite gains nothing. None of the ticket's cases reaches the limit. Letting it pass would shorten its waits, but two tasks that named each other could then keep the rest waiting for ever.
+1. Should a lock recover from a long hold whenever a wake is quicker than a sleep? The ticket's limits suggest so, but under its rule a few such loads don't. Its case 6 recovers with wakes of 50, 500 or 700 cycles, but with 600 it takes 6,558,300 cycles, and sleeps 6,582 times. A task that asks while the heir is on its way to its core has to sleep, and is then the next heir that's off its core. Letting it spin would break SPEC.md's rule that spinners stop when the owner is off its core, and the ticket keeps its answer, so it's left as it is. With takeovers on, that run recovers.
 
 ## Rules that must always hold
 1. Two tasks never hold the same lock at once.

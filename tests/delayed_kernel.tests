@@ -4,7 +4,6 @@ import ../spinsleep { Action, Cycles, Mutex, Policy, Task, TaskId }
 
 const switch_cost = 1500
 const spin_step = 20
-const policy = Policy { sleep_cost: 2 * switch_cost, max_overtakes: 16 }
 
 // Each task works and then holds the lock, `rounds` times.
 pub data Load {
@@ -18,6 +17,7 @@ pub data Load {
   // The lock's hold with this number, counting from 1, is longer by `stall`.
   stalled_hold: Size = 100,
   stall: Cycles = 20_000,
+  allows_takeovers: Bool = false,
 }
 
 pub data Totals { elapsed: Cycles = 0, holds: Size = 0, sleeps: Size = 0 }
@@ -31,6 +31,12 @@ data Thread { next: Next, at: Cycles, rounds_left: Size }
 type Kernel { load: Load, mutex: Mutex, tasks: List<Task<Thread>>, totals: Totals = Totals {} }
 
 pub fn run(load: Load) -> Totals {
+  policy = Policy {
+    sleep_cost: 2 * switch_cost,
+    max_overtakes: 16,
+    allows_takeovers: load.allows_takeovers,
+  }
+
   thread = Thread { next: :ask, at: load.work, rounds_left: load.rounds }
   var kernel = Kernel {
     load,

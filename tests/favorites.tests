@@ -94,7 +94,6 @@ test "nobody takes over from a favorite that was the oldest waiter" {
   expect unnamed.unlock(0, 2000) == 1 and unnamed.lock(6, 2000) == :enter
 }
 
-// This is the open question in NOTES.md.
 test "tasks that name each other only keep the lock until the oldest waiter is at the limit" {
   limit = u32(each(0..5))
   var kernel = Kernel.new(allows_takeovers: each(false, true), max_overtakes: limit)

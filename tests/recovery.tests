@@ -3,7 +3,7 @@ import random
 import ../report { Report }
 import ../simulator
 import ../workload { Lock, Machine, Script, Step, Workload }
-import ./delayed_kernel { Load }
+import ./delayed_kernel { Load, Totals }
 
 // Each of 64 cores has a task, which works and then holds the lock, 1,000 times. Task 0 also takes
 // the extra steps, straight after its 20th hold.
@@ -27,9 +27,16 @@ test "64 cores don't fall into a convoy by themselves" {
 }
 
 test "a kernel whose wakes take time recovers from one long hold" {
-  totals = delayed_kernel.run(Load { wake_delay: each(50, 500), rounds: 1000 })
+  totals = delayed_kernel.run(Load { wake_delay: each(50, 500, 700), rounds: 1000 })
   expect totals.elapsed < 2_200_000
   expect totals.sleeps < 50
+}
+
+// This is the open question in NOTES.md.
+test "one in which tasks keep asking during the heir's wake only recovers by takeovers" {
+  load = Load { wake_delay: 600, rounds: 1000 }
+  expect delayed_kernel.run(load) == Totals { elapsed: 6_558_300, holds: 8000, sleeps: 6582 }
+  expect delayed_kernel.run(Load { ..load, allows_takeovers: true }).sleeps < 50
 }
 
 // No rule suits every load, so these two take a fixed sample.
