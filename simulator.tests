@@ -1,3 +1,4 @@
+import ./bench/long_spins
 import ./workload { Script, Step }
 
 // Round numbers, so that each test's answers can be worked out by hand. Cores 0 and 1 share a
@@ -186,3 +187,45 @@ test "spinners that only a timeout can free wait for it, unless it's too far off
   expect report.locks[0].spin_cycles == 1_000_000 and report.locks[0].timeouts == 1
   expect run(crossed(10_000, :hold_within("a", Int.max_value(), []), on(2, []))) fails :too_long
 }
+
+// Runs a workload without events. Fails if that takes much more than a step for each time slice of
+// work or spinning, and a few for each request.
+fn expect_few_steps(workload: Workload) -> Report {
+  var simulation = Simulation.new(workload, records_events: false), steps = 0
+  for id in 0..workload.scripts.size { simulation.start(TaskId(id)) }
+
+  // This is `run_to_end`, with a count, and a limit that stops a slow run early.
+  while min(simulation.step_ends.earliest(), simulation.first_timer) != no_step {
+    steps += 1
+    expect steps < 200_000
+    stamp = simulation.step_ends.earliest()
+    if stamp >= simulation.first_timer {
+      simulation.fire_timer()
+      continue
+    }
+
+    simulation.now = simulation.step_ends.time_of(stamp)
+    simulation.frontier = max(simulation.frontier, stamp + 1)
+    simulation.step_core(simulation.step_ends.core_of(stamp))
+  }
+
+  report = simulation.into_report()
+  expect report == run(workload)
+  busy_cycles = report.work_cycles + report.locks.sum(lock => lock.spin_cycles)
+  slices = busy_cycles / workload.machine.time_slice
+  requests = report.locks.sum(lock => lock.acquisitions + lock.timeouts)
+  expect steps <= 2 * slices + 10 * requests
+  report
+}
+
+// These are test/long_spins.sh's runs, the first two with fewer time slices.
+test "a timeout doesn't make a long spin slow to simulate" {
+  report = expect_few_steps(long_spins.with_timeout(Machine { time_slice: 1_000_000_000 }))
+  expect report.elapsed == 1_000_000_001_670 and report.locks[0].timeouts == 1
+}
+
+test "nor does a favorite" {
+  _ = expect_few_steps(long_spins.with_favorite(Machine { time_slice: 1_000_000_000 }))
+}
+
+test "nor do takeovers" { _ = expect_few_steps(long_spins.with_takeovers()) }
