@@ -1,3 +1,4 @@
+import random
 import ./bench/long_spins
 import ./workload { Script, Step }
 
@@ -229,3 +230,45 @@ test "nor does a favorite" {
 }
 
 test "nor do takeovers" { _ = expect_few_steps(long_spins.with_takeovers()) }
+
+// A hold is millions of polls long, and a sleep is taken to cost a few holds.
+fn long_spinning(edit rng: random.Rng) -> Workload {
+  unit = 100_000_000
+  drawn = Machine {
+    clusters: u16(rng.between(1, 3)),
+    cores_per_cluster: u16(rng.between(2, 4)),
+    time_slice: unit << rng.below(8),
+  }
+
+  tasks = rng.between(3, 2 * drawn.cores())
+  locks = ["a", "b"].map(name => Lock {
+    name,
+    max_overtakes: u32(rng.below(8)),
+    sleep_cost: unit * rng.between(2, 20),
+    allows_takeovers: rng.chance(0.5),
+    favorite: if rng.chance(0.5) { TaskId(rng.below(tasks)) } else { none },
+  })
+
+  has_timeouts = rng.chance(0.5)
+  scripts = List.filled_by(tasks, id => {
+    var inside: List<Step> = [:work(unit * rng.between(1, 3))]
+    if rng.chance(0.1) { inside.push(:hold("b", [:work(unit)])) }
+    if rng.chance(0.1) { inside.push(:pause(unit)) }
+    request = if has_timeouts and rng.chance(0.4) {
+      Step.hold_within("a", unit * rng.below(8), inside)
+    } else {
+      :hold("a", inside)
+    }
+
+    on(id % drawn.cores(), [:repeat(rng.between(1, 10), [:work(rng.below(unit)), request])])
+  })
+
+  Workload { machine: drawn, locks, scripts }
+}
+
+test "a long spin costs about a step for each time slice, whatever else the workload has" (
+  seed: u64,
+) {
+  var rng = random.new(seed)
+  _ = expect_few_steps(long_spinning(edit rng))
+}

@@ -71,6 +71,9 @@ spec fn Simulation.is_told_to_spin(self, id: TaskId, lock: LockId) -> Bool {
 inline fn Simulation.spin(edit self, core: CoreId, id: TaskId, lock: LockId) fails Problem {
   proved require @is_told_to_spin(id, lock)
 
+  // A run without events never spins a poll at a time.
+  claim if succeeds and not @records_events { @cores[core].next is :end_spell }
+
   if not @records_events and @locks[lock].mutex.favors_spinning(@tasks, @tasks[id].ticket()) {
     return @start_spell(core, id, lock, @now)
   }
@@ -97,6 +100,14 @@ inline fn Simulation.start_spell(edit self, core: CoreId, id: TaskId, lock: Lock
       and every at in start..=spell.end - @machine.spin_step {
         @locks[lock].mutex.should_spin(@tasks, id, at)
       }
+  }
+
+  // And it goes on to a cutoff or the end of the time slice, or else to within a step of the
+  // horizon.
+  claim if succeeds {
+    end = @cores[core].spell.end
+    end >= min(@locks[lock].mutex.cutoff(@tasks[id], start), @cores[core].slice_end)
+      or end + @machine.spin_step >= @horizon
   }
 
   step = @machine.spin_step
