@@ -131,6 +131,9 @@ inline fn Simulation.ask(edit self, id: TaskId, lock: LockId, is_poll: Bool) -> 
     @record(id, :take_over(lock, heir))
   }
 
+  // A spinner's counts may have been held down only by the number of waiters.
+  if not is_poll { @interrupt_doubtful(lock) }
+
   action
 }
 

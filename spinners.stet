@@ -2,9 +2,9 @@
 //
 // A spinner's poll changes nothing so long as it's told to go on. So its core is given one long
 // step, a spell, which ends at the first poll that a cutoff or the end of its time slice could
-// affect. Only three other things can change the answer, and each cuts the spell short at the next
-// poll that's due: a waiter times out, the owner leaves its core, or the lock is released. It's
-// always safe to cut a spell short, since the poll that ends it is a real one.
+// affect. Only four other things can change the answer, and each cuts the spell short at the next
+// poll that's due: a waiter joins the queue, a waiter times out, the owner leaves its core, or the
+// lock is released. It's always safe to cut a spell short, since the poll that ends it is real.
 
 part of simulator
 
@@ -17,8 +17,8 @@ data Spell {
   end: Cycles = 0,
 }
 
-// The most waiters that any of a lock's spinners expects to go first, as things stand and at worst.
-// It saves looking at each of them whenever a waiter leaves.
+// The most waiters that any of a lock's spinners can expect to go first, until a waiter leaves and
+// at worst. It saves looking at each of them whenever a waiter joins or leaves.
 data Ceiling { present: Size = 0, worst: Size = 0 }
 
 spec fn Ceiling.covers(self, mutex: Mutex, tasks: [Task<Thread>], ticket: Ticket) -> Bool {
@@ -63,9 +63,7 @@ spec fn Simulation.keeps_spells_right(self, before: Simulation) -> Bool {
 
 // Whether the mutex has told this task to spin, and would now.
 spec fn Simulation.is_told_to_spin(self, id: TaskId, lock: LockId) -> Bool {
-  lock < @locks.size
-    and @locks[lock].mutex.should_spin(@tasks, id, @now)
-    and @tasks[id].spinning_since() is not none
+  lock < @locks.size and @locks[lock].mutex.is_told_to_spin(@tasks, id, @now)
 }
 
 inline fn Simulation.spin(edit self, core: CoreId, id: TaskId, lock: LockId) fails Problem {
@@ -74,9 +72,7 @@ inline fn Simulation.spin(edit self, core: CoreId, id: TaskId, lock: LockId) fai
   // A run without events never spins a poll at a time.
   claim if succeeds and not @records_events { @cores[core].next is :end_spell }
 
-  if not @records_events and @locks[lock].mutex.favors_spinning(@tasks, @tasks[id].ticket()) {
-    return @start_spell(core, id, lock, @now)
-  }
+  if not @records_events { return @start_spell(core, id, lock, @now) }
 
   @record(id, :spin(lock))
   @schedule(core, @end_of(@now, @machine.spin_step), :resume)
@@ -87,7 +83,7 @@ inline fn Simulation.spin(edit self, core: CoreId, id: TaskId, lock: LockId) fai
 inline fn Simulation.start_spell(edit self, core: CoreId, id: TaskId, lock: LockId, start: Cycles)
     fails Problem {
   require @cores[core].next is not :end_spell
-  proved require lock < @locks.size and @locks[lock].mutex.may_spin_unwatched(@tasks, id, start)
+  proved require lock < @locks.size and @locks[lock].mutex.is_told_to_spin(@tasks, id, start)
 
   // The spell is a whole number of steps, and as things stand, each poll in it would say to go on.
   claim if succeeds {
@@ -102,8 +98,7 @@ inline fn Simulation.start_spell(edit self, core: CoreId, id: TaskId, lock: Lock
       }
   }
 
-  // And it goes on to a cutoff or the end of the time slice, or else to within a step of the
-  // horizon.
+  // And it lasts until a cutoff or the end of the time slice, unless the horizon is too near.
   claim if succeeds {
     end = @cores[core].spell.end
     end >= min(@locks[lock].mutex.cutoff(@tasks[id], start), @cores[core].slice_end)
@@ -188,7 +183,7 @@ inline fn Simulation.interrupt_all(edit self, lock: LockId) {
   while @locks[lock].spinners.last() is some(core) { @cut_spell(core) }
 }
 
-// After a release or a timeout, interrupts the spinners whose new forecasts might stop them.
+// After a waiter has joined or left, interrupts the spinners whose new forecasts would stop them.
 inline fn Simulation.interrupt_doubtful(edit self, lock: LockId) {
   claim every core in @locks[lock].spinners {
     @locks[lock].mutex.favors(@tasks, @cores[core].spell.ticket)

@@ -678,7 +678,7 @@ internal inline fn Mutex.most_ever_ahead_of(self, ticket: Ticket) -> Size {
   @queue.most_ever_ahead_of(ticket)
 }
 
-// Whether the forecast favors spinning for a waiter with this ticket, however many join the queue.
+// Whether the forecast favors spinning for a waiter with this ticket, as the queue stands.
 internal inline fn Mutex.favors_spinning<State: Owned>(
   self,
   tasks: [Task<State>],
@@ -686,7 +686,7 @@ internal inline fn Mutex.favors_spinning<State: Owned>(
 ) -> Bool {
   claim result == @favors(tasks, ticket)
 
-  @is_brief_behind(@most_ahead_of(tasks, ticket))
+  @is_brief_behind(@queue.ahead_of(ticket, tasks[@present_owner()].cluster))
 }
 
 // Whether the average of holds favors spinning, if this many waiters go first.
@@ -695,8 +695,7 @@ internal inline fn Mutex.is_brief_behind(self, ahead: Size) -> Bool {
 }
 
 // Stands for a poll that a waiter is certain to make at this later time, if it would be told to
-// spin as things stand, and the forecast favors it. Otherwise it changes nothing, and returns
-// false.
+// spin as things stand. Otherwise it changes nothing, and returns false.
 internal inline fn Mutex.spin_from<State: Owned>(
   edit self,
   edit tasks: [Task<State>],
@@ -711,7 +710,7 @@ internal inline fn Mutex.spin_from<State: Owned>(
   claim only_concerns(id, old tasks, tasks) and identical(self, old self)
   claim if not result { identical(tasks, old tasks) }
   claim if result {
-    tasks[id].spinning_since() == at and @may_spin_unwatched(tasks, id, at)
+    tasks[id].spinning_since() == at and @is_told_to_spin(tasks, id, at)
   }
 
   // An owner that's yet to enter might do so before then, which would bring the cutoff nearer.

@@ -347,9 +347,14 @@ pub proof fn starts_sound<State: Owned>(
 
 // The rest are for the simulator's shortcuts.
 
-// Whether the forecast is brief for a waiter with this ticket, however long the queue grows.
+// Whether the forecast is brief for a waiter with this ticket.
 internal spec fn Mutex.favors<State: Owned>(self, tasks: [Task<State>], ticket: Ticket) -> Bool {
-  (@typical_hold else 0) * (@most_ahead(tasks, ticket) + 1) < @sleep_cost
+  arrival_count = max(min(ticket.turn - @queue.advances + 1, @waiter_count()), 1)
+  in_cluster = ticket.cluster_turn - @queue.advances_in(ticket.cluster)
+  cluster_count = max(min(in_cluster + 1, @waiter_count_in(ticket.cluster)), 1)
+  is_near = @is_near(tasks, ticket.cluster)
+  holds = @forecast(arrival_count, cluster_count, is_near, ticket.has_spun_out)
+  (@typical_hold else 0) * holds < @sleep_cost
 }
 
 // The waiters that it would expect to go first, if the queue were too long to limit its counts.
@@ -372,16 +377,14 @@ internal spec fn Mutex.cutoff<State: Owned>(self, waiter: Task<State>, now: Int)
   min(min(@entered_at else now, now) + @sleep_cost, waiter.entry.spinning_since + 2 * @sleep_cost)
 }
 
-// Whether a waiter has been told to spin, rightly, and on a forecast that the queue can't spoil.
-internal spec fn Mutex.may_spin_unwatched<State: Owned>(
+// Whether a waiter has been told to spin, and would be now.
+internal spec fn Mutex.is_told_to_spin<State: Owned>(
   self,
   tasks: [Task<State>],
   id: TaskId,
   now: Int,
 ) -> Bool {
-  @should_spin(tasks, id, now)
-    and tasks[id].spinning_since() is not none
-    and @favors(tasks, tasks[id].ticket())
+  @should_spin(tasks, id, now) and tasks[id].spinning_since() is not none
 }
 
 // Such a waiter needn't poll before its cutoff. It would be told to go on, even if others have come
@@ -395,7 +398,7 @@ internal proof fn spins_until_cutoff<State: Owned>(
   at: Cycles,
   id: TaskId,
 ) {
-  require mutex.may_spin_unwatched(tasks, id, start), at < mutex.cutoff(tasks[id], start)
+  require mutex.is_told_to_spin(tasks, id, start), at < mutex.cutoff(tasks[id], start)
   require later.policy() == mutex.policy(), later.favors(later_tasks, tasks[id].ticket())
   require later.owner is some(owner) and owner < later_tasks.size and later_tasks[owner].is_running
   require (later.entered_at else at) >= min(mutex.entered_at else start, start)
