@@ -186,7 +186,24 @@ test "a deadlock is reported even if its tasks would spin for ever" {
 test "spinners that only a timeout can free wait for it, unless it's too far off to count" {
   report = run(crossed(10_000, :hold_within("a", 1_000_000, []), on(2, [])))
   expect report.locks[0].spin_cycles == 1_000_000 and report.locks[0].timeouts == 1
-  expect run(crossed(10_000, :hold_within("a", Int.max_value(), []), on(2, []))) fails :too_long
+
+  endless = crossed(10_000, :hold_within("a", Int.max_value(), []), on(2, []))
+  expect run(endless) fails :deadlock([0, 1])
+}
+
+test "a waiter whose timeout is too far off to count is one of the deadlocked tasks" {
+  (timeout, stuck) = each((Int.max_value(), 3), (1_000_000_000_000_000, 2))
+  workload = Workload {
+    locks: [Lock { name: "a" }, Lock { name: "b" }],
+    scripts: [
+      on(0, [:hold("a", [:work(100), :hold("b", [])])]),
+      on(1, [:hold("b", [:work(100), :hold("a", [])])]),
+      on(2, [:work(500), :hold_within("a", timeout, [])]),
+    ],
+  }
+
+  expected = List.filled_by(stuck, id => TaskId(id))
+  expect run(workload, record_events: each(false, true)) fails Problem.deadlock(expected)
 }
 
 // Runs a workload without events. Fails if that takes much more than a step for each time slice of
