@@ -197,3 +197,29 @@ test "any workload is refused promptly if one more task has a step that can't be
   workload.scripts.push(Script { core: rng.below(cores), steps: [:work(rng.below(500)), step] })
   expect simulator.run(workload, record_events: rng.chance(0.5)) fails :too_long
 }
+
+// Gives this timeout to every request that has none.
+fn with_timeouts(steps: [Step], timeout: Int) -> List<Step> {
+  steps.map(step => match step {
+    :work(_) | :pause(_) => step
+    :hold(name, inside) => :hold_within(name, timeout, with_timeouts(inside, timeout))
+    :hold_within(name, own, inside) => :hold_within(name, own, with_timeouts(inside, timeout))
+    :repeat(times, inside) => :repeat(times, with_timeouts(inside, timeout))
+  })
+}
+
+test "a timeout that ends later than the run can count is the same as none" (seed: u64) {
+  set_time_limit(120s)
+  var rng = random.new(seed)
+  for unit in [1, 1, 1, 1, 1 << 52] {
+    var workload = random_workload(edit rng, unit)
+    if rng.chance(0.5) { workload = contended.with_takeovers(workload, edit rng) }
+    untimed = compare(workload)
+
+    // No task asks for a lock before it has been switched in.
+    shortest = (Int.max_value() - 1) / workload.machine.cores() - workload.machine.switch_cost
+    timeout = if rng.chance(0.5) { shortest } else { rng.between(shortest, Int.max_value()) }
+    for edit script in workload.scripts { script.steps = with_timeouts(script.steps, timeout) }
+    expect compare(workload) == untimed
+  }
+}
