@@ -68,6 +68,7 @@ The simulator:
 - Only a lock's protected lines cost anything to move. Its first owner gets them for nothing.
 - A task whose request completes a deadlock sleeps, whatever the mutex says. The other tasks run on, and the failure names all that are left waiting.
 - A waiter leaves the queue on the cycle of its deadline, and a release on that same cycle is too late. With a timeout of 0, it neither spins nor sleeps, but it may take over.
+- A timeout that ends later than the run can count is the same as no timeout, so its task may be one of the deadlocked. Work or a pause that ends that late fails the run. A run can count the cycles whose sum over all cores fits in an Int.
 - A deadline comes before a takeover on the same cycle.
 - A release counts as a near or far handoff even if it's taken over, and a takeover is neither. A takeover is an event of the taker's that names the lock and the heir, just before the taker enters.
 - A lock may have a favorite, and by default has none. Every release of that lock names it, and the handoff is near or far as usual. If the workload has no such task, the run fails with the favorite's number, even if no script takes that lock.

@@ -100,7 +100,8 @@ fn Simulation.wait(edit self, core: CoreId, id: TaskId, lock: LockId) fails Prob
       return @resume_work(core, id, @now)
     }
 
-    @set_timer(id, timeout)
+    // One that ends later than the run can count is the same as none.
+    if timeout < @horizon - @now { @set_timer(id, timeout) }
   }
 
   // Deadlocked tasks would spin on each other for as long as the mutex let them, which may be for
@@ -146,7 +147,7 @@ fn Simulation.waits_for_itself(self, id: TaskId) -> Bool {
   var blocker = id
   for _ in @locks {
     lock = @tasks[blocker].waiting_for() else return false
-    if @timers.time_of(blocker) < @horizon { return false }
+    if @timers.time_of(blocker) != agenda.unset { return false }
     blocker = @locks[lock].mutex.owner else panic("a mutex that has a waiter has an owner")
     if blocker == id { return true }
   }

@@ -229,7 +229,7 @@ inline fn Simulation.schedule(edit self, core: CoreId, at: Cycles, next: Next) {
 
 // The timers
 
-// A timer that's past the horizon is only a problem if it has to fire.
+// A pause that ends past the horizon fails the run when its timer fires.
 fn Simulation.set_timer(edit self, id: TaskId, delay: Cycles) {
   at = @now + min(delay, @horizon - @now)
   @timers.set(id, at)

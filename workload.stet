@@ -50,6 +50,7 @@ pub type Step =
   // Takes the lock with this name, runs the steps, and releases it.
   | hold(Text, List<Step>)
   // The same, but the steps are skipped if the task is still a waiter once this time has passed.
+  // A timeout that ends later than the run can count is the same as none.
   | hold_within(Text, Cycles, List<Step>)
   | repeat(Size, List<Step>)
 

@@ -231,7 +231,7 @@ fn Plain.request(edit self, id: Int, request: Request) fails Problem {
   @note_any_takeover(id, request.lock, owner)
   if action != :enter and request.timeout is some(timeout) {
     if timeout == 0 { return @time_out(id, request) }
-    @set_timer(id, timeout)
+    if i128(@now) + timeout < @horizon { @set_timer(id, timeout) }
   }
 
   @act(id, request.lock, if @waits_for_itself(id) { :sleep } else { action })
@@ -249,7 +249,7 @@ fn Plain.note_any_takeover(edit self, id: Int, lock: Int, owner: Int?) {
 
 // The task that has to go on before this one can, if there is one.
 fn Plain.blocker_of(self, id: Int) -> Int? {
-  if @threads[id].timer is some(at) and at < @horizon { return none }
+  if @threads[id].timer is not none { return none }
   @mutexes.first_where(mutex => mutex.waiters().has(id))?.owner
 }
 
