@@ -2,7 +2,7 @@
 import ../report { Report }
 import ../simulator
 import ../spinsleep { Action, Cycles, Mutex, Policy, Task, TaskId }
-import ../workload { Lock, Problem, Script, Step, Workload }
+import ../workload { Lock, Machine, Problem, Script, Step, Workload }
 
 // A task that's told to sleep stays off its core until a test says otherwise.
 data Kernel { mutex: Mutex, tasks: List<Task<Int>> }
@@ -181,4 +181,23 @@ test "a favorite's waits are shorter, and the others' waits and the run are long
   report = long_holds(5)
   expect (report.elapsed, longest_wait_of(5, report), report.locks[0].longest_wait)
     == (8_631_130, 21_500, 280_350)
+}
+
+// Task n is on core n of 64.
+fn brief_holds(favorite: TaskId?) -> Report {
+  steps: List<Step> = [:repeat(300, [:work(2000), :hold("a", [:work(100)])])]
+  report_of(Workload {
+    machine: Machine { clusters: 8, cores_per_cluster: 8 },
+    locks: [Lock { name: "a", favorite }],
+    scripts: List.filled_by(64, core => Script { core, steps }),
+  })
+}
+
+test "with brief holds on many cores, the run is much longer, and the favorite waits longer too" {
+  set_time_limit(120s)
+  usual = brief_holds(none)
+  expect (usual.elapsed, longest_wait_of(5, usual)) == (2_970_110, 7770)
+
+  report = brief_holds(5)
+  expect (report.elapsed, longest_wait_of(5, report)) == (3_770_270, 8250)
 }
