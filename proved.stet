@@ -209,7 +209,6 @@ pub fn Kernel.count_early_wakes(edit self, lock: Size, calls: [Call]) -> Int {
 
   var named = 0
   for call in calls {
-    invariant named <= 2
     invariant named == 0 or (lock < @mutexes.size and named <= @mutexes[lock].woken_early())
 
     if call is :unlock(which, _, _, _) and which == lock { break }

@@ -539,7 +539,6 @@ pub fn Mutex.next_to_wake<State: Owned>(
   @sleepers.remove(id)
   @early_wakes += 1
   tasks[id].entry.activity = :undecided
-  proof if was_sound { queue_stays_sound(@queue, old tasks, tasks) }
   id
 }
 

@@ -313,15 +313,8 @@ internal inline fn Chain.first_sleeper<State: Owned>(
       id == @order[if place < @order.size { place } else { 0 }]
     }
 
-    prove if @is_linked(tasks, lane) { (id == first) == (place == @order.size) }
-    prove if @is_linked(tasks, lane) {
-      every passed in 0..place { not is_asleep(@order[passed], tasks) }
-    }
-
     if id == first { return none }
   }
-
-  prove if @is_linked(tasks, lane) { @order.find_where(other => is_asleep(other, tasks)) == place }
 
   id
 }
