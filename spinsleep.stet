@@ -37,7 +37,7 @@ pub type Action =
   | sleep  // It should leave its core, and poll when it's woken.
 
 // The most sleepers that are woken early from one release to the next. A release moves the queue up
-// by one, so two are enough to gain on it. Many more would spin out before their turns came.
+// by one, so two are enough to gain on it.
 const max_early_wakes = 2
 
 pub type Mutex {
