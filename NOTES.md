@@ -1,24 +1,17 @@
 # Notes
 
-## Open questions
-1. Should a lock recover from a long hold whenever a wake is quicker than a sleep? The ticket's limits suggest so, but under its rule a few such loads don't. Its case 6 recovers with wakes of 50, 500 or 700 cycles, but with 600 it takes 6,558,300 cycles, and sleeps 6,582 times. A task that asks while the heir is on its way to its core has to sleep, and is then the next heir that's off its core. Letting it spin would break SPEC.md's rule that spinners stop when the owner is off its core, and the ticket keeps its answer, so it's left as it is. With takeovers on, that run recovers.
-
 ## Rules that must always hold
-1. Two tasks never hold the same lock at once.
-2. A spinner stops by its next step once the owner is taken off its core, unless the owner is back by then.
-3. Nobody spins unless the owner is running, and the holds that it expects add up to less than a sleep.
+1. Two tasks never hold the same lock at once. A task that has been told to enter, or that its timeout came too late, keeps the lock until it releases it.
+2. Nobody is left waiting for a lock that is free, or asleep with a lock that was handed to it.
+3. Nobody spins unless the owner is running, and the holds that it expects add up to less than a sleep. So a spinner stops by its next step once the owner is taken off its core, unless the owner is back by then.
 4. No waiter is overtaken more than the configured number of times in one wait, counting handoffs and takeovers together, however often it has been the heir, and whoever is named as a favorite.
-5. A waiter that times out leaves the order of the others exactly as it was.
-6. Nobody is left waiting for a lock that is free, or asleep with a lock that was handed to it.
-7. Every cycle of every core is counted once, and against the lock that caused it.
-8. A far waiter that has spun out isn't woken early while the overtakes left would alone take as long as a sleep.
-9. A simulation gives the same report with and without events.
-10. A task that has been told to enter, or that its timeout came too late, keeps the lock until it releases it.
-11. A takeover loses no waiter, and the others keep their order.
-12. A release that names no waiter of its lock does exactly what one that names nobody does.
-13. When a favorite is handed the lock, no waiter is lost, and the others keep their order.
-14. At most two sleepers are woken early from one release to the next.
-15. No sleeper is woken early while one in front of it, filed under the same cluster, is still a sleeper.
+5. When a task times out, takes over or is handed the lock as a favorite, no other waiter is lost, and the others keep their order exactly.
+6. A release that names no waiter of its lock does exactly what one that names nobody does.
+7. At most two sleepers are woken early from one release to the next.
+8. No sleeper is woken early while one in front of it, filed under the same cluster, is still a sleeper.
+9. A far waiter that has spun out isn't woken early while the overtakes left would alone take as long as a sleep.
+10. Every cycle of every core is counted once, and against the lock that caused it.
+11. A simulation gives the same report with and without events.
 
 ## Other rules
 The mutex:
@@ -32,12 +25,11 @@ The mutex:
 - A waiter is *near* if it's filed under the cluster that the owner's record gives now, and otherwise *far*.
 - A waiter has *spun out* once it's told to sleep when its spell of spinning has lasted two sleeps or more. That lasts until its wait ends.
 - A near waiter whose cluster count is no more than the overtakes left expects as many holds as its cluster count. Any other expects the larger of its two counts, and a far one that has spun out adds the overtakes left.
-- A timeout from the middle of the queue shortens no forecast, beyond what's said above.
 - The first hold sets the average, and each later one moves it an eighth of the way, rounded down but by at least a cycle. A hold counts for at most two sleeps. Until one has ended, waiters assume that holds are brief.
 - A hold is timed from when its owner is told to enter. It includes moving the data and any time off the core, but not the time to wake the heir.
 - There are two cutoffs, whatever the average says. A waiter sleeps if the current hold has lasted as long as a sleep, or if it began its present spell of spinning two sleeps ago.
 - A *sleeper* is a waiter that was last told to sleep, and hasn't been named for waking since.
-- After a release, sleepers are woken early, one at a time. The next is the near one that's first in the queue, if it would now spin. Failing that, it's the first sleeper of all in the queue, if it would now spin, and failing that, nobody. This holds at a limit of 0 too. They keep their places in the queue.
+- After a release, sleepers are woken early, one at a time. The next is the near one that's first in the queue, if it would now spin. Failing that, it's the first sleeper of all in the queue, if it would now spin, and failing that, nobody. They keep their places in the queue.
 - Until the owner has been told to enter, "would now spin" is judged as if it were on its core. That's for waking alone, and not for a task that asks or polls.
 - The heir isn't one of the two that may be woken early, and a takeover doesn't start the count again.
 
@@ -53,11 +45,8 @@ A mutex that allows takeovers, which is off by default:
 
 A release that names a favorite:
 - If the favorite is waiting for this lock, it's the heir, whichever cluster it's in, running or not, and with takeovers on or off. The one exception is when a waiter in front of it has been overtaken as many times as the limit. Then the heir is the oldest of all.
-- It overtakes the waiters that asked before it, as any heir does.
-- Naming a task that isn't waiting for this lock is the same as naming none. That goes for the releaser, a waiter for another lock, and a task that doesn't exist.
 - The name lasts for that one release, even if the limit held the favorite back.
 - Nobody takes over from a favorite that has been handed the lock, even if it was the oldest waiter.
-- The counts move as for any handoff. So every arrival count goes down, but the counts in the favorite's cluster only do if it was the oldest there. No forecast allows for a favorite, not even its own.
 
 The simulator:
 - A task stays on the core that it's given.
@@ -71,5 +60,5 @@ The simulator:
 - A timeout that ends later than the run can count is the same as no timeout, so its task may be one of the deadlocked. Work or a pause that ends that late fails the run. A run can count the cycles whose sum over all cores fits in an Int.
 - A deadline comes before a takeover on the same cycle.
 - A release counts as a near or far handoff even if it's taken over, and a takeover is neither. A takeover is an event of the taker's that names the lock and the heir, just before the taker enters.
-- A lock may have a favorite, and by default has none. Every release of that lock names it, and the handoff is near or far as usual. If the workload has no such task, the run fails with the favorite's number, even if no script takes that lock.
+- A lock may have a favorite, and by default has none. Every release of that lock names it. If the workload has no such task, the run fails with the favorite's number, even if no script takes that lock.
 - A lock's longest wait is the most cycles from a request until its task was told to enter or timed out. It's 0 if nobody waited.
