@@ -1,53 +1,18 @@
 // A release may name a favorite, which it prefers to the other waiters.
 import ../report { Report }
 import ../simulator
-import ../spinsleep { Action, Cycles, Mutex, Policy, Task, TaskId }
+import ../spinsleep { Mutex, Policy, TaskId }
 import ../workload { Lock, Machine, Problem, Script, Step, Workload }
+import ./scripted_kernel { Kernel }
 
-// A task that's told to sleep stays off its core until a test says otherwise.
-data Kernel { mutex: Mutex, tasks: List<Task<Int>> }
-
-const clusters: List<u32> = [0, 1, 0, 1, 1, 1, 1]
-
-// Task 0 held the lock from 0 to 1000, and took it again at once. A sleep costs three such holds.
-// Tasks 1 to 5 then asked, in that order. Tasks 1 and 2 are spinning, and the rest are asleep.
-fn Kernel.new(allows_takeovers: Bool, max_overtakes: u32 = 16) -> Kernel {
-  var kernel = Kernel {
-    mutex: Mutex.new(0, 2, Policy { sleep_cost: 3000, max_overtakes, allows_takeovers }),
-    tasks: clusters.map(cluster => Task<Int>.new(0, cluster)),
-  }
-
-  for edit task in kernel.tasks { task.is_running = true }
-  expect kernel.lock(0, 0) == :enter and kernel.unlock(0, 1000) is none
-  expect kernel.lock(0, 1000) == :enter
-  expect [1, 2, 3, 4, 5].map(id => kernel.lock(TaskId(id), 1000))
-    == [:spin, :spin, :sleep, :sleep, :sleep]
+fn with_five_waiters(allows_takeovers: Bool, max_overtakes: u32 = 16) -> Kernel {
+  var kernel = Kernel.new([0, 1, 0, 1, 1, 1, 1], max_overtakes, allows_takeovers)
+  expect kernel.lock_each([1, 2, 3, 4, 5], 1000) == [:spin, :spin, :sleep, :sleep, :sleep]
   kernel
 }
 
-fn Kernel.obey(edit self, id: TaskId, action: Action) -> Action {
-  if action == :sleep { @tasks[id].is_running = false }
-  action
-}
-
-fn Kernel.lock(edit self, id: TaskId, now: Cycles) -> Action {
-  @obey(id, @mutex.lock(edit @tasks, id, now))
-}
-
-// The task gets its core first, if it's off it.
-fn Kernel.poll(edit self, id: TaskId, now: Cycles) -> Action {
-  @tasks[id].is_running = true
-  @obey(id, @mutex.poll(edit @tasks, id, now))
-}
-
-fn Kernel.unlock(edit self, id: TaskId, now: Cycles, favorite: TaskId? = none) -> TaskId? {
-  @mutex.unlock(edit @tasks, id, now, favorite)
-}
-
-fn Kernel.waiters(self) -> List<TaskId> { @mutex.waiters(@tasks) }
-
 test "a favorite that's far and asleep is the heir, for that one release" {
-  var kernel = Kernel.new(allows_takeovers: each(false, true))
+  var kernel = with_five_waiters(allows_takeovers: each(false, true))
   var unnamed = copy kernel
   expect unnamed.unlock(0, 2000) == 2
   expect kernel.unlock(0, 2000, favorite: 3) == 3 and kernel.waiters() == [1, 2, 4, 5]
@@ -56,30 +21,30 @@ test "a favorite that's far and asleep is the heir, for that one release" {
 }
 
 test "nobody spins on a favorite that's off its core, or takes over from it" {
-  var kernel = Kernel.new(allows_takeovers: each(false, true))
+  var kernel = with_five_waiters(allows_takeovers: each(false, true))
   expect kernel.unlock(0, 2000, favorite: 3) == 3
   expect kernel.poll(1, 2000) == :sleep and kernel.lock(6, 2000) == :sleep
 }
 
 test "a favorite that wasn't the oldest in its cluster only moves up the arrival counts" {
-  var kernel = Kernel.new(allows_takeovers: each(false, true))
+  var kernel = with_five_waiters(allows_takeovers: each(false, true))
   expect kernel.unlock(0, 2000, favorite: 3) == 3
   kernel.tasks[4].is_running = true
   expect [3, 1, 2, 4].map(id => kernel.poll(TaskId(id), 2000)) == [:enter, :spin, :spin, :sleep]
 }
 
 test "naming the releaser, an idle task or one that doesn't exist is like naming none" {
-  var kernel = Kernel.new(allows_takeovers: each(false, true))
+  var kernel = with_five_waiters(allows_takeovers: each(false, true))
   expect kernel.unlock(0, 2000, favorite: TaskId(each(0, 6, 7, 99, 0xffff_ffff))) == 2
 }
 
 test "so is naming one that has timed out" {
-  var kernel = Kernel.new(allows_takeovers: each(false, true))
-  expect kernel.mutex.time_out(edit kernel.tasks, 3) and kernel.unlock(0, 2000, favorite: 3) == 2
+  var kernel = with_five_waiters(allows_takeovers: each(false, true))
+  expect kernel.time_out(3) and kernel.unlock(0, 2000, favorite: 3) == 2
 }
 
 test "so is naming one that waits for another lock" {
-  var kernel = Kernel.new(allows_takeovers: each(false, true))
+  var kernel = with_five_waiters(allows_takeovers: each(false, true))
   var other = Mutex.new(1, 2, Policy { sleep_cost: 3000, max_overtakes: 16 })
   expect other.lock(edit kernel.tasks, 0, 1000) == :enter
   expect other.lock(edit kernel.tasks, 6, 1000) == :spin
@@ -87,7 +52,7 @@ test "so is naming one that waits for another lock" {
 }
 
 test "nobody takes over from a favorite that was the oldest waiter" {
-  var kernel = Kernel.new(allows_takeovers: true)
+  var kernel = with_five_waiters(allows_takeovers: true)
   for id in 1..=2 { kernel.tasks[id].is_running = false }
   var unnamed = copy kernel
   expect kernel.unlock(0, 2000, favorite: 1) == 1 and kernel.lock(6, 2000) == :sleep
@@ -96,7 +61,7 @@ test "nobody takes over from a favorite that was the oldest waiter" {
 
 test "tasks that name each other only keep the lock until the oldest waiter is at the limit" {
   limit = u32(each(0..5))
-  var kernel = Kernel.new(allows_takeovers: each(false, true), max_overtakes: limit)
+  var kernel = with_five_waiters(allows_takeovers: each(false, true), max_overtakes: limit)
   var owner: TaskId = 0
   for _ in 0..limit {
     partner = 5 - owner

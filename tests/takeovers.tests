@@ -1,65 +1,27 @@
 // A running task may take over from an heir that's off its core.
 import ../report { Event, EventKind, Report }
 import ../simulator
-import ../spinsleep { Action, Cycles, Mutex, Policy, Task, TaskId }
+import ../spinsleep { TaskId }
 import ../workload { Lock, Machine, Script, Step, Workload }
+import ./scripted_kernel { Kernel }
 
-// A task that's told to sleep stays off its core until a test says otherwise.
-data Kernel { mutex: Mutex, tasks: List<Task<Int>> }
-
-const clusters: List<u32> = [0, 1, 0, 0, 1, 1, 1]
-
-// Task 0 held the lock from 0 to 1000, and took it again at once. A sleep costs three such holds.
-// The sleepers asked while it was off its core, and it's now back.
-fn Kernel.new(
+fn with_sleepers(
   sleepers: [TaskId] = [1, 2],
   max_overtakes: u32 = 2,
   allows_takeovers: Bool = true,
 ) -> Kernel {
-  var kernel = Kernel {
-    mutex: Mutex.new(0, 2, Policy { sleep_cost: 3000, max_overtakes, allows_takeovers }),
-    tasks: clusters.map(cluster => Task<Int>.new(0, cluster)),
-  }
-
-  for edit task in kernel.tasks { task.is_running = true }
-  expect kernel.lock(0, 0) == :enter and kernel.unlock(0, 1000) is none
-  expect kernel.lock(0, 1000) == :enter
-  kernel.tasks[0].is_running = false
-  for id in sleepers { expect kernel.lock(id, 1000) == :sleep }
-  kernel.tasks[0].is_running = true
+  var kernel = Kernel.new([0, 1, 0, 0, 1, 1, 1], max_overtakes, allows_takeovers)
+  kernel.add_sleepers(sleepers, 1000)
   kernel
 }
 
-fn Kernel.obey(edit self, id: TaskId, action: Action) -> Action {
-  if action == :sleep { @tasks[id].is_running = false }
-  action
-}
-
-fn Kernel.lock(edit self, id: TaskId, now: Cycles) -> Action {
-  @obey(id, @mutex.lock(edit @tasks, id, now))
-}
-
-// The task gets its core first, if it's off it.
-fn Kernel.poll(edit self, id: TaskId, now: Cycles) -> Action {
-  @tasks[id].is_running = true
-  @obey(id, @mutex.poll(edit @tasks, id, now))
-}
-
-fn Kernel.unlock(edit self, id: TaskId, now: Cycles) -> TaskId? {
-  @mutex.unlock(edit @tasks, id, now)
-}
-
-fn Kernel.time_out(edit self, id: TaskId) -> Bool { @mutex.time_out(edit @tasks, id) }
-
-fn Kernel.waiters(self) -> List<TaskId> { @mutex.waiters(@tasks) }
-
 test "without the option, a near sleeper is the heir, and keeps the lock" {
-  var kernel = Kernel.new(allows_takeovers: false)
+  var kernel = with_sleepers(allows_takeovers: false)
   expect kernel.unlock(0, 2000) == 2 and kernel.lock(3, 2000) == :sleep
 }
 
 test "running tasks take over until the heir has been overtaken enough" {
-  var kernel = Kernel.new()
+  var kernel = with_sleepers()
   expect kernel.unlock(0, 2000) == 1 and kernel.lock(3, 2000) == :enter
   expect kernel.waiters() == [1, 2] and kernel.mutex.most_overtaken() == 1
   expect kernel.unlock(3, 3000) == 1 and kernel.mutex.most_overtaken() == 1
@@ -69,31 +31,31 @@ test "running tasks take over until the heir has been overtaken enough" {
 }
 
 test "nobody takes over at a limit of 0" {
-  var kernel = Kernel.new(max_overtakes: 0)
+  var kernel = with_sleepers(max_overtakes: 0)
   expect kernel.unlock(0, 2000) == 1 and kernel.lock(3, 2000) == :sleep
 }
 
 test "an heir that's told that its timeout came too late keeps the lock" {
-  var kernel = Kernel.new()
+  var kernel = with_sleepers()
   expect kernel.unlock(0, 2000) == 1 and not kernel.time_out(1)
   expect kernel.lock(3, 2000) == :sleep and kernel.poll(1, 3000) == :enter
 }
 
 test "so does one that's told to enter, and then loses its core" {
-  var kernel = Kernel.new()
+  var kernel = with_sleepers()
   expect kernel.unlock(0, 2000) == 1 and kernel.poll(1, 2000) == :enter
   kernel.tasks[1].is_running = false
   expect kernel.lock(3, 2000) == :sleep and kernel.mutex.owner == 1
 }
 
 test "after a takeover, the heir times out like any waiter" {
-  var kernel = Kernel.new()
+  var kernel = with_sleepers()
   expect kernel.unlock(0, 2000) == 1 and kernel.lock(3, 2000) == :enter and kernel.time_out(1)
   expect kernel.waiters() == [2] and kernel.mutex.most_overtaken() == 1
 }
 
 test "a spinner takes over if the heir loses its core before it has polled" {
-  var kernel = Kernel.new()
+  var kernel = with_sleepers()
   expect kernel.unlock(0, 2000) == 1
   kernel.tasks[1].is_running = true
   expect kernel.lock(3, 2000) == :spin
@@ -105,14 +67,14 @@ test "a spinner takes over if the heir loses its core before it has polled" {
 }
 
 test "a task that isn't running doesn't take over" {
-  var kernel = Kernel.new()
+  var kernel = with_sleepers()
   expect kernel.unlock(0, 2000) == 1
   kernel.tasks[3].is_running = false
   expect kernel.lock(3, 2000) == :sleep and kernel.poll(3, 2000) == :enter
 }
 
 test "nobody takes over from an heir that wasn't the oldest waiter" {
-  var kernel = Kernel.new()
+  var kernel = with_sleepers()
   kernel.tasks[2].is_running = true
   expect kernel.unlock(0, 2000) == 2 and kernel.mutex.most_overtaken() == 1
   kernel.tasks[2].is_running = false
@@ -120,7 +82,7 @@ test "nobody takes over from an heir that wasn't the oldest waiter" {
 }
 
 test "the others in the heir's cluster expect it to go first again" {
-  var kernel = Kernel.new([1, 2, 4, 5], max_overtakes: 16)
+  var kernel = with_sleepers([1, 2, 4, 5], max_overtakes: 16)
   expect kernel.unlock(0, 2000) == 1 and kernel.lock(6, 2000) == :enter
   expect kernel.waiters() == [1, 2, 4, 5]
   expect [1, 4, 5].map(id => kernel.poll(TaskId(id), 2000)) == [:spin, :spin, :sleep]
@@ -128,13 +90,13 @@ test "the others in the heir's cluster expect it to go first again" {
 
 // Whether the taker is the oldest in its cluster is judged after the heir is back.
 test "a taker that was next in the heir's cluster moves nobody up" {
-  var kernel = Kernel.new([1, 4, 5, 6], max_overtakes: 16)
+  var kernel = with_sleepers([1, 4, 5, 6], max_overtakes: 16)
   expect kernel.unlock(0, 2000) == 1 and kernel.poll(4, 2000) == :enter
   expect kernel.waiters() == [1, 5, 6] and kernel.poll(5, 2000) == :sleep
 }
 
 test "an heir that's put back isn't a sleeper until it's told to sleep" {
-  var kernel = Kernel.new([1])
+  var kernel = with_sleepers([1])
   expect kernel.unlock(0, 2000) == 1 and kernel.lock(3, 2000) == :enter
   expect kernel.mutex.next_to_wake(edit kernel.tasks, 2000) is none
   kernel.tasks[3].is_running = false
