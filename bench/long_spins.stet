@@ -1,6 +1,7 @@
 // Simulates some 10¹² cycles of long spins, beside a timeout, a favorite or takeovers.
 import ../simulator
 import ../workload { Lock, Machine, Script, Step, Workload }
+import ./busy { Busy }
 
 fn hold(cycles: Size) -> Step { :hold("a", [:work(cycles)]) }
 
@@ -19,19 +20,13 @@ pub fn with_timeout(machine: Machine = Machine {}) -> Workload {
 
 pub fn with_favorite(machine: Machine = Machine {}) -> Workload {
   lock = Lock { name: "a", sleep_cost: 350_000_000, favorite: 5 }
-  busy(machine, lock, tasks: 8, times: 1000, cycles: 100_000_000)
+  Busy { rounds: 1000, work: 2000, hold: 100_000_000, machine, lock }.workload()
 }
 
 pub fn with_takeovers() -> Workload {
   machine = Machine { time_slice: 5_000_000_000 }
   lock = Lock { name: "a", sleep_cost: 7_500_000_000, allows_takeovers: true }
-  busy(machine, lock, tasks: 16, times: 100, cycles: 1_000_000_000)
-}
-
-fn busy(machine: Machine, lock: Lock, tasks: Size, times: Size, cycles: Size) -> Workload {
-  steps: List<Step> = [:repeat(times, [:work(2000), hold(cycles)])]
-  scripts = List.filled_by(tasks, id => Script { core: id % machine.cores(), steps })
-  Workload { machine, locks: [lock], scripts }
+  Busy { rounds: 100, work: 2000, hold: 1_000_000_000, machine, lock, tasks_per_core: 2 }.workload()
 }
 
 fn main() {

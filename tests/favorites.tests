@@ -1,4 +1,5 @@
 // A release may name a favorite, which it prefers to the other waiters.
+import ../bench/busy { Busy }
 import ../report { Report }
 import ../simulator
 import ../spinsleep { Mutex, Policy, TaskId }
@@ -129,40 +130,25 @@ fn longest_wait_of(task: TaskId, report: Report) -> Int {
   longest
 }
 
-// Task n is on core n of the default machine.
-fn long_holds(favorite: TaskId?) -> Report {
-  steps: List<Step> = [:repeat(50, [:work(2000), :hold("a", [:work(20_000)])])]
-  report_of(Workload {
-    locks: [Lock { name: "a", allows_takeovers: true, favorite }],
-    scripts: List.filled_by(8, core => Script { core, steps }),
-  })
+// Reports on the load without a favorite, and then with task 5 as its favorite.
+fn without_and_with_favorite(load: Busy) -> (Report, Report) {
+  favoring = Busy { ..load, lock: Lock { ..load.lock, favorite: 5 } }
+  (report_of(load.workload()), report_of(favoring.workload()))
 }
 
 test "a favorite's waits are shorter, and the others' waits and the run are longer" {
-  usual = long_holds(none)
+  lock = Lock { name: "a", allows_takeovers: true }
+  (usual, report) = without_and_with_favorite(Busy { rounds: 50, work: 2000, hold: 20_000, lock })
   expect (usual.elapsed, longest_wait_of(5, usual), usual.locks[0].longest_wait)
     == (8_625_850, 150_450, 150_800)
-
-  report = long_holds(5)
   expect (report.elapsed, longest_wait_of(5, report), report.locks[0].longest_wait)
     == (8_631_130, 21_500, 280_350)
 }
 
-// Task n is on core n of 64.
-fn brief_holds(favorite: TaskId?) -> Report {
-  steps: List<Step> = [:repeat(300, [:work(2000), :hold("a", [:work(100)])])]
-  report_of(Workload {
-    machine: Machine { clusters: 8, cores_per_cluster: 8 },
-    locks: [Lock { name: "a", favorite }],
-    scripts: List.filled_by(64, core => Script { core, steps }),
-  })
-}
-
 test "with brief holds on many cores, the run is much longer, and the favorite waits longer too" {
   set_time_limit(120s)
-  usual = brief_holds(none)
+  machine = Machine { clusters: 8, cores_per_cluster: 8 }
+  (usual, report) = without_and_with_favorite(Busy { rounds: 300, work: 2000, hold: 100, machine })
   expect (usual.elapsed, longest_wait_of(5, usual)) == (2_970_110, 7770)
-
-  report = brief_holds(5)
   expect (report.elapsed, longest_wait_of(5, report)) == (3_770_270, 8250)
 }

@@ -1,9 +1,10 @@
 // The forecast allows for overtakes, so that the waiters that spin are those whose turn is close.
 import random
+import ../bench/busy { Busy }
 import ../report { Report }
 import ../simulator
-import ../spinsleep { Action, Cycles, TaskId }
-import ../workload { Lock, Machine, Script, Step, Workload }
+import ../spinsleep { Action, TaskId }
+import ../workload { Lock, Machine }
 import ./contended
 import ./scripted_kernel { Kernel }
 
@@ -48,16 +49,10 @@ test "every sleeper is far if the owner has moved to a cluster that the mutex do
   expect kernel.named(1000) == [1, 2]
 }
 
-// Each core has a task, which works and then holds the lock, over and over.
-fn busy(machine: Machine, lock: Lock, times: Size, work: Cycles, hold: Cycles) -> Workload {
-  steps: List<Step> = [:repeat(times, [:work(work), :hold(lock.name, [:work(hold)])])]
-  scripts = List.filled_by(machine.cores(), core => Script { core, steps })
-  Workload { machine, locks: [lock], scripts }
-}
-
 test "favoring the cluster costs eight busy tasks little" {
-  favored = simulator.run(busy(Machine {}, Lock { name: "a" }, 300, 100, 500))
-  in_order = simulator.run(busy(Machine {}, Lock { name: "a", max_overtakes: 0 }, 300, 100, 500))
+  load = Busy { rounds: 300, work: 100, hold: 500 }
+  favored = simulator.run(load.workload())
+  in_order = simulator.run(Busy { ..load, lock: Lock { name: "a", max_overtakes: 0 } }.workload())
   expect favored.elapsed == 1_484_700 and favored.locks[0].sleeps == 1185
   expect in_order.elapsed == 1_366_440
 }
@@ -95,7 +90,8 @@ test far_wait {
 }
 
 test "no far waiter burns its core, however often it may be overtaken" {
-  workload = busy(Machine {}, Lock { name: "a", max_overtakes: 1000 }, 300, 100, 300)
+  lock = Lock { name: "a", max_overtakes: 1000 }
+  workload = Busy { rounds: 300, work: 100, hold: 300, lock }.workload()
   report = simulator.run(workload, record_events: true)
 
   // These count within each task's present wait.
@@ -122,8 +118,8 @@ test "no far waiter burns its core, however often it may be overtaken" {
 
 test "a lock that 64 cores want stays busy" {
   machine = Machine { clusters: 8, cores_per_cluster: 8 }
-  expect simulator.run(busy(machine, Lock { name: "a", lines: 2 }, 50, 5000, 100)).elapsed
-    == 615_180
+  load = Busy { rounds: 50, work: 5000, hold: 100, machine, lock: Lock { name: "a", lines: 2 } }
+  expect simulator.run(load.workload()).elapsed == 615_180
 }
 
 // These totals are the plain simulator's, given a forecast that's just the arrival count.

@@ -1,29 +1,34 @@
 // One long hold shouldn't slow the lock for the rest of the run.
 import random
-import ../report { Report }
+import ../bench/busy { Busy }
 import ../simulator
-import ../workload { Lock, Machine, Script, Step, Workload }
+import ../workload { Machine, Workload }
 import ./delayed_kernel { Load, Totals }
 
-// Each of 64 cores has a task, which works and then holds the lock, 1,000 times. Task 0 also takes
-// the extra steps, straight after its 20th hold.
-fn on_64_cores(work: Size, hold: Size, extra: [Step] = []) -> Report {
-  round: List<Step> = [:work(work), :hold("a", [:work(hold)])]
-  var scripts = List.filled_by(64, core => Script { core, steps: [:repeat(1000, round)] })
-  scripts[0].steps = [Step.repeat(20, round)].list() + extra + [:repeat(980, round)]
-  machine = Machine { clusters: 2, cores_per_cluster: 32 }
-  simulator.run(Workload { machine, locks: [Lock { name: "a" }], scripts })
+const two_clusters_of_32 = Machine { clusters: 2, cores_per_cluster: 32 }
+
+// Task 0 also holds the lock for `stall`, straight after this many of its rounds.
+fn with_stall(load: Busy, rounds_before: Size, stall: Size) -> Workload {
+  var workload = load.workload()
+  workload.scripts[0].steps = [
+    load.repeat(rounds_before),
+    :hold(load.lock.name, [:work(stall)]),
+    load.repeat(load.rounds - rounds_before),
+  ]
+  workload
 }
 
 test "64 cores recover from one long hold" {
-  report = on_64_cores(3000, 100, extra: [:hold("a", [:work(5000)])])
+  load = Busy { rounds: 1000, work: 3000, hold: 100, machine: two_clusters_of_32 }
+  report = simulator.run(with_stall(load, rounds_before: 20, stall: 5000))
   expect (report.elapsed, report.locks[0].sleeps, report.locks[0].longest_wait)
     == (9_064_980, 43_742, 29_430)
-  expect on_64_cores(3000, 100).elapsed == 9_021_270
+  expect simulator.run(load.workload()).elapsed == 9_021_270
 }
 
 test "64 cores don't fall into a convoy by themselves" {
-  expect on_64_cores(5000, 200).elapsed == 20_367_580
+  load = Busy { rounds: 1000, work: 5000, hold: 200, machine: two_clusters_of_32 }
+  expect simulator.run(load.workload()).elapsed == 20_367_580
 }
 
 test "a kernel whose wakes take time recovers from one long hold" {
@@ -49,18 +54,11 @@ test "a long hold adds little but its own length to a busy run on up to 64 cores
     machine = Machine { clusters: u16(clusters), cores_per_cluster: u16(cores / clusters) }
     hold = rng.between(50, 200)
     work = cores * hold * rng.between(4, 30) / 10
-    round: List<Step> = [:work(work), :hold("a", [:work(hold)])]
-    scripts = List.filled_by(cores, core => Script { core, steps: [:repeat(100, round)] })
-    var workload = Workload { machine, locks: [Lock { name: "a" }], scripts }
-    usual = simulator.run(workload).elapsed
+    load = Busy { rounds: 100, work, hold, machine }
+    usual = simulator.run(load.workload()).elapsed
 
-    (before, stall) = (rng.between(1, 20), rng.between(3000, 50_000))
-    workload.scripts[0].steps = [
-      :repeat(before, round),
-      :hold("a", [:work(stall)]),
-      :repeat(100 - before, round),
-    ]
-    expect simulator.run(workload).elapsed - stall < usual + usual / 4
+    (rounds_before, stall) = (rng.between(1, 20), rng.between(3000, 50_000))
+    expect simulator.run(with_stall(load, rounds_before, stall)).elapsed - stall < usual + usual / 4
   }
 }
 

@@ -1,4 +1,5 @@
 // A running task may take over from an heir that's off its core.
+import ../bench/busy { Busy }
 import ../report { Event, EventKind, Report }
 import ../simulator
 import ../spinsleep { TaskId }
@@ -158,23 +159,18 @@ test "a task with a timeout of 0 may take over" {
     == stalled_heir(true)
 }
 
-// The tasks are dealt out over the default machine's eight cores.
-fn crowded(tasks: Size, allows_takeovers: Bool) -> Report {
-  steps: List<Step> = [:repeat(300, [:work(2000), :hold("a", [:work(100)])])]
-  scripts = List.filled_by(tasks, id => Script { core: id % 8, steps })
-  simulator.run(Workload { locks: [Lock { name: "a", allows_takeovers }], scripts })
+fn crowded(tasks_per_core: Size, allows_takeovers: Bool) -> Report {
+  lock = Lock { name: "a", allows_takeovers }
+  simulator.run(Busy { rounds: 300, work: 2000, hold: 100, lock, tasks_per_core }.workload())
 }
 
 test "takeovers speed up a crowded machine, and leave alone one with a core for each task" {
-  (tasks, off, on, takeovers) = each(
-    (32, 11_431_400, 6_100_700, 492),
-    (16, 3_878_200, 2_045_720, 2724),
-    (8, 677_440, 677_440, 0),
-  )
-  (without, report) = (crowded(tasks, false), crowded(tasks, true))
+  (tasks_per_core, off, on, takeovers) =
+    each((4, 11_431_400, 6_100_700, 492), (2, 3_878_200, 2_045_720, 2724), (1, 677_440, 677_440, 0))
+  (without, report) = (crowded(tasks_per_core, false), crowded(tasks_per_core, true))
   expect (without.elapsed, without.locks[0].takeovers) == (off, 0)
   expect (report.elapsed, report.locks[0].takeovers) == (on, takeovers)
-  if tasks == 32 {
+  if tasks_per_core == 4 {
     expect (without.locks[0].longest_wait, report.locks[0].longest_wait) == (58_490, 38_870)
   }
 }
