@@ -2,8 +2,8 @@
 // keeps plain lists of its own, and calls none of the package's logic.
 import random
 import ../report { Event, LockReport, Report }
-import ../simulator
 import ../workload { Lock, Machine, Script, Step, Workload }
+import ./both_ways
 import ./contended
 
 // Sections only nest in the order of their locks, so there's no deadlock.
@@ -495,7 +495,7 @@ fn Auditor.release(edit self, id: Int, lock: Int, heir: Int?, now: Int) {
 data Audit { report: Report, early_wakes: Int, polled_takeovers: Int, favorites: Favorites }
 
 fn audit(workload: Workload) -> Audit {
-  report = simulator.run(workload, record_events: true)
+  report = both_ways.run(workload)
   var auditor = Auditor.new(workload)
   expect report.events.map(event => event.at).is_sorted()
   for at, event in report.events {
@@ -522,26 +522,19 @@ fn audit(workload: Workload) -> Audit {
 
 test "a random workload keeps every rule" (seed: u64) {
   var rng = random.new(seed)
-  workload = random_workload(edit rng)
-  expect simulator.run(workload) == Report { ..audit(workload).report, events: [] }
+  _ = audit(random_workload(edit rng))
 }
 
 test "so does one in which far waiters are overtaken for long enough to spin out" (seed: u64) {
   var rng = random.new(seed)
-  workload = contended.random_workload(edit rng)
-  expect simulator.run(workload) == Report { ..audit(workload).report, events: [] }
+  _ = audit(contended.random_workload(edit rng))
 }
 
 test "so does one that allows takeovers" (seed: u64) {
   set_time_limit(120s)
   var rng = random.new(seed)
-  usual = random_workload(edit rng)
-  for workload in [
-    contended.with_takeovers(usual, edit rng),
-    contended.crowded_workload(edit rng),
-  ] {
-    expect simulator.run(workload) == Report { ..audit(workload).report, events: [] }
-  }
+  _ = audit(contended.with_takeovers(random_workload(edit rng), edit rng))
+  _ = audit(contended.crowded_workload(edit rng))
 }
 
 test "so does one whose locks have favorites" (seed: u64) {
@@ -552,8 +545,7 @@ test "so does one whose locks have favorites" (seed: u64) {
     contended.random_workload(edit rng),
     contended.crowded_workload(edit rng),
   ] {
-    workload = contended.with_favorites(usual, edit rng)
-    expect simulator.run(workload) == Report { ..audit(workload).report, events: [] }
+    _ = audit(contended.with_favorites(usual, edit rng))
   }
 }
 

@@ -4,6 +4,7 @@ import ../report { Report }
 import ../simulator
 import ../spinsleep { Mutex, Policy, TaskId }
 import ../workload { Lock, Machine, Problem, Script, Step, Workload }
+import ./both_ways
 import ./scripted_kernel { Kernel }
 
 fn with_five_waiters(allows_takeovers: Bool, max_overtakes: u32 = 16) -> Kernel {
@@ -75,13 +76,6 @@ test "tasks that name each other only keep the lock until the oldest waiter is a
   expect kernel.unlock(owner, 2000, favorite: 5 - owner) == 1
 }
 
-// It has events, and is otherwise the same as the report of a run without them.
-fn report_of(workload: Workload) -> Report {
-  report = simulator.run(workload, record_events: true)
-  expect simulator.run(workload) == Report { ..report, events: [] }
-  report
-}
-
 // When the lock was entered, and by which task.
 fn entries(report: Report) -> List<(Int, Int)> {
   report.events
@@ -92,7 +86,7 @@ fn entries(report: Report) -> List<(Int, Int)> {
 // While task 0 holds the lock, task 1 asks from the same cluster, and then task 2 from the other.
 fn near_and_far(favorite: TaskId?) -> Report {
   hold = Step.hold("a", [:work(1000)])
-  report_of(Workload {
+  both_ways.run(Workload {
     locks: [Lock { name: "a", favorite }],
     scripts: [
       Script { core: 0, steps: [hold] },
@@ -133,7 +127,7 @@ fn longest_wait_of(task: TaskId, report: Report) -> Int {
 // Reports on the load without a favorite, and then with task 5 as its favorite.
 fn without_and_with_favorite(load: Busy) -> (Report, Report) {
   favoring = Busy { ..load, lock: Lock { ..load.lock, favorite: 5 } }
-  (report_of(load.workload()), report_of(favoring.workload()))
+  (both_ways.run(load.workload()), both_ways.run(favoring.workload()))
 }
 
 test "a favorite's waits are shorter, and the others' waits and the run are longer" {

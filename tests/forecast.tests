@@ -1,10 +1,10 @@
 // The forecast allows for overtakes, so that the waiters that spin are those whose turn is close.
 import random
 import ../bench/busy { Busy }
-import ../report { Report }
 import ../simulator
 import ../spinsleep { Action, TaskId }
 import ../workload { Lock, Machine }
+import ./both_ways
 import ./contended
 import ./scripted_kernel { Kernel }
 
@@ -92,7 +92,7 @@ test far_wait {
 test "no far waiter burns its core, however often it may be overtaken" {
   lock = Lock { name: "a", max_overtakes: 1000 }
   workload = Busy { rounds: 300, work: 100, hold: 300, lock }.workload()
-  report = simulator.run(workload, record_events: true)
+  report = both_ways.run(workload)
 
   // These count within each task's present wait.
   var spun = List.filled(8, 0), slept = List.filled(8, 0), most_spun = 0, most_slept = 0
@@ -113,7 +113,6 @@ test "no far waiter burns its core, however often it may be overtaken" {
 
   expect (most_spun, most_slept) == (7660, 1)
   expect report.elapsed == 814_220 and report.locks[0].sleeps == 12
-  expect simulator.run(workload) == Report { ..report, events: [] }
 }
 
 test "a lock that 64 cores want stays busy" {

@@ -4,6 +4,7 @@ import ../report { Event, EventKind, Report }
 import ../simulator
 import ../spinsleep { TaskId }
 import ../workload { Lock, Machine, Script, Step, Workload }
+import ./both_ways
 import ./scripted_kernel { Kernel }
 
 fn with_sleepers(
@@ -113,7 +114,7 @@ fn stalled_heir(
   take heirs_hold: Step = :hold("a", [:work(100)]),
   take takers_hold: Step = :hold("a", [:work(30_000)]),
 ) -> Report {
-  workload = Workload {
+  both_ways.run(Workload {
     machine: Machine { clusters: 1, cores_per_cluster: 3 },
     locks: [Lock { name: "a", allows_takeovers }],
     scripts: [
@@ -122,11 +123,7 @@ fn stalled_heir(
       Script { core: 1, steps: [:work(20_000)] },
       Script { core: 2, steps: [:work(12_000), takers_hold] },
     ],
-  }
-
-  report = simulator.run(workload, record_events: true)
-  expect simulator.run(workload) == Report { ..report, events: [] }
-  report
+  })
 }
 
 test "a takeover shortens a run, and lengthens the heir's wait" {
