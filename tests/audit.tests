@@ -5,6 +5,7 @@ import ../report { Event, LockReport, Report }
 import ../workload { Lock, Machine, Script, Step, Workload }
 import ./both_ways
 import ./contended
+import ./variations { with_favorites, with_takeovers }
 
 // Sections only nest in the order of their locks, so there's no deadlock.
 fn random_steps(edit rng: random.Rng, first_lock: Int, locks: Int) -> List<Step> {
@@ -27,7 +28,7 @@ fn random_steps(edit rng: random.Rng, first_lock: Int, locks: Int) -> List<Step>
   steps
 }
 
-fn random_workload(edit rng: random.Rng) -> Workload {
+fn deadlock_free_workload(edit rng: random.Rng) -> Workload {
   machine = Machine {
     clusters: u16(rng.between(1, 3)),
     cores_per_cluster: u16(rng.between(1, 3)),
@@ -522,18 +523,18 @@ fn audit(workload: Workload) -> Audit {
 
 test "a random workload keeps every rule" (seed: u64) {
   var rng = random.new(seed)
-  _ = audit(random_workload(edit rng))
+  _ = audit(deadlock_free_workload(edit rng))
 }
 
 test "so does one in which far waiters are overtaken for long enough to spin out" (seed: u64) {
   var rng = random.new(seed)
-  _ = audit(contended.random_workload(edit rng))
+  _ = audit(contended.spin_out_workload(edit rng))
 }
 
 test "so does one that allows takeovers" (seed: u64) {
   set_time_limit(120s)
   var rng = random.new(seed)
-  _ = audit(contended.with_takeovers(random_workload(edit rng), edit rng))
+  _ = audit(with_takeovers(deadlock_free_workload(edit rng), edit rng))
   _ = audit(contended.crowded_workload(edit rng))
 }
 
@@ -541,21 +542,19 @@ test "so does one whose locks have favorites" (seed: u64) {
   set_time_limit(120s)
   var rng = random.new(seed)
   for usual in [
-    random_workload(edit rng),
-    contended.random_workload(edit rng),
+    deadlock_free_workload(edit rng),
+    contended.spin_out_workload(edit rng),
     contended.crowded_workload(edit rng),
   ] {
-    _ = audit(contended.with_favorites(usual, edit rng))
+    _ = audit(with_favorites(usual, edit rng))
   }
 }
 
 test "the crowded workloads' favorites pass others, and are held to the limit, beside takeovers" {
   set_time_limit(120s)
   var rng = random.new(1)
-  audits = List.filled_by(
-    30,
-    _ => audit(contended.with_favorites(contended.crowded_workload(edit rng), edit rng)),
-  )
+  audits =
+    List.filled_by(30, _ => audit(with_favorites(contended.crowded_workload(edit rng), edit rng)))
 
   expect audits.count(
     audited => audited.favorites.passed > 0 and audited.report.locks[0].takeovers > 0
@@ -579,7 +578,7 @@ test "the crowded workloads have takeovers by waiters, up to the limit and besid
 
 test "the random workloads reach the cases that the rules are about" {
   var rng = random.new(1)
-  audits = List.filled_by(100, _ => audit(random_workload(edit rng)))
+  audits = List.filled_by(100, _ => audit(deadlock_free_workload(edit rng)))
   locks = audits.flat_map(audited => audited.report.locks)
 
   expect audits.count(audited => audited.early_wakes > 0) >= 20

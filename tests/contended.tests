@@ -2,8 +2,10 @@
 // keep it in one cluster for longer than two sleeps.
 import random
 import ../workload { Lock, Machine, Script, Step, Workload }
+import ./variations { with_takeovers }
 
-pub fn random_workload(edit rng: random.Rng) -> Workload {
+// Most cores have one task, so far waiters often spin until they spin out.
+pub fn spin_out_workload(edit rng: random.Rng) -> Workload {
   machine = Machine {
     clusters: u16(rng.between(2, 3)),
     cores_per_cluster: u16(rng.between(2, 3)),
@@ -30,26 +32,9 @@ pub fn random_workload(edit rng: random.Rng) -> Workload {
   Workload { machine, locks: [lock], scripts }
 }
 
-// The first lock allows them, and each other one may.
-pub fn with_takeovers(workload: Workload, edit rng: random.Rng) -> Workload {
-  var changed = copy workload
-  for id, edit lock in changed.locks { lock.allows_takeovers = id == 0 or rng.chance(0.7) }
-  changed
-}
-
-// The first lock has one, and each other one may.
-pub fn with_favorites(workload: Workload, edit rng: random.Rng) -> Workload {
-  var changed = copy workload
-  for id, edit lock in changed.locks {
-    if id == 0 or rng.chance(0.7) { lock.favorite = u32(rng.below(workload.scripts.size)) }
-  }
-
-  changed
-}
-
 // Some cores have a second task, so an heir often has to wait for its core, and is taken over from.
 pub fn crowded_workload(edit rng: random.Rng) -> Workload {
-  var workload = random_workload(edit rng)
+  var workload = spin_out_workload(edit rng)
   workload.machine.time_slice = 1 << rng.between(5, 10)
   for _ in 0..rng.between(1, 3) {
     script = copy workload.scripts[rng.below(workload.scripts.size)]

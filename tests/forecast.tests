@@ -125,7 +125,7 @@ test "a lock that 64 cores want stays busy" {
 test "on a machine of one cluster, waiters go by their order of arrival" {
   var rng = random.new(1)
   reports = List.filled_by(300, _ => {
-    var workload = contended.random_workload(edit rng)
+    var workload = contended.spin_out_workload(edit rng)
     workload.machine.cores_per_cluster *= replace(edit workload.machine.clusters, 1)
     simulator.run(workload)
   })

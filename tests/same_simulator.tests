@@ -6,6 +6,7 @@ import ../simulator
 import ../workload { Lock, Machine, Problem, Script, Step, Workload }
 import ./contended
 import ./plain_simulator
+import ./variations { with_favorites, with_takeovers }
 
 type Outcome = finished(Report) | failed(Problem)
 
@@ -51,7 +52,8 @@ fn Generator.step(edit self, held: [Int], depth: Int) -> Step {
   if @rng.chance(0.05) { :pause(@cycles()) } else { :work(@cycles()) }
 }
 
-fn random_workload(edit rng: random.Rng, unit: Int) -> Workload {
+// It may deadlock, and its time slice, timeouts and cost of a sleep may be the largest possible.
+fn edge_case_workload(edit rng: random.Rng, unit: Int) -> Workload {
   scale = rng.between(2, 10)
   machine = Machine {
     clusters: u16(rng.between(1, 3)),
@@ -97,28 +99,28 @@ fn random_workload(edit rng: random.Rng, unit: Int) -> Workload {
 test "a random workload gives the plain simulator's report" (seed: u64) {
   set_time_limit(120s)
   var rng = random.new(seed)
-  for _ in 0..10 { _ = compare(random_workload(edit rng, 1)) }
+  for _ in 0..10 { _ = compare(edge_case_workload(edit rng, 1)) }
 }
 
 test "so does one in which far waiters spin out, and those in front of them time out" (seed: u64) {
   set_time_limit(120s)
   var rng = random.new(seed)
-  _ = compare(contended.random_workload(edit rng))
+  _ = compare(contended.spin_out_workload(edit rng))
 }
 
 test "so does one in which a timeout gives a spinner more overtakes to expect" {
   var rng = random.new(12991255110043866290)
-  _ = compare(contended.random_workload(edit rng))
+  _ = compare(contended.spin_out_workload(edit rng))
 }
 
 test "so does one that allows takeovers" (seed: u64) {
   set_time_limit(120s)
   var rng = random.new(seed)
   for unit in List.filled(8, 1) + [(1 << 29) + 1, (1 << 52) + 1] {
-    _ = compare(contended.with_takeovers(random_workload(edit rng, unit), edit rng))
+    _ = compare(with_takeovers(edge_case_workload(edit rng, unit), edit rng))
   }
 
-  _ = compare(contended.with_takeovers(contended.random_workload(edit rng), edit rng))
+  _ = compare(with_takeovers(contended.spin_out_workload(edit rng), edit rng))
 }
 
 test "so does one that allows them on a crowded machine" (seed: u64) {
@@ -131,17 +133,17 @@ test "so does one whose locks have favorites" (seed: u64) {
   set_time_limit(120s)
   var rng = random.new(seed)
   for _ in 0..4 {
-    usual = contended.with_favorites(random_workload(edit rng, 1), edit rng)
+    usual = with_favorites(edge_case_workload(edit rng, 1), edit rng)
     _ = compare(usual)
-    _ = compare(contended.with_takeovers(usual, edit rng))
+    _ = compare(with_takeovers(usual, edit rng))
   }
 
-  _ = compare(contended.with_favorites(contended.crowded_workload(edit rng), edit rng))
+  _ = compare(with_favorites(contended.crowded_workload(edit rng), edit rng))
 }
 
 fn compare_with_a_contended_favorite(seed: u64) {
   var rng = random.new(seed)
-  _ = compare(contended.with_favorites(contended.random_workload(edit rng), edit rng))
+  _ = compare(with_favorites(contended.spin_out_workload(edit rng), edit rng))
 }
 
 test "so does one in which a favorite passes waiters that spin out" (seed: u64) {
@@ -155,7 +157,9 @@ test "so does one in which a near favorite leaves a spinner too few overtakes to
 
 fn compare_with_large_times(seed: u64) {
   var rng = random.new(seed)
-  _ = compare(random_workload(edit rng, (1 << (rng.choice([13, 24, 29, 50, 52, 54]) else 0)) + 1))
+  _ = compare(
+    edge_case_workload(edit rng, (1 << (rng.choice([13, 24, 29, 50, 52, 54]) else 0)) + 1)
+  )
 }
 
 test "so does one whose times are large, or too large to count" (seed: u64) {
@@ -175,7 +179,7 @@ test "so does a small sample of the benchmark's workloads" {
 test "the random workloads end in every way" {
   set_time_limit(120s)
   var rng = random.new(1)
-  outcomes = List.filled_by(200, _ => compare(random_workload(edit rng, 1 << 52)))
+  outcomes = List.filled_by(200, _ => compare(edge_case_workload(edit rng, 1 << 52)))
   expect outcomes.count(outcome => outcome is :finished(_)) >= 20
   expect outcomes.count(outcome => outcome is :failed(:too_long)) >= 20
   expect outcomes.any(outcome => outcome is :failed(:deadlock(_)))
@@ -186,7 +190,7 @@ test "any workload is refused promptly if one more task has a step that can't be
   seed: u64,
 ) {
   var rng = random.new(seed)
-  var workload = random_workload(edit rng, 1)
+  var workload = edge_case_workload(edit rng, 1)
   cores = workload.machine.cores()
   cycles = rng.between(Int.max_value() / cores, Int.max_value())
   var step = if rng.chance(0.7) { Step.work(cycles) } else { :pause(cycles) }
@@ -212,8 +216,8 @@ test "a timeout that ends later than the run can count is the same as none" (see
   set_time_limit(120s)
   var rng = random.new(seed)
   for unit in [1, 1, 1, 1, 1 << 52] {
-    var workload = random_workload(edit rng, unit)
-    if rng.chance(0.5) { workload = contended.with_takeovers(workload, edit rng) }
+    var workload = edge_case_workload(edit rng, unit)
+    if rng.chance(0.5) { workload = with_takeovers(workload, edit rng) }
     untimed = compare(workload)
 
     // No task asks for a lock before it has been switched in.
