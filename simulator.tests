@@ -242,11 +242,13 @@ test "a timeout doesn't make a long spin slow to simulate" {
   expect report.elapsed == 1_000_000_001_670 and report.locks[0].timeouts == 1
 }
 
-test "nor does a favorite" {
+test "a favorite doesn't make a long spin slow to simulate" {
   _ = expect_few_steps(long_spins.with_favorite(Machine { time_slice: 1_000_000_000 }))
 }
 
-test "nor do takeovers" { _ = expect_few_steps(long_spins.with_takeovers()) }
+test "takeovers don't make a long spin slow to simulate" {
+  _ = expect_few_steps(long_spins.with_takeovers())
+}
 
 // A hold is millions of polls long, and a sleep is taken to cost a few holds.
 fn long_spinning(edit rng: random.Rng) -> Workload {

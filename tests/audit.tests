@@ -526,19 +526,19 @@ test "a random workload keeps every rule" (seed: u64) {
   _ = audit(deadlock_free_workload(edit rng))
 }
 
-test "so does one in which far waiters are overtaken for long enough to spin out" (seed: u64) {
+test "every rule is kept when far waiters are overtaken until they spin out" (seed: u64) {
   var rng = random.new(seed)
   _ = audit(contended.spin_out_workload(edit rng))
 }
 
-test "so does one that allows takeovers" (seed: u64) {
+test "a random workload that allows takeovers keeps every rule" (seed: u64) {
   set_time_limit(120s)
   var rng = random.new(seed)
   _ = audit(with_takeovers(deadlock_free_workload(edit rng), edit rng))
   _ = audit(contended.crowded_workload(edit rng))
 }
 
-test "so does one whose locks have favorites" (seed: u64) {
+test "a random workload whose locks have favorites keeps every rule" (seed: u64) {
   set_time_limit(120s)
   var rng = random.new(seed)
   for usual in [

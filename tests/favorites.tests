@@ -40,12 +40,12 @@ test "naming the releaser, an idle task or one that doesn't exist is like naming
   expect kernel.unlock(0, 2000, favorite: TaskId(each(0, 6, 7, 99, 0xffff_ffff))) == 2
 }
 
-test "so is naming one that has timed out" {
+test "naming a favorite that has timed out is like naming none" {
   var kernel = with_five_waiters(allows_takeovers: each(false, true))
   expect kernel.time_out(3) and kernel.unlock(0, 2000, favorite: 3) == 2
 }
 
-test "so is naming one that waits for another lock" {
+test "naming a favorite that waits for another lock is like naming none" {
   var kernel = with_five_waiters(allows_takeovers: each(false, true))
   var other = Mutex.new(1, 2, Policy { sleep_cost: 3000, max_overtakes: 16 })
   expect other.lock(edit kernel.tasks, 0, 1000) == :enter

@@ -38,7 +38,7 @@ test "a kernel whose wakes take time recovers from one long hold" {
 }
 
 // Recovery isn't promised for every quick wake, and README.md warns of this one.
-test "one in which tasks keep asking during the heir's wake only recovers by takeovers" {
+test "a kernel whose tasks keep asking during the heir's wake only recovers by takeovers" {
   load = Load { wake_delay: 600, rounds: 1000 }
   expect delayed_kernel.run(load) == Totals { elapsed: 6_558_300, holds: 8000, sleeps: 6582 }
   expect delayed_kernel.run(Load { ..load, allows_takeovers: true }).sleeps < 50

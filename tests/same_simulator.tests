@@ -96,24 +96,24 @@ fn edge_case_workload(edit rng: random.Rng, unit: Int) -> Workload {
   Workload { machine, locks, scripts }
 }
 
-test "a random workload gives the plain simulator's report" (seed: u64) {
+test "the simulators agree on a random workload" (seed: u64) {
   set_time_limit(120s)
   var rng = random.new(seed)
   for _ in 0..10 { _ = compare(edge_case_workload(edit rng, 1)) }
 }
 
-test "so does one in which far waiters spin out, and those in front of them time out" (seed: u64) {
+test "the simulators agree when far waiters spin out, and those in front time out" (seed: u64) {
   set_time_limit(120s)
   var rng = random.new(seed)
   _ = compare(contended.spin_out_workload(edit rng))
 }
 
-test "so does one in which a timeout gives a spinner more overtakes to expect" {
+test "the simulators agree when a timeout gives a spinner more overtakes to expect" {
   var rng = random.new(12991255110043866290)
   _ = compare(contended.spin_out_workload(edit rng))
 }
 
-test "so does one that allows takeovers" (seed: u64) {
+test "the simulators agree when takeovers are allowed" (seed: u64) {
   set_time_limit(120s)
   var rng = random.new(seed)
   for unit in List.filled(8, 1) + [(1 << 29) + 1, (1 << 52) + 1] {
@@ -123,13 +123,13 @@ test "so does one that allows takeovers" (seed: u64) {
   _ = compare(with_takeovers(contended.spin_out_workload(edit rng), edit rng))
 }
 
-test "so does one that allows them on a crowded machine" (seed: u64) {
+test "the simulators agree when takeovers are allowed on a crowded machine" (seed: u64) {
   set_time_limit(120s)
   var rng = random.new(seed)
   _ = compare(contended.crowded_workload(edit rng))
 }
 
-test "so does one whose locks have favorites" (seed: u64) {
+test "the simulators agree when locks have favorites" (seed: u64) {
   set_time_limit(120s)
   var rng = random.new(seed)
   for _ in 0..4 {
@@ -146,12 +146,12 @@ fn compare_with_a_contended_favorite(seed: u64) {
   _ = compare(with_favorites(contended.spin_out_workload(edit rng), edit rng))
 }
 
-test "so does one in which a favorite passes waiters that spin out" (seed: u64) {
+test "the simulators agree when a favorite passes waiters that spin out" (seed: u64) {
   set_time_limit(120s)
   compare_with_a_contended_favorite(seed)
 }
 
-test "so does one in which a near favorite leaves a spinner too few overtakes to pass the rest" {
+test "the simulators agree when a near favorite leaves a spinner too few overtakes to pass others" {
   compare_with_a_contended_favorite(4005577681125475192)
 }
 
@@ -162,15 +162,15 @@ fn compare_with_large_times(seed: u64) {
   )
 }
 
-test "so does one whose times are large, or too large to count" (seed: u64) {
+test "the simulators agree when times are large, or too large to count" (seed: u64) {
   compare_with_large_times(seed)
 }
 
-test "so does one in which an owner enters while a waiter is being switched in" {
+test "the simulators agree when an owner enters while a waiter is being switched in" {
   compare_with_large_times(2838828985218650757)
 }
 
-test "so does a small sample of the benchmark's workloads" {
+test "the simulators agree on a small sample of the benchmark's workloads" {
   set_time_limit(120s)
   workload = workloads.mixed(Machine { clusters: 4, cores_per_cluster: 4 }, each(16, 40), 1000, 1)
   expect compare(workload) is :finished(report) and report.locks[0].sleeps > 0

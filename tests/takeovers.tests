@@ -43,7 +43,7 @@ test "an heir that's told that its timeout came too late keeps the lock" {
   expect kernel.lock(3, 2000) == :sleep and kernel.poll(1, 3000) == :enter
 }
 
-test "so does one that's told to enter, and then loses its core" {
+test "an heir that's told to enter keeps the lock, even if it then loses its core" {
   var kernel = with_sleepers()
   expect kernel.unlock(0, 2000) == 1 and kernel.poll(1, 2000) == :enter
   kernel.tasks[1].is_running = false

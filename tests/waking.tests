@@ -24,12 +24,12 @@ test "each release wakes the first two sleepers in the queue, however long they 
   expect kernel.unlock(1, 1500) == 2 and kernel.named(1500) == [4, 5]
 }
 
-test "they're woken while the heir is still off its core" {
+test "sleepers are woken while the heir is still off its core" {
   var kernel = after_release(allows_takeovers: each(false, true))
   expect kernel.named(1000) == [2, 3]
 }
 
-test "a near one goes first, and then the first of all" {
+test "a near sleeper is woken first, and then the first sleeper of all" {
   var kernel = after_release(allows_takeovers: each(false, true), clusters: [0, 0, 1, 1, 0, 1, 1])
   expect kernel.named(1000) == [4, 2]
 }
