@@ -108,18 +108,13 @@ type Simulation {
   claim every method {
     if succeeds { @keeps_spells_right(old self) }
   }
-  claim every method except [run_to_end, step_core, run_instruction, release] {
+  claim every method except [run_to_end, advance, step_core, run_instruction, release] {
     @keeps_holds_of(old self)
   }
 
 pub fn run(workload: Workload, record_events: Bool = false) -> Report fails Problem {
   var simulation = Simulation.new(workload, record_events)
-  for id in 0..workload.scripts.size {
-    invariant simulation.are_all_spells_right()
-
-    simulation.start(TaskId(id))
-  }
-
+  simulation.start_tasks()
   simulation.run_to_end()
   simulation.into_report()
 }
@@ -160,25 +155,38 @@ fn Simulation.new(workload: Workload, records_events: Bool) -> Simulation fails 
   }
 }
 
-// Moves the clock to the next thing that happens, and does it, until there's nothing.
+fn Simulation.start_tasks(edit self) fails Problem {
+  for id in 0..@tasks.size {
+    invariant @keeps_spells_right(old self) and @keeps_holds_of(old self)
+
+    @start(TaskId(id))
+  }
+}
+
 fn Simulation.run_to_end(edit self) fails Problem {
   proved require @are_all_spells_right()
 
-  loop {
+  while @advance() {
     // Between any two steps, no core is in a spell on a lock whose owner is off its core.
     invariant @are_all_spells_right()
-
-    stamp = @step_ends.earliest()
-    if stamp < @first_timer {
-      @now = @step_ends.time_of(stamp)
-      @frontier = max(@frontier, stamp + 1)
-      @step_core(@step_ends.core_of(stamp))
-    } else if @first_timer != no_step {
-      @fire_timer()
-    } else {
-      return
-    }
   }
+}
+
+// Moves the clock to the next thing that happens, and does it. Returns false if there's nothing.
+inline fn Simulation.advance(edit self) -> Bool fails Problem {
+  proved require @are_all_spells_right()
+
+  stamp = @step_ends.earliest()
+  if stamp < @first_timer {
+    @now = @step_ends.time_of(stamp)
+    @frontier = max(@frontier, stamp + 1)
+    @step_core(@step_ends.core_of(stamp))
+    return true
+  }
+
+  if @first_timer == no_step { return false }
+  @fire_timer()
+  true
 }
 
 fn Simulation.into_report(take self) -> Report fails Problem {

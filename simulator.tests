@@ -210,21 +210,10 @@ test "a waiter whose timeout is too far off to count is one of the deadlocked ta
 // work or spinning, and a few for each request.
 fn expect_few_steps(workload: Workload) -> Report {
   var simulation = Simulation.new(workload, records_events: false), steps = 0
-  for id in 0..workload.scripts.size { simulation.start(TaskId(id)) }
-
-  // This is `run_to_end`, with a count, and a limit that stops a slow run early.
-  while min(simulation.step_ends.earliest(), simulation.first_timer) != no_step {
+  simulation.start_tasks()
+  while simulation.advance() {
     steps += 1
-    expect steps < 200_000
-    stamp = simulation.step_ends.earliest()
-    if stamp >= simulation.first_timer {
-      simulation.fire_timer()
-      continue
-    }
-
-    simulation.now = simulation.step_ends.time_of(stamp)
-    simulation.frontier = max(simulation.frontier, stamp + 1)
-    simulation.step_core(simulation.step_ends.core_of(stamp))
+    expect steps < 200_000  // This stops a slow run early.
   }
 
   report = simulation.into_report()
