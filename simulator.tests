@@ -1,5 +1,6 @@
 import random
 import ./bench/long_spins
+import ./tests/both_ways
 import ./workload { Script, Step }
 
 // Round numbers, so that each test's answers can be worked out by hand. Cores 0 and 1 share a
@@ -139,6 +140,36 @@ test "a waiter times out on the cycle, whether it's spinning or asleep, and skip
   expect report.locks[0].longest_wait == timeout
 }
 
+test "a task that times out inside another hold keeps that lock, and goes on with it" {
+  workload = Workload {
+    locks: [Lock { name: "a" }, Lock { name: "b" }],
+    scripts: [
+      on(0, [:hold("b", [:pause(10_000)])]),
+      on(4, [:work(100), :hold("a", [:hold_within("b", 4000, [:work(100)]), :work(200)])]),
+      on(1, [:work(200), hold_a(100)]),
+    ],
+  }
+
+  slept_once = LockReport { name: "", sleeps: 1, switch_cycles: 3000 }
+  expect Report { ..both_ways.run(workload), events: [] } == Report {
+    locks: [
+      LockReport {
+        ..slept_once,
+        name: "a",
+        acquisitions: 2,
+        far_handoffs: 1,
+        move_cycles: 150,
+        longest_wait: 7100,
+      },
+      LockReport { ..slept_once, name: "b", acquisitions: 1, timeouts: 1, longest_wait: 4000 },
+    ],
+    elapsed: 13_000,
+    work_cycles: 600,
+    scheduling_cycles: 7500,
+    idle_cycles: 89_750,
+  }
+}
+
 test "a handoff has to come before the deadline, but the heir may enter after it" {
   (timeout, timeouts) = each((2000, 1), (2001, 0), (Int.max_value(), 0))
   report = with_locks([on(0, [hold_a(2000)]), on(1, [:hold_within("a", timeout, [])])])
@@ -204,6 +235,25 @@ test "a waiter whose timeout is too far off to count is one of the deadlocked ta
 
   expected = List.filled_by(stuck, id => TaskId(id))
   expect run(workload, record_events: each(false, true)) fails Problem.deadlock(expected)
+}
+
+// What a run on the default machine says when it fails.
+fn problem_text(take scripts: List<Script>, lock_names: [Text] = ["a", "b"]) -> Text {
+  locks = lock_names.map(name => Lock { name })
+  _ = run(Workload { locks, scripts }) catch problem { return "{problem}" }
+  "no problem"
+}
+
+test "a failed run's problem is shown in plain words" {
+  expect problem_text([], lock_names: ["a", "a"]) == "two locks are named a"
+  expect problem_text([on(0, [:hold("c", [])])]) == "no lock is named c"
+  expect problem_text([on(0, [:hold("a", [hold_a(0)])])]) == "a script takes a while it holds it"
+  expect problem_text([on(8, [])]) == "the machine has no core 8"
+  expect problem_text([on(0, [:work(Int.max_value())])]) == "the run takes too many cycles to count"
+
+  forward = on(0, [:hold("a", [:work(100), :hold("b", [])])])
+  backward = on(1, [:hold("b", [:work(100), :hold("a", [])])])
+  expect problem_text([forward, backward]) == "tasks [0, 1] are deadlocked"
 }
 
 // Runs a workload without events. Fails if that takes much more than a step for each time slice of

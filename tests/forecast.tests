@@ -49,6 +49,23 @@ test "every sleeper is far if the owner has moved to a cluster that the mutex do
   expect kernel.named(1000) == [1, 2]
 }
 
+test "after three timeouts, the first waiter can sleep while a later one spins" {
+  var kernel = Kernel.new([0; 7])
+  expect kernel.lock_each([1, 2, 3, 4], 1000) == [:spin, :spin, :sleep, :sleep]
+  expect kernel.time_out(3) and kernel.time_out(2) and kernel.time_out(1)
+  expect kernel.lock_each([5, 6], 1000) == [:spin, :sleep] and kernel.waiters() == [4, 5, 6]
+  expect kernel.poll(4, 1000) == :sleep and kernel.poll(5, 1000) == :spin
+}
+
+test "a waiter that's moved stays filed under the cluster where it began to wait" {
+  var kernel = Kernel.new([0, 1, 0])
+  expect kernel.lock_each([1, 2], 1000) == [:spin, :spin]
+  kernel.tasks[1].cluster = 0
+  kernel.tasks[2].cluster = 1
+  expect kernel.unlock(0, 2000) == 2
+  expect kernel.waiters() == [1] and kernel.mutex.most_overtaken() == 1
+}
+
 test "favoring the cluster costs eight busy tasks little" {
   load = Busy { rounds: 300, work: 100, hold: 500 }
   favored = simulator.run(load.workload())

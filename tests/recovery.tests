@@ -2,7 +2,7 @@
 import random
 import ../bench/busy { Busy }
 import ../simulator
-import ../workload { Machine, Workload }
+import ../workload { Lock, Machine, Workload }
 import ./delayed_kernel { Load, Totals }
 
 const two_clusters_of_32 = Machine { clusters: 2, cores_per_cluster: 32 }
@@ -29,6 +29,15 @@ test "64 cores recover from one long hold" {
 test "64 cores don't fall into a convoy by themselves" {
   load = Busy { rounds: 1000, work: 5000, hold: 200, machine: two_clusters_of_32 }
   expect simulator.run(load.workload()).elapsed == 20_367_580
+}
+
+// The same load as above, which takes 31% longer at the default limit.
+test "64 busy cores can be much quicker with no overtaking" {
+  lock = Lock { name: "a", max_overtakes: 0 }
+  load = Busy { rounds: 1000, work: 5000, hold: 200, machine: two_clusters_of_32, lock }
+  report = simulator.run(load.workload())
+  expect (report.elapsed, report.locks[0].sleeps, report.locks[0].longest_wait)
+    == (15_560_890, 63_984, 15_160)
 }
 
 test "a kernel whose wakes take time recovers from one long hold" {

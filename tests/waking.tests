@@ -34,6 +34,13 @@ test "a near sleeper is woken first, and then the first sleeper of all" {
   expect kernel.named(1000) == [4, 2]
 }
 
+test "the first sleeper of all is woken if the near one wouldn't spin" {
+  var kernel = Kernel.new([0, 1, 0, 0, 0])
+  kernel.add_sleepers([1], 1000)
+  expect kernel.lock_each([2, 3, 4], 1000) == [:spin, :spin, :sleep]
+  expect kernel.named(1000) == [1]
+}
+
 test "nobody is woken while an owner that has entered is off its core" {
   var kernel = after_release(allows_takeovers: each(false, true))
   expect kernel.poll(1, 1000) == :enter
