@@ -17,6 +17,7 @@ type SimulatedLock {
   depth: ProofOnly<Depth> = proof_only(Depth { value: 0 }),
   // The cores that are in a spell of spinning on it.
   spinners: List<CoreId> = [],
+  // It covers each of them, which saves looking at them all whenever a waiter joins or leaves.
   ceiling: Ceiling = Ceiling {},
   totals: LockReport,
 }

@@ -17,7 +17,7 @@ part bookings, locking, spinners, proofs/simulator
 import ./agenda { Agenda }
 import ./program { Instruction, LockId, Program }
 import ./report { Event, EventKind, LockReport, Report }
-import ./spinsleep { Action, Cycles, Mutex, Policy, Task, TaskId, spins_until_cutoff }
+import ./spinsleep { Action, Ceiling, Cycles, Mutex, Policy, Task, TaskId, spins_until_cutoff }
 import ./task { Ticket }
 import ./timeline { CoreId, Stamp, Timeline, no_step }
 import ./workload { Lock, Machine, Problem, Workload }

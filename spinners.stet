@@ -17,26 +17,14 @@ data Spell {
   end: Cycles = 0,
 }
 
-// The most waiters that any of a lock's spinners can expect to go first, until a waiter leaves and
-// at worst. It saves looking at each of them whenever a waiter joins or leaves.
-data Ceiling { present: Size = 0, worst: Size = 0 }
-
-spec fn Ceiling.covers(self, mutex: Mutex, tasks: [Task<Thread>], ticket: Ticket) -> Bool {
-  mutex.most_ahead(tasks, ticket) <= @present and mutex.most_ever_ahead(ticket) <= @worst
-}
-
-inline fn Ceiling.cover(edit self, mutex: Mutex, tasks: [Task<Thread>], ticket: Ticket) {
-  @present = max(@present, mutex.most_ahead_of(tasks, ticket))
-  @worst = max(@worst, mutex.most_ever_ahead_of(ticket))
-}
-
 // A waiter has left the queue. That only lengthens a forecast if the overtakes left have risen or
 // run out, or the lock has gone where the near waiters didn't foresee. That's to another cluster,
 // or to a favorite, which may use up an overtake without moving them up.
 inline fn SimulatedLock.raise_ceiling(edit self, had_left: u32, is_foreseen: Bool) {
   left = @mutex.overtakes_left()
   is_steady = is_foreseen & (min(had_left, 1) <= left) & (left <= had_left)
-  @ceiling.present = if is_steady { @ceiling.present } else { @ceiling.worst }
+  Ceiling { most_holds_for_now, most_holds_ever } = @ceiling
+  @ceiling.most_holds_for_now = if is_steady { most_holds_for_now } else { most_holds_ever }
 }
 
 // Whether the lock's owner is running, and the forecast is brief, for each core in a spell on it.
@@ -47,7 +35,7 @@ spec fn Simulation.are_spells_right(self, lock: Int) -> Bool {
       and owner < @tasks.size
       and @tasks[owner].is_running
       and core < @cores.size
-      and mutex.favors(@tasks, @cores[core].spell.ticket)
+      and mutex.is_forecast_brief(@tasks, @cores[core].spell.ticket)
   }
 }
 
@@ -186,23 +174,24 @@ inline fn Simulation.interrupt_all(edit self, lock: LockId) {
 // After a waiter has joined or left, interrupts the spinners whose new forecasts would stop them.
 inline fn Simulation.interrupt_doubtful(edit self, lock: LockId) {
   claim every core in @locks[lock].spinners {
-    @locks[lock].mutex.favors(@tasks, @cores[core].spell.ticket)
+    @locks[lock].mutex.is_forecast_brief(@tasks, @cores[core].spell.ticket)
   }
 
-  if @locks[lock].mutex.is_brief_behind(@locks[lock].ceiling.present) { return }
+  most_holds = @locks[lock].ceiling.most_holds_for_now
+  if @locks[lock].mutex.is_worth_spinning_through(most_holds) { return }
 
   var ceiling = Ceiling {}
   for place in reverse 0..@locks[lock].spinners.size {
     invariant every at, core in @locks[lock].spinners {
       if at >= place {
         ceiling.covers(@locks[lock].mutex, @tasks, @cores[core].spell.ticket)
-          and @locks[lock].mutex.favors(@tasks, @cores[core].spell.ticket)
+          and @locks[lock].mutex.is_forecast_brief(@tasks, @cores[core].spell.ticket)
       }
     }
 
     core = @locks[lock].spinners[place]
     ticket = @cores[core].spell.ticket
-    if @locks[lock].mutex.favors_spinning(@tasks, ticket) {
+    if @locks[lock].mutex.is_worth_spinning(@tasks, ticket) {
       ceiling.cover(@locks[lock].mutex, @tasks, ticket)
     } else {
       @cut_spell(core)

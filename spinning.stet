@@ -3,6 +3,9 @@
 // A time, or a length of time.
 pub type Cycles = Int where it >= 0
 
+// A number of holds that a waiter has to wait for, counting the present one.
+internal type Holds = Int where it >= 1
+
 // Each hold makes up this fraction of the average, so about the last eight count as recent.
 const smoothing = 8
 
@@ -45,8 +48,7 @@ internal fn average_with(typical: Cycles?, hold: Cycles, sleep_cost: Cycles) -> 
 internal data Outlook {
   owner_is_running: Bool,
   typical_hold: Cycles,
-  // The waiters that it expects to get the lock before it does.
-  waiters_ahead: Size,
+  expected_holds: Holds,
   // How long the owner has been in its critical section.
   held_for: Cycles,
   spun_for: Cycles,
@@ -55,9 +57,7 @@ internal data Outlook {
 internal fn should_spin(outlook: Outlook, sleep_cost: Cycles) -> Bool {
   claim never panics
   claim if result { outlook.owner_is_running }
-  claim if result {
-    outlook.typical_hold * (outlook.waiters_ahead + 1) < sleep_cost
-  }
+  claim if result { outlook.typical_hold * outlook.expected_holds < sleep_cost }
 
   // However wrong the forecast is, nobody spins on through a hold that has lasted as long as a
   // sleep, or once its own spinning has cost two.
@@ -68,12 +68,12 @@ internal fn should_spin(outlook: Outlook, sleep_cost: Cycles) -> Bool {
   // Nobody sleeps without a reason.
   claim result
     or not outlook.owner_is_running
-    or outlook.typical_hold * (outlook.waiters_ahead + 1) >= sleep_cost
+    or outlook.typical_hold * outlook.expected_holds >= sleep_cost
     or outlook.held_for >= sleep_cost
     or outlook.spun_for >= 2 * sleep_cost
 
   outlook.owner_is_running
-    and is_worth_spinning(outlook.typical_hold, outlook.waiters_ahead, sleep_cost)
+    and is_worth_spinning(outlook.typical_hold, outlook.expected_holds, sleep_cost)
     and outlook.held_for < sleep_cost
     and has_patience(outlook.spun_for, sleep_cost)
 }
@@ -86,10 +86,10 @@ internal inline fn has_patience(spun_for: Cycles, sleep_cost: Cycles) -> Bool {
 
 internal inline fn is_worth_spinning(
   typical_hold: Cycles,
-  waiters_ahead: Size,
+  holds: Holds,
   sleep_cost: Cycles,
 ) -> Bool {
-  u64(typical_hold).saturating_mul(u64(waiters_ahead) + 1) < u64(sleep_cost)
+  u64(typical_hold).saturating_mul(u64(holds)) < u64(sleep_cost)
 }
 
 // How much longer a waiter can spin before it reaches one of `should_spin`'s two cutoffs.

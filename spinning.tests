@@ -29,7 +29,7 @@ test holds_to_adapt {
 const promising = Outlook {
   owner_is_running: true,
   typical_hold: 250,
-  waiters_ahead: 0,
+  expected_holds: 1,
   held_for: 0,
   spun_for: 0,
 }
@@ -38,13 +38,13 @@ test should_spin {
   promising, 1000                                        => true
   promising, 250                                         => false
   Outlook { ..promising, owner_is_running: false }, 1000 => false
-  Outlook { ..promising, waiters_ahead: 2 }, 1000        => true
-  Outlook { ..promising, waiters_ahead: 3 }, 1000        => false
+  Outlook { ..promising, expected_holds: 3 }, 1000       => true
+  Outlook { ..promising, expected_holds: 4 }, 1000       => false
   Outlook { ..promising, held_for: 999, spun_for: 1999 }, 1000 => true
   Outlook { ..promising, held_for: 1000 }, 1000          => false
   Outlook { ..promising, spun_for: 2000 }, 1000          => false
   Outlook { ..promising, typical_hold: 0 }, 0            => false
-  Outlook { ..promising, typical_hold: Int.max_value(), waiters_ahead: 9 }, 1000 => false
+  Outlook { ..promising, typical_hold: Int.max_value(), expected_holds: 10 }, 1000 => false
 }
 
 test time_to_cutoff {

@@ -81,6 +81,10 @@ internal data Ticket {
 }
 
 internal inline fn Task.ticket(self) -> Ticket {
+  // The forecast's spec reads a ticket too, so it couldn't tell if one was copied wrongly.
+  claim result.cluster == @entry.cluster and result.has_spun_out == @has_spun_out()
+  claim result.turn == @entry.turn and result.cluster_turn == @entry.cluster_turn
+
   Entry { cluster, turn, cluster_turn, has_spun_out, .. } = @entry
   Ticket { cluster, turn, cluster_turn, has_spun_out }
 }

@@ -80,8 +80,8 @@ spec fn Mutex.has_put_back<State: Owned>(
     and after[heir].spinning_since() is none
     and after[heir].entry.cluster == before[heir].entry.cluster
     and after[heir].has_spun_out() == before[heir].has_spun_out()
-    and @expected_ahead(after[heir]) == 0
-    and @expected_ahead_in_cluster(after[heir]) == 0
+    and @raw_arrival_count(after[heir].ticket()) == 1
+    and @raw_cluster_count(after[heir].ticket()) == 1
 }
 
 // Whether a takeover has left the others' arrival counts, and raised the cluster counts in the
@@ -115,14 +115,14 @@ pub spec fn Mutex.policy(self) -> Policy {
   }
 }
 
-// The waiters that this one found in the queue, less the times that the queue has moved up since.
-pub spec fn Mutex.expected_ahead<State: Owned>(self, waiter: Task<State>) -> Int {
-  waiter.entry.turn - @queue.advances
-}
+// One for the present hold and one for each waiter that it found in the queue, less the times that
+// the queue has moved up since. It's raw in that it isn't yet kept between one and the queue's
+// length.
+spec fn Mutex.raw_arrival_count(self, ticket: Ticket) -> Int { 1 + ticket.turn - @queue.advances }
 
-// The waiters that it found filed under its cluster, less the times that their oldest has left.
-pub spec fn Mutex.expected_ahead_in_cluster<State: Owned>(self, waiter: Task<State>) -> Int {
-  waiter.entry.cluster_turn - @queue.advances_in(waiter.entry.cluster)
+// The same among the waiters filed under its cluster, which move up when their oldest leaves.
+spec fn Mutex.raw_cluster_count(self, ticket: Ticket) -> Int {
+  1 + ticket.cluster_turn - @queue.advances_in(ticket.cluster)
 }
 
 // How many waiters are filed under this cluster.
@@ -156,10 +156,13 @@ pub spec fn Mutex.holds_for_newcomer<State: Owned>(
 }
 
 pub spec fn Mutex.holds_for<State: Owned>(self, tasks: [Task<State>], waiter: Task<State>) -> Int {
-  cluster = waiter.entry.cluster
-  arrival_count = max(min(@expected_ahead(waiter) + 1, @waiter_count()), 1)
-  cluster_count = max(min(@expected_ahead_in_cluster(waiter) + 1, @waiter_count_in(cluster)), 1)
-  @forecast(arrival_count, cluster_count, @is_near(tasks, cluster), waiter.has_spun_out())
+  @holds_for_ticket(tasks, waiter.ticket())
+}
+
+spec fn Mutex.holds_for_ticket<State: Owned>(self, tasks: [Task<State>], ticket: Ticket) -> Int {
+  arrival_count = max(min(@raw_arrival_count(ticket), @waiter_count()), 1)
+  cluster_count = max(min(@raw_cluster_count(ticket), @waiter_count_in(ticket.cluster)), 1)
+  @forecast(arrival_count, cluster_count, @is_near(tasks, ticket.cluster), ticket.has_spun_out)
 }
 
 // Whether this cluster's waiters have moved up this far among themselves, and no others have.
@@ -170,7 +173,7 @@ spec fn Mutex.has_moved_up_in(self, cluster: u32, places: Int, was: Mutex) -> Bo
   }
 }
 
-// Whether every waiter that's left expects this many fewer to go first than it did.
+// Whether the arrival count of every waiter that's left has gone down by this much.
 spec fn Mutex.has_moved_up<State: Owned>(
   self,
   places: Int,
@@ -181,21 +184,22 @@ spec fn Mutex.has_moved_up<State: Owned>(
   every id in @order() {
     id < after.size
       and id < before.size
-      and @expected_ahead(after[id]) == was.expected_ahead(before[id]) - places
+      and @raw_arrival_count(after[id].ticket())
+        == was.raw_arrival_count(before[id].ticket()) - places
   }
 }
 
-// The rule for spinning, for a waiter that expects this many others to go first.
+// The rule for spinning, for a waiter that expects this many holds.
 pub spec fn Mutex.is_wait_brief<State: Owned>(
   self,
   tasks: [Task<State>],
-  ahead: Int,
+  holds: Int,
   now: Int,
 ) -> Bool {
   @owner is some(owner)
     and owner < tasks.size
     and tasks[owner].is_running
-    and @are_holds_brief(ahead + 1, now)
+    and @are_holds_brief(holds, now)
 }
 
 // Whether this many recent holds would take less than a sleep, as the present one has so far.
@@ -211,7 +215,7 @@ pub spec fn Mutex.should_spin<State: Owned>(
   now: Int,
 ) -> Bool {
   id < tasks.size
-    and @is_wait_brief(tasks, @holds_for(tasks, tasks[id]) - 1, now)
+    and @is_wait_brief(tasks, @holds_for(tasks, tasks[id]), now)
     and now - (tasks[id].spinning_since() else now) < 2 * @sleep_cost
 }
 
@@ -348,28 +352,36 @@ pub proof fn starts_sound<State: Owned>(
 // The rest are for the simulator's shortcuts.
 
 // Whether the forecast is brief for a waiter with this ticket.
-internal spec fn Mutex.favors<State: Owned>(self, tasks: [Task<State>], ticket: Ticket) -> Bool {
-  arrival_count = max(min(ticket.turn - @queue.advances + 1, @waiter_count()), 1)
-  in_cluster = ticket.cluster_turn - @queue.advances_in(ticket.cluster)
-  cluster_count = max(min(in_cluster + 1, @waiter_count_in(ticket.cluster)), 1)
-  is_near = @is_near(tasks, ticket.cluster)
-  holds = @forecast(arrival_count, cluster_count, is_near, ticket.has_spun_out)
-  (@typical_hold else 0) * holds < @sleep_cost
+internal spec fn Mutex.is_forecast_brief<State: Owned>(
+  self,
+  tasks: [Task<State>],
+  ticket: Ticket,
+) -> Bool {
+  (@typical_hold else 0) * @holds_for_ticket(tasks, ticket) < @sleep_cost
 }
 
-// The waiters that it would expect to go first, if the queue were too long to limit its counts.
-internal spec fn Mutex.most_ahead<State: Owned>(self, tasks: [Task<State>], ticket: Ticket) -> Int {
-  arrival_count = max(ticket.turn - @queue.advances, 0) + 1
-  cluster_count = max(ticket.cluster_turn - @queue.advances_in(ticket.cluster), 0) + 1
-  is_near = @is_near(tasks, ticket.cluster)
-  @forecast(arrival_count, cluster_count, is_near, ticket.has_spun_out) - 1
+// The holds that it would expect if the queue were too long to cap its counts. However many join,
+// it expects no more until a waiter leaves or the owner moves.
+spec fn Mutex.most_holds_for_now<State: Owned>(self, tasks: [Task<State>], ticket: Ticket) -> Int {
+  arrival_count = max(@raw_arrival_count(ticket), 1)
+  cluster_count = max(@raw_cluster_count(ticket), 1)
+  @forecast(arrival_count, cluster_count, @is_near(tasks, ticket.cluster), ticket.has_spun_out)
 }
 
-// No forecast for this ticket will ever have more waiters go first.
-internal spec fn Mutex.most_ever_ahead(self, ticket: Ticket) -> Int {
-  in_cluster = ticket.cluster_turn - @queue.advances_in(ticket.cluster)
+// It never expects more than this, whoever leaves and wherever the lock goes.
+spec fn Mutex.most_holds_ever(self, ticket: Ticket) -> Int {
   overtakes = if ticket.has_spun_out { @queue.max_overtakes } else { 0 }
-  max(max(ticket.turn - @queue.advances, in_cluster), 0) + overtakes
+  max(max(@raw_arrival_count(ticket), @raw_cluster_count(ticket)), 1) + overtakes
+}
+
+internal spec fn Ceiling.covers<State: Owned>(
+  self,
+  mutex: Mutex,
+  tasks: [Task<State>],
+  ticket: Ticket,
+) -> Bool {
+  mutex.most_holds_for_now(tasks, ticket) <= @most_holds_for_now
+    and mutex.most_holds_ever(ticket) <= @most_holds_ever
 }
 
 // The first time at which a cutoff could stop a waiter that's spinning now.
@@ -399,7 +411,8 @@ internal proof fn spins_until_cutoff<State: Owned>(
   id: TaskId,
 ) {
   require mutex.is_told_to_spin(tasks, id, start), at < mutex.cutoff(tasks[id], start)
-  require later.policy() == mutex.policy(), later.favors(later_tasks, tasks[id].ticket())
+  require later.policy() == mutex.policy()
+  require later.is_forecast_brief(later_tasks, tasks[id].ticket())
   require later.owner is some(owner) and owner < later_tasks.size and later_tasks[owner].is_running
   require (later.entered_at else at) >= min(mutex.entered_at else start, start)
   require id < later_tasks.size, later_tasks[id].ticket() == tasks[id].ticket()

@@ -48,7 +48,7 @@ test "a waiter that's put back is first again, and has the overtakes that it had
   expect queue.pop(edit tasks, 0) == 1 and queue.pop(edit tasks, 1) == 0 and queue.overtakes == 0
   queue.put_back(edit tasks, 0, overtakes: 1)
   expect queue.list(tasks) == [0, 2, 3, 4] and queue.overtakes == 1
-  expect [0, 2, 3, 4].map(id => queue.ahead_of(tasks[id].ticket(), 1)) == [0, 1, 2, 3]
+  expect [0, 2, 3, 4].map(id => queue.holds_for(tasks[id].ticket(), 1)) == [1, 2, 3, 4]
 
   queue.let_pass(edit tasks, 3)
   expect queue.list(tasks) == [0, 2, 4] and queue.overtakes == 2
