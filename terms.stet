@@ -349,7 +349,7 @@ pub proof fn starts_sound<State: Owned>(
   claim Mutex.new(id, clusters, policy).is_sound(tasks)
 }
 
-// The rest are for the simulator's shortcuts.
+// The rest are for shortcuts.stet.
 
 // Whether the forecast is brief for a waiter with this ticket.
 internal spec fn Mutex.is_forecast_brief<State: Owned>(
