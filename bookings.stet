@@ -29,8 +29,8 @@ spec fn Simulation.keeps_holds_of(self, before: Simulation) -> Bool {
     lock = @locks[id]
     (was.mutex.owner is none or lock.mutex.owner is not none)
       and (was.mutex.owner is none
-        or was.mutex.heir_overtaken() is not none
-        or (lock.mutex.owner == was.mutex.owner and lock.mutex.heir_overtaken() is none))
+        or was.mutex.is_open_to_takeover()
+        or (lock.mutex.owner == was.mutex.owner and not lock.mutex.is_open_to_takeover()))
       and (not was.is_booked(before.frontier)
         or lock.booking == was.booking
         or lock.mutex.owner is not none)

@@ -153,7 +153,7 @@ pub fn Kernel.keeps_lock(edit self, first: Call, calls: [Call]) -> Bool {
   lock = first.mutex() else return false
   for call in calls {
     invariant 0 <= lock < @mutexes.size and @mutexes[lock].owner == told
-    invariant @mutexes[lock].heir_overtaken() is none
+    invariant not @mutexes[lock].is_open_to_takeover()
 
     if call is :unlock(which, id, _, _) and which == lock and id == told { return true }
     _ = @make(call)

@@ -16,7 +16,7 @@ internal inline fn Mutex.enter_at<State: Owned>(
     ..old self,
     entered_at: old @entered_at else at,
     is_told_early: true,
-    heir_overtakes: none,
+    takeover_opening: none,
   })
 
   claim if (old self).is_sound(old tasks) { @is_still_sound(old tasks, tasks) }

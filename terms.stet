@@ -12,7 +12,7 @@ pub spec fn Mutex.is_sound<State: Owned>(self, tasks: [Task<State>]) -> Bool {
   @queue.is_sound(tasks)
     and @sleepers.is_sound()
     and not (@owner is some(owner) and @order().has(owner))
-    and (if @heir_overtakes is some(times) { @queue.overtakes <= times })
+    and (if @heir_overtaken() is some(times) { @queue.overtakes <= times })
     and every id: TaskId {
       is_waiting = id < tasks.size and tasks[id].waits_for(@id)
       @order().has(id) == is_waiting
@@ -34,14 +34,20 @@ pub spec fn Mutex.sleeping(self) -> [TaskId] { @sleepers.order }
 // How many sleepers have been named since the last release.
 pub spec fn Mutex.woken_early(self) -> Int { @early_wakes }
 
-// How many times the heir has been overtaken. It's none unless takeovers are allowed, and the heir
-// was the oldest waiter and not a favorite, is under the limit, and hasn't been told to enter or
-// that it's too late.
-pub spec fn Mutex.heir_overtaken(self) -> u32? { @heir_overtakes }
+// Whether the lock may be taken over whenever its heir is off its core. That needs takeovers to be
+// allowed, and an heir that was the oldest waiter and not a favorite, is under the limit, and
+// hasn't been told to enter or that it's too late.
+pub spec fn Mutex.is_open_to_takeover(self) -> Bool { @takeover_opening is not none }
+
+// How many times the heir has been overtaken, for as long as the lock is open to a takeover.
+pub spec fn Mutex.heir_overtaken(self) -> u32? {
+  opening = try @takeover_opening
+  opening.heir_overtakes
+}
 
 // The rule for whether this task takes the lock over, if it asks or polls.
 pub spec fn Mutex.should_take_over<State: Owned>(self, tasks: [Task<State>], id: TaskId) -> Bool {
-  @heir_overtaken() is not none
+  @is_open_to_takeover()
     and @owner is some(heir)
     and heir < tasks.size
     and id < tasks.size

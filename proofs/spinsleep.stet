@@ -11,7 +11,7 @@ proof fn takeover_keeps_sound<State: Owned>(
   heir: TaskId,
   taker: TaskId,
 ) {
-  require was.is_sound(before), was.owner == heir, was.heir_overtaken() is not none
+  require was.is_sound(before), was.owner == heir, was.is_open_to_takeover()
   require was.order().has(taker), heir < after.size, taker < after.size
   require mutex.id == was.id, mutex.owner == taker, mutex.entered_at is not none
   require mutex.queue.is_sound(after), mutex.order() == all_but([heir] + was.order(), taker)
