@@ -10,12 +10,13 @@
 
 part proofs/wait_queue
 
-import ./spinning { Holds }
-import ./task {
-  Chain, Task, TaskId, Ticket, all_but, first_filed_under, first_is_oldest, first_sleeper_is_oldest,
-  first_sleeper_of, first_sleeper_under, is_distinct, is_filed_under, going_first_keeps_order,
-  has_all_filed_under, joining_keeps_order, keeps_order, leaving_keeps_order, only_entries_of,
+import ./chain {
+  Chain, all_but, first_filed_under, first_is_oldest, going_first_keeps_order, has_all_filed_under,
+  is_distinct, joining_keeps_order, keeps_order, leaving_keeps_order, only_entries_of,
 }
+import ./sleepers { first_sleeper_is_oldest, first_sleeper_of, first_sleeper_under }
+import ./spinning { Holds }
+import ./task { Task, TaskId, Ticket, is_filed_under }
 
 internal type WaitQueue {
   internal readonly max_overtakes: u32,
@@ -441,7 +442,7 @@ inline fn WaitQueue.forecast(
 internal inline fn WaitQueue.first_sleeper<State: Owned>(self, tasks: [Task<State>]) -> TaskId? {
   claim if @is_sound(tasks) { result == first_sleeper_of(@order(), tasks) }
 
-  @by_arrival.first_sleeper(tasks, :arrival)
+  sleepers.first_in(@by_arrival, tasks, :arrival)
 }
 
 // The kernel may have moved an owner to a cluster that the mutex doesn't have, and nobody is filed
@@ -458,7 +459,7 @@ internal inline fn WaitQueue.first_sleeper_in<State: Owned>(
     first_sleeper_is_oldest(@by_cluster[cluster].chain.order, @order(), tasks, cluster)
   }
 
-  @by_cluster[cluster].chain.first_sleeper(tasks, :cluster)
+  sleepers.first_in(@by_cluster[cluster].chain, tasks, :cluster)
 }
 
 // The waiters, in the order that they joined.

@@ -1,6 +1,6 @@
 // What it means for one chain to have some of another's tasks, in the same order.
 
-part of task
+part of chain
 
 // Whether any two tasks that are in both lists come in the same order in each.
 internal spec fn keeps_order(some_ids: [TaskId], all_ids: [TaskId]) -> Bool {
@@ -49,20 +49,6 @@ internal proof fn first_is_oldest<State: Owned>(
   require every id in all_ids { some_ids.has(id) or tasks[id].entry.cluster != cluster }
 
   claim some_ids.first() == first_filed_under(cluster, all_ids, tasks)
-}
-
-// The same goes for the first sleeper.
-internal proof fn first_sleeper_is_oldest<State: Owned>(
-  some_ids: [TaskId],
-  all_ids: [TaskId],
-  tasks: [Task<State>],
-  cluster: u32,
-) {
-  require keeps_order(some_ids, all_ids), every id in all_ids { id < tasks.size }
-  require every id in some_ids { all_ids.has(id) and tasks[id].entry.cluster == cluster }
-  require every id in all_ids { some_ids.has(id) or tasks[id].entry.cluster != cluster }
-
-  claim first_sleeper_of(some_ids, tasks) == first_sleeper_under(cluster, all_ids, tasks)
 }
 
 internal proof fn has_all_filed_under<State: Owned>(
