@@ -1,33 +1,33 @@
 // Counts the waiters for one mutex that are asleep, and finds the first of them.
 
-import ./chain { Chain, all_but, is_distinct, keeps_order }
+import ./chain { Chain, keeps_order }
 import ./task { Lane, Task, TaskId, is_filed_under }
 
 // The count saves searching a queue that has no sleepers.
 internal type Sleepers {
   internal readonly count: Size = 0,
-  // The tasks that it's meant to count, in the order that they were told to sleep.
-  internal readonly order: ProofOnly<List<TaskId>> = proof_only([]),
+  // The tasks that it's meant to count.
+  internal readonly ids: ProofOnly<SpecSet<TaskId>> = proof_only(SpecSet<TaskId>()),
 }
 
-internal spec fn Sleepers.is_sound(self) -> Bool { @count == @order.size and is_distinct(@order) }
+internal spec fn Sleepers.is_sound(self) -> Bool { @count == @ids.size() }
 
 internal fn Sleepers.new() -> Sleepers { Sleepers {} }
 
-internal inline fn Sleepers.push(edit self, id: TaskId) {
-  claim @order == old @order + [id]
-  claim if (old self).is_sound() and not (old @order).has(id) { @is_sound() }
+internal inline fn Sleepers.add(edit self, id: TaskId) {
+  claim @ids == (old @ids).with_key(id)
+  claim if (old self).is_sound() and not (old @ids).has(id) { @is_sound() }
 
   @count += 1
-  @order = proof_only(@order + [id])
+  @ids = proof_only(@ids.with_key(id))
 }
 
 internal inline fn Sleepers.remove(edit self, id: TaskId) {
-  claim @order == all_but(old @order, id)
-  claim if (old self).is_sound() and (old @order).has(id) { @is_sound() }
+  claim @ids == (old @ids).without(id)
+  claim if (old self).is_sound() and (old @ids).has(id) { @is_sound() }
 
   @count -= 1
-  @order = proof_only(all_but(@order, id))
+  @ids = proof_only(@ids.without(id))
 }
 
 // Finds a chain's first sleeper, in a step for each task in front of it.

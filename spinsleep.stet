@@ -122,10 +122,11 @@ pub fn Mutex.lock<State: Owned>(
 
   // A task that has to wait goes to the back, and nobody moves up.
   claim if not takes_over {
+    sleeping = (old self).sleeping()
     @queue.advances == old @queue.advances
       and @order() == (old self).order() + (if result == :enter { [] } else { [id] })
       and @overtaken() == (old self).overtaken() + (if result == :enter { [] } else { [0] })
-      and @sleeping() == (old self).sleeping() + (if result == :sleep { [id] } else { [] })
+      and @sleeping() == (if result == :sleep { sleeping.with_key(id) } else { sleeping })
       and every cluster: u32 {
         @queue.advances_in(cluster) == (old @queue).advances_in(cluster)
       }
@@ -226,9 +227,8 @@ pub fn Mutex.poll<State: Owned>(
   }
 
   claim if was_sound {
-    before = (old self).sleeping()
-    asleep = if before.has(id) { before } else { before + [id] }
-    @sleeping() == if result == :sleep { asleep } else { all_but(before, id) }
+    sleeping = (old self).sleeping()
+    @sleeping() == if result == :sleep { sleeping.with_key(id) } else { sleeping.without(id) }
   }
 
   // Spinners stop by their next step once the owner is taken off its core.
@@ -345,7 +345,7 @@ inline fn Mutex.decide<State: Owned>(
     return :spin
   }
 
-  if activity is not :asleep { @sleepers.push(id) }
+  if activity is not :asleep { @sleepers.add(id) }
   tasks[id].entry.activity = :asleep
   if activity is :spinning and not spinning.has_patience(now - since, @sleep_cost) {
     tasks[id].entry.has_spun_out = true
@@ -359,7 +359,7 @@ inline fn Mutex.end_wait<State: Owned>(edit self, edit tasks: [Task<State>], id:
   spec was_sound = (old @sleepers).is_sound()
     and (old self).sleeping().has(id) == ((old tasks)[id].entry.activity is :asleep)
   claim if was_sound {
-    @sleepers.is_sound() and @sleeping() == all_but((old self).sleeping(), id)
+    @sleepers.is_sound() and @sleeping() == (old self).sleeping().without(id)
   }
 
   claim if @queue.is_sound(old tasks) { @queue.is_sound(tasks) }
@@ -439,7 +439,7 @@ pub fn Mutex.unlock<State: Owned>(
       and heir == (old @queue).rightful_heir(old tasks, tasks[id].cluster, favorite)
       and @order() == (old self).order().without(place)
       and @overtaken() == after_handoff((old self).overtaken(), place)
-      and @sleeping() == all_but((old self).sleeping(), heir)
+      and @sleeping() == (old self).sleeping().without(heir)
       and @has_moved_up(1, old self, old tasks, tasks)
   }
 
@@ -561,7 +561,7 @@ pub fn Mutex.next_to_wake<State: Owned>(
     @order().has(id)
       and (old self).sleeping().has(id)
       and not @sleeping().has(id)
-      and @sleeping() == all_but((old self).sleeping(), id)
+      and @sleeping() == (old self).sleeping().without(id)
   }
 
   // It passes over no sleeper that's in front of that one and filed under the same cluster.
@@ -624,7 +624,7 @@ pub fn Mutex.time_out<State: Owned>(edit self, edit tasks: [Task<State>], id: Ta
     (old self).order().find(id) is some(place)
       and @order() == (old self).order().without(place)
       and @overtaken() == (old self).overtaken().without(place)
-      and @sleeping() == all_but((old self).sleeping(), id)
+      and @sleeping() == (old self).sleeping().without(id)
       and @has_moved_up(Int(place == 0), old self, old tasks, tasks)
       and @has_moved_up_in(
         tasks[id].entry.cluster,

@@ -28,8 +28,8 @@ pub spec fn Mutex.order(self) -> [TaskId] { @queue.order() }
 // For each of them, how many times the lock has gone to a task that asked later.
 pub spec fn Mutex.overtaken(self) -> [Int] { @queue.overtaken() }
 
-// The waiters that were told to sleep and haven't been woken, from the one that has slept longest.
-pub spec fn Mutex.sleeping(self) -> [TaskId] { @sleepers.order }
+// The waiters that were told to sleep and haven't been woken.
+pub spec fn Mutex.sleeping(self) -> SpecSet<TaskId> { @sleepers.ids }
 
 // How many sleepers have been named since the last release.
 pub spec fn Mutex.woken_early(self) -> Int { @early_wakes }
@@ -69,7 +69,7 @@ spec fn Mutex.is_taken_over_from(
     and place < overtaken.size
     and @order() == [heir] + waiters.without(place)
     and @overtaken() == [times + 1] + after_handoff(overtaken, place)
-    and @sleeping() == all_but(was.sleeping(), waiters[place])
+    and @sleeping() == was.sleeping().without(waiters[place])
 }
 
 // Whether the heir's wait goes on, with counts of one and in no spell of spinning.

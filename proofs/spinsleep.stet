@@ -15,7 +15,7 @@ proof fn takeover_keeps_sound<State: Owned>(
   require was.order().has(taker), heir < after.size, taker < after.size
   require mutex.id == was.id, mutex.owner == taker, mutex.entered_at is not none
   require mutex.queue.is_sound(after), mutex.order() == all_but([heir] + was.order(), taker)
-  require mutex.sleepers.is_sound(), mutex.sleeping() == all_but(was.sleeping(), taker)
+  require mutex.sleepers.is_sound(), mutex.sleeping() == was.sleeping().without(taker)
   require only_entries_of([heir] + was.order(), before, after)
   require after[heir].entry.activity is :undecided, after[taker].entry.activity is :not_waiting
   require every id, task in after {
