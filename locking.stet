@@ -40,6 +40,10 @@ fn SimulatedLock.new(id: LockId, lock: Lock, machine: Machine) -> SimulatedLock 
   }
 }
 
+inline fn SimulatedLock.present_owner(self) -> TaskId {
+  @mutex.owner else panic("a mutex that has a waiter has an owner")
+}
+
 // Brings the lock's data to this core, and returns what that costs.
 inline fn SimulatedLock.fetch_data(edit self, core: CoreId, cluster: u32) -> Cycles {
   source = replace(edit @data_at, core) else core
@@ -54,7 +58,7 @@ inline fn Simulation.request(edit self, core: CoreId, id: TaskId, instruction: I
   lock = instruction.lock()
   @record(id, :request(lock))
   if @locks[lock].booking.release >= @frontier { @undo_booking(lock) }
-  if @locks[lock].mutex.owner is not none { return @wait(core, id, lock) }
+  if @locks[lock].mutex.owner is not none { return @contend(core, id, lock) }
   @enter_free(core, id, lock, instruction)
 }
 
@@ -89,54 +93,65 @@ inline fn Simulation.take_free(edit self, id: TaskId, lock: LockId, at: Cycles) 
   note_owner(edit @locks, lock, edit @tasks[id].state)
 }
 
-fn Simulation.wait(edit self, core: CoreId, id: TaskId, lock: LockId) fails Problem {
+// Asks for a lock that another task owns. The only way in at once is to take over.
+fn Simulation.contend(edit self, core: CoreId, id: TaskId, lock: LockId) fails Problem {
   proved require @locks[lock].mutex.owner is not none, @are_all_spells_right()
 
-  action = @ask(id, lock, is_poll: false)
+  owner = @locks[lock].present_owner()
+  action = @locks[lock].mutex.lock(edit @tasks, id, @now)
   @tasks[id].state.request = lock
   @tasks[id].state.requested_at = @now
-  if action is not :enter and @tasks[id].state.program.timeout() is some(timeout) {
-    if timeout == 0 {
-      @time_out(id, lock)
-      return @resume_work(core, id, @now)
-    }
-
-    // One that ends later than the run can count is the same as none.
-    if timeout < @horizon - @now { @set_timer(id, timeout) }
-  }
-
-  // Deadlocked tasks would spin on each other for as long as the mutex let them, which may be for
-  // ever. Once one of them is off its core, the rest follow, and the run can end.
-  @act(core, id, lock, if action is :spin and @waits_for_itself(id) { :sleep } else { action })
-}
-
-// Asks the mutex what the task should do, by a poll if it has asked before. If that's a takeover,
-// it's put on record.
-inline fn Simulation.ask(edit self, id: TaskId, lock: LockId, is_poll: Bool) -> Action {
-  proved require @are_all_spells_right(), is_poll or @locks[lock].mutex.owner is not none
-
-  claim if result is :enter { @locks[lock].mutex.owner == id }
-  claim if result is :spin { @is_told_to_spin(id, lock) }
-
-  owner = @locks[lock].mutex.owner
-  edit mutex = @locks[lock].mutex
-  action = if is_poll {
-    mutex.poll(edit @tasks, id, @now)
-  } else {
-    mutex.lock(edit @tasks, id, @now)
-  }
-
-  if action is :enter and owner is some(heir) and heir != id {
-    prove @locks[lock].spinners.is_empty()
-    note_takeover(edit @locks, edit @tasks, lock, heir, id)
-    proof takeover_keeps_lists(lock, heir, id, old @tasks, old @locks, @tasks, @locks)
-    @record(id, :take_over(lock, heir))
+  if action is :enter {
+    note_takeover(edit @locks, edit @tasks, lock, owner, id)
+    proof takeover_keeps_lists(lock, owner, id, old @tasks, old @locks, @tasks, @locks)
+    return @take_over(core, id, lock, owner)
   }
 
   // A spinner's counts may have been held down only by the number of waiters.
-  if not is_poll { @interrupt_doubtful(lock) }
+  @interrupt_doubtful(lock)
+  @begin_wait(core, id, lock, spins: action is :spin)
+}
 
-  action
+// Polls for a task that's still a waiter. As above, the only way in is to take over.
+inline fn Simulation.poll(edit self, core: CoreId, id: TaskId, lock: LockId) fails Problem {
+  proved require @locks[lock].mutex.owner != id, @are_all_spells_right()
+
+  owner = @locks[lock].present_owner()
+  action = @locks[lock].mutex.poll(edit @tasks, id, @now)
+  if action is :enter {
+    note_takeover(edit @locks, edit @tasks, lock, owner, id)
+    proof takeover_keeps_lists(lock, owner, id, old @tasks, old @locks, @tasks, @locks)
+    return @take_over(core, id, lock, owner)
+  }
+
+  @spin_or_sleep(core, id, lock, spins: action is :spin)
+}
+
+// The task has joined the queue, and `spins` is what the mutex told it.
+inline fn Simulation.begin_wait(edit self, core: CoreId, id: TaskId, lock: LockId, spins: Bool)
+    fails Problem {
+  proved require if spins { @is_told_to_spin(id, lock) }
+
+  match @countable_timeout(id) {
+    // Deadlocked tasks would spin on each other for as long as the mutex let them, which may be for
+    // ever. Once one of them is off its core, the rest follow, and the run can end.
+    none => @spin_or_sleep(core, id, lock, spins and not @waits_for_itself(id))
+    some(0) => {
+      @time_out(id, lock)
+      @resume_work(core, id, @now)
+    }
+    some(timeout) => {
+      @set_timer(id, timeout)
+      @spin_or_sleep(core, id, lock, spins)
+    }
+  }
+}
+
+// The timeout of the task's request. One that ends later than the run can count is the same as
+// none.
+inline fn Simulation.countable_timeout(self, id: TaskId) -> Cycles? {
+  timeout = try @tasks[id].state.program.timeout()
+  if timeout < @horizon - @now { timeout } else { none }
 }
 
 // Whether the task is in a ring of waits that no timeout will break.
@@ -149,7 +164,7 @@ fn Simulation.waits_for_itself(self, id: TaskId) -> Bool {
   for _ in @locks {
     lock = @tasks[blocker].waiting_for() else return false
     if @timers.time_of(blocker) != agenda.unset { return false }
-    blocker = @locks[lock].mutex.owner else panic("a mutex that has a waiter has an owner")
+    blocker = @locks[lock].present_owner()
     if blocker == id { return true }
   }
 
@@ -166,20 +181,15 @@ inline fn Simulation.is_waited_for(self, id: TaskId) -> Bool {
   false
 }
 
-// Does what the mutex said to.
-fn Simulation.act(edit self, core: CoreId, id: TaskId, lock: LockId, action: Action) fails Problem {
-  proved require if action is :enter { @locks[lock].mutex.owner == id }
-  proved require if action is :spin { @is_told_to_spin(id, lock) }
+fn Simulation.spin_or_sleep(edit self, core: CoreId, id: TaskId, lock: LockId, spins: Bool)
+    fails Problem {
+  proved require if spins { @is_told_to_spin(id, lock) }
 
-  match action {
-    :enter => @inherit(core, id, lock, @now)
-    :spin => @spin(core, id, lock)
-    :sleep => {
-      @record(id, :sleep(lock))
-      @locks[lock].totals.sleeps += 1
-      @sleep(core, id)
-    }
-  }
+  if spins { return @spin(core, id, lock) }
+
+  @record(id, :sleep(lock))
+  @locks[lock].totals.sleeps += 1
+  @sleep(core, id)
 }
 
 inline fn note_owner(edit locks: [SimulatedLock], lock: LockId, edit owner: Thread) {
@@ -188,6 +198,8 @@ inline fn note_owner(edit locks: [SimulatedLock], lock: LockId, edit owner: Thre
 }
 
 // The heir was off its core, so no core is in a spell on the lock, and there's none to interrupt.
+// This isn't part of `take_over`, since the lists of owned locks have to be right before any method
+// of a Simulation is called.
 fn note_takeover(
   edit locks: [SimulatedLock],
   edit tasks: [Task<Thread>],
@@ -205,14 +217,30 @@ fn note_takeover(
   totals.most_overtaken = max(totals.most_overtaken, most_overtaken)
 }
 
-// Has a new owner enter at its next poll. Nothing can stop it once it's running, so that may be
-// later.
+// The mutex has told the task to enter, in place of this heir.
+fn Simulation.take_over(edit self, core: CoreId, id: TaskId, lock: LockId, heir: TaskId)
+    fails Problem {
+  proved require @locks[lock].mutex.owner == id
+
+  @record(id, :take_over(lock, heir))
+  @admit(core, id, lock, @now)
+}
+
+// Has an heir enter at its next poll. Nothing can stop it once it's running, so that may be later.
 fn Simulation.inherit(edit self, core: CoreId, id: TaskId, lock: LockId, at: Cycles) fails Problem {
+  proved require @locks[lock].mutex.owner == id
+
+  @locks[lock].mutex.enter_at(edit @tasks, id, at)
+  @admit(core, id, lock, at)
+}
+
+// Ends the wait of an heir or a taker, and starts its critical section.
+inline fn Simulation.admit(edit self, core: CoreId, id: TaskId, lock: LockId, at: Cycles)
+    fails Problem {
   proved require @locks[lock].mutex.owner == id
 
   if @tasks[id].state.program.timeout() is not none { @cancel_timer(id) }
   @end_wait(id, lock, at)
-  @locks[lock].mutex.enter_at(edit @tasks, id, at)
   instruction = @tasks[id].state.program.current()
   @work(core, id, @enter(core, id, lock, instruction, at), instruction.work())
 }

@@ -17,7 +17,7 @@ part bookings, locking, spinners, proofs/simulator
 import ./agenda { Agenda }
 import ./program { Instruction, LockId, Program }
 import ./report { Event, EventKind, LockReport, Report }
-import ./spinsleep { Action, Ceiling, Cycles, Mutex, Policy, Task, TaskId, spins_until_cutoff }
+import ./spinsleep { Ceiling, Cycles, Mutex, Policy, Task, TaskId, spins_until_cutoff }
 import ./task { Ticket }
 import ./timeline { CoreId, Stamp, Timeline, no_step }
 import ./workload { Lock, Machine, Problem, Workload }
@@ -291,7 +291,11 @@ fn Simulation.resume(edit self, core: CoreId) fails Problem {
   }
 
   lock = @tasks[id].state.request else return @resume_work(core, id, @now)
-  @act(core, id, lock, @ask(id, lock, is_poll: true))
+  if @locks[lock].mutex.owner == id {
+    @inherit(core, id, lock, @now)
+  } else {
+    @poll(core, id, lock)
+  }
 }
 
 fn Simulation.start_slice(edit self, core: CoreId, at: Cycles) {
