@@ -279,11 +279,8 @@ inline fn Simulation.release(edit self, core: CoreId, id: TaskId, instruction: I
   lock = instruction.lock()
   if @tasks[id].state.innermost != lock { panic("a script's sections nest") }
   overtakes_left = @locks[lock].mutex.overtakes_left()
-  favorite = @locks[lock].favorite
-  next_owner = @locks[lock].mutex.unlock(edit @tasks, id, @now, favorite)
-  is_foreseen =
-    next_owner is some(next) and @tasks[next].cluster == @tasks[id].cluster and favorite != next
-  @locks[lock].raise_ceiling(overtakes_left, is_foreseen)
+  next_owner = @locks[lock].mutex.unlock(edit @tasks, id, @now, @locks[lock].favorite)
+  @locks[lock].raise_ceiling_after_release(@tasks, id, overtakes_left)
   @tasks[id].state.innermost = @locks[lock].outer
   if next_owner is some(heir) { note_owner(edit @locks, lock, edit @tasks[heir].state) }
   @record(id, :release(lock, next_owner))
@@ -336,8 +333,7 @@ fn Simulation.time_out(edit self, id: TaskId, lock: LockId) {
   overtakes_left = @locks[lock].mutex.overtakes_left()
   if not @locks[lock].mutex.time_out(edit @tasks, id) { return }
 
-  // There may now be more overtakes left, which a far spinner expects if it has spun out.
-  @locks[lock].raise_ceiling(overtakes_left, is_foreseen: true)
+  @locks[lock].raise_ceiling_after_timeout(overtakes_left)
   @interrupt_doubtful(lock)
   @record(id, :time_out(lock))
   @locks[lock].totals.timeouts += 1

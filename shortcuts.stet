@@ -47,6 +47,12 @@ internal inline fn Ceiling.cover<State: Owned>(
   @most_holds_ever = max(@most_holds_ever, mutex.queue.most_holds_ever(ticket))
 }
 
+// Once a waiter has left, only `most_holds_ever` is sure to hold, unless the caller knows that no
+// forecast has grown.
+internal inline fn Ceiling.raise_unless(edit self, is_steady: Bool) {
+  @most_holds_for_now = if is_steady { @most_holds_for_now } else { @most_holds_ever }
+}
+
 // Whether the forecast lets a waiter with this ticket spin, as the queue stands.
 internal inline fn Mutex.is_worth_spinning<State: Owned>(
   self,

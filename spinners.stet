@@ -17,14 +17,27 @@ data Spell {
   end: Cycles = 0,
 }
 
-// A waiter has left the queue. That only lengthens a forecast if the overtakes left have risen or
-// run out, or the lock has gone where the near waiters didn't foresee. That's to another cluster,
-// or to a favorite, which may use up an overtake without moving them up.
-inline fn SimulatedLock.raise_ceiling(edit self, had_left: u32, is_foreseen: Bool) {
+// A release only lengthens a forecast if the overtakes left have risen or run out, or the lock has
+// gone where the near waiters didn't foresee. That's to another cluster, or to a favorite, which
+// may use up an overtake without moving them up. `had_left` is the overtakes that were left before
+// it.
+inline fn SimulatedLock.raise_ceiling_after_release(
+  edit self,
+  tasks: [Task<Thread>],
+  releaser: TaskId,
+  had_left: u32,
+) {
+  is_foreseen = @mutex.owner is some(heir)
+    and tasks[heir].cluster == tasks[releaser].cluster
+    and @favorite != heir
   left = @mutex.overtakes_left()
-  is_steady = is_foreseen & (min(had_left, 1) <= left) & (left <= had_left)
-  Ceiling { most_holds_for_now, most_holds_ever } = @ceiling
-  @ceiling.most_holds_for_now = if is_steady { most_holds_for_now } else { most_holds_ever }
+  @ceiling.raise_unless(is_foreseen & (min(had_left, 1) <= left) & (left <= had_left))
+}
+
+// A timeout leaves the lock where it is. So it only lengthens a forecast if it leaves more
+// overtakes, which a far spinner expects if it has spun out.
+inline fn SimulatedLock.raise_ceiling_after_timeout(edit self, had_left: u32) {
+  @ceiling.raise_unless(@mutex.overtakes_left() <= had_left)
 }
 
 // Whether the lock's owner is running, and the forecast is brief, for each core in a spell on it.
