@@ -1,5 +1,5 @@
-// The other half of TICKET.md's load: a kernel that calls 64 mutexes itself. Half of them are
-// free whenever they're asked for, and the rest have queues of 1 to 100 waiters.
+// The benchmark's `kernel` load, in which a kernel calls 64 mutexes itself. Half of them are free
+// whenever they're asked for, and the rest have queues of 1 to 100 waiters.
 import random
 import ../spinsleep { Action, Cycles, Mutex, Policy, Task, TaskId }
 

@@ -1,5 +1,6 @@
-// Runs one part of TICKET.md's load. The answers go to standard output, so that `stet profile` can
-// compare two builds, and the times go to the log.
+// Times one of three loads. `small` and `large` simulate two million requests, by 64 tasks and by
+// 10,000, and `kernel` makes a hundred million calls on mutexes. The answers go to standard output,
+// so that `stet profile` can compare two builds, and the times go to the log.
 import ../simulator
 import ../workload { Machine }
 import ./kernel

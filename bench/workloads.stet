@@ -1,4 +1,5 @@
-// The simulations of TICKET.md's load: 64 locks, of which four are hot.
+// The workload that the benchmark simulates. It has 64 locks, four of which get half of the
+// requests. Most holds are brief, and a few are long, nested or have a timeout.
 import random
 import ../workload { Lock, Machine, Script, Step, Workload }
 

@@ -328,7 +328,7 @@ fn Auditor.is_near(self, id: Int, lock: Int) -> Bool {
   @locks[lock].owner is some(owner) and @tasks[owner].cluster == @tasks[id].cluster
 }
 
-// The forecast that README.md describes.
+// The forecast that NOTES.md describes.
 fn Auditor.holds_to_wait(self, waiter: Waiter, lock: Int) -> Int {
   audited = @locks[lock]
   by_arrival = min(waiter.ahead + 1, audited.waiters.size)
@@ -342,7 +342,7 @@ fn Auditor.overtakes_left(self, lock: Int) -> Int {
   @workload.locks[lock].max_overtakes - @locks[lock].waiters[0].overtaken
 }
 
-// Whether README.md's rule, with the two cutoffs in NOTES.md, has this waiter spin.
+// Whether NOTES.md's rule for spinning, with its two cutoffs, has this waiter spin.
 fn Auditor.should_spin(self, id: Int, lock: Int, now: Int) -> Bool {
   @locks[lock].owner is some(owner) and @tasks[owner].is_running and @is_wait_brief(id, lock, now)
 }
