@@ -321,8 +321,13 @@ fn Simulation.hand_over(edit self, id: TaskId, lock: LockId, heir: TaskId) fails
   prove @keeps_spells_right(old self)
   prove @locks[lock].mutex.owner == heir
   if @tasks[heir].is_running { @interrupt_doubtful(lock) } else { @interrupt_all(lock) }
+  @wake_early(lock)
+}
+
+// Wakes each sleeper that the mutex names.
+inline fn Simulation.wake_early(edit self, lock: LockId) fails Problem {
   while @locks[lock].mutex.next_to_wake(edit @tasks, @now) is some(sleeper) {
-    invariant @are_spells_right(lock) and @keeps_spells_right(old self)
+    invariant @keeps_spells_right(old self) and @keeps_holds_of(old self)
 
     @wake(sleeper)
   }
