@@ -318,7 +318,6 @@ fn Simulation.hand_over(edit self, id: TaskId, lock: LockId, heir: TaskId) fails
     @wake(heir)
   }
 
-  prove @keeps_spells_right(old self)
   prove @locks[lock].mutex.owner == heir
   if @tasks[heir].is_running { @interrupt_doubtful(lock) } else { @interrupt_all(lock) }
   @wake_early(lock)

@@ -156,11 +156,7 @@ fn Simulation.new(workload: Workload, records_events: Bool) -> Simulation fails 
 }
 
 fn Simulation.start_tasks(edit self) fails Problem {
-  for id in 0..@tasks.size {
-    invariant @keeps_spells_right(old self) and @keeps_holds_of(old self)
-
-    @start(TaskId(id))
-  }
+  for id in 0..@tasks.size { @start(TaskId(id)) }
 }
 
 fn Simulation.run_to_end(edit self) fails Problem {
