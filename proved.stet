@@ -294,6 +294,27 @@ pub fn uncounted_hold_leaves_no_trace(mutex: Mutex, hold: Cycles) -> ProofOnly<B
   proof_only(identical(skipped, mutex))
 }
 
+// The simulator calls `enter_at` for an heir, and leaves out its poll.
+pub fn entering_needs_no_poll(
+  mutex: Mutex,
+  tasks: [Task<Int>],
+  id: TaskId,
+  at: Cycles,
+) -> ProofOnly<Bool> {
+  proved require mutex.owner == id
+
+  claim result
+
+  var called = copy mutex, called_tasks = copy tasks
+  var skipped = copy mutex, skipped_tasks = copy tasks
+  action = called.poll(edit called_tasks, id, at)
+  called.enter_at(edit called_tasks, id, at)
+  skipped.enter_at(edit skipped_tasks, id, at)
+  proof_only(
+    action == :enter and identical(called, skipped) and identical(called_tasks, skipped_tasks)
+  )
+}
+
 pub fn early_spin_is_a_poll(
   mutex: Mutex,
   tasks: [Task<Int>],
